@@ -1,0 +1,22 @@
+# Notes
+
+## Open questions
+- **What does it mean for a model to accept a moment?** SPEC.md doesn't say. Here it has stepped to
+  exactly that tick and then confirmed a save of it, so that any published moment can be restored.
+- **When do exchanged values agree?** Here a model is given its sources' values for the *end* of the
+  step, and they agree if those are within the connection's tolerance of what the sources produced.
+  Only a feedback loop can disagree. A model that finds a step too coarse can reject it.
+- **Which models are "responding"?** Here, those that answer each callback within the run's timeout
+  and don't fail a restore. The others are named when the run ends, and aren't called again.
+- **Should a run outlive its connection?** Here it doesn't, since its models are reached through it.
+
+## Rules that must always hold
+1. A moment is published only after every model has stepped to exactly that tick and saved it.
+   Published ticks only go forward, and never past the run's end.
+2. The values in a published step agree: what each model was given is, within the connection's
+   tolerance, what its source produced.
+3. A late reply from an abandoned step is never used.
+4. However a run ends, every model that still responds is at the last published moment.
+5. Every step starts from the last published moment, and a model has one callback at a time.
+6. No step is published that a model rejected, or in the middle of which it reported an event.
+7. A slow, failed or canceled run doesn't hold up or change the others on its connection.
