@@ -1,0 +1,72 @@
+// These tests run the real main on a simulated network and clock.
+import server/scenarios { checkpoint, send_sigterm, wait, write_bytes }
+
+const register_car = `{"type":"register","system":"car","models":[`
+  + `{"name":"brake","outputs":["torque"]},{"name":"tire","inputs":["torque"],"outputs":["slip"]}],`
+  + `"connections":[{"from":"brake.torque","to":"tire.torque"}]}`
+
+const registered = `{"type":"registered","system":"car"}`
+
+fn with_server(scenario: fn()) {
+  scenarios.run(main, settings: ["--listen", "127.0.0.1:8090"], scenario)
+}
+
+// Sends text on the named connection, and returns the lines that arrive soon after.
+fn exchange(connection: Str, text: Str) -> List<Text> {
+  write_bytes(connection, text, 200ms).bytes().utf8_lossy().lines().map(line => copy line)
+}
+
+fn send(connection: Str, line: Str) -> List<Text> { exchange(connection, "{line}\n") }
+
+fn receive(connection: Str) -> List<Text> { exchange(connection, "") }
+
+test "a refused request leaves the connection open" with scenarios {
+  with_server(() => {
+    expect send("a", register_car.replace("brake.torque", "brake.heat")) == [
+      `{"type":"error","code":"bad_system","message":"there's no output brake.heat","system":"car"}`,
+    ]
+
+    [refusal] = send("a", `{"type":"register","system":"car","models":[]}`) else panic("no reply")
+    expect refusal.contains(`"code":"bad_request"`) and refusal.contains("1 to 256 models")
+    expect send("a", register_car) == [registered]
+  })
+}
+
+test "a line of another protocol closes the connection" with scenarios {
+  with_server(() => {
+    line = each("HELO", "[1]", `{"type":"eat"}`, "x".repeat((1 << 20) + 1))
+    reply = write_bytes("a", "{line}\n{register_car}\n", 1s)
+    expect reply.bytes().starts_with(`{"type":"error","code":"bad_line"`)
+    expect reply.bytes().utf8_lossy().lines().size == 1 and reply.is_closed()
+  })
+}
+
+test "a connection may register 64 systems, and replace any of them" with scenarios {
+  with_server(() => {
+    others = List.filled_by(63, i => register_car.replace(`"car"`, "\"s{i}\""))
+    expect send("a", others.join("\n")).size == 63
+    expect send("a", register_car) == [registered]
+    expect send("a", register_car) == [registered]
+    expect send("a", register_car.replace(`"car"`, `"van"`))[0].contains("over_quota")
+  })
+}
+
+test "an idle connection is closed after ten minutes" with scenarios {
+  with_server(() => {
+    _ = send("a", register_car)
+    wait(590s)
+    expect receive("a") == []
+    wait(20s)
+    expect receive("a")[0].contains(`"code":"idle"`)
+  })
+}
+
+test "a shutdown doesn't wait for an idle caller" with scenarios {
+  with_server(() => {
+    _ = send("a", register_car)
+    since = checkpoint()
+    send_sigterm()
+    expect since.exit_codes() == [0]
+    expect checkpoint().at - since.at < 1000
+  })
+}

@@ -1,0 +1,31 @@
+const tire = Declaration { name: "tire", inputs: ["torque"], outputs: ["grip", "slip"] }
+const brake = Declaration { name: "brake", inputs: ["slip"], outputs: ["torque"] }
+const slip = Connection { from: "tire.slip", to: "brake.slip" }
+const torque = Connection { from: "brake.torque", to: "tire.torque" }
+
+fn problem_with(models: [Declaration], connections: [Connection]) -> Text {
+  _ = System(models, connections) catch problem { return problem.reason }
+  ""
+}
+
+test "each input is tied to its source" {
+  system = System([tire, brake], [slip, torque])
+  expect system.models[0].inputs == [Input { name: "torque", source: 1, output: 0 }]
+  expect system.models[1].inputs == [Input { name: "slip", source: 0, output: 1 }]
+}
+
+test "a mistake in the wiring is named" {
+  expect problem_with([tire, tire], []) == "two models are named tire"
+  expect problem_with([tire, brake], [slip]) == "the input tire.torque isn't connected"
+  expect problem_with([tire, brake], [slip, slip]) == "the input brake.slip is connected twice"
+  expect problem_with([tire], [slip]) == "there's no input brake.slip"
+  expect problem_with([tire], [torque]) == "there's no output brake.torque"
+  expect problem_with([Declaration { name: "a", outputs: ["x", "x"] }], [])
+    == "the output a.x is declared twice"
+}
+
+test "a system may have 4,096 outputs, and no more" {
+  wide = Declaration { name: "wide", outputs: List.filled_by(4096, i => "x{i}") }
+  expect problem_with([wide], []) == ""
+  expect problem_with([wide, brake], []) == "a system may have at most 4096 outputs"
+}
