@@ -5,7 +5,7 @@ const register_car = `{"type":"register","system":"car","models":[`
   + `{"name":"brake","outputs":["torque"]},{"name":"tire","inputs":["torque"],"outputs":["slip"]}],`
   + `"connections":[{"from":"brake.torque","to":"tire.torque"}]}`
 
-const registered = `{"type":"registered","system":"car"}`
+const registered = `{"type":"registered","system":"car","loops":[]}`
 
 fn with_server(scenario: fn()) {
   scenarios.run(main, settings: ["--listen", "127.0.0.1:8090"], scenario)

@@ -30,7 +30,7 @@ pub data Connection { from: Text, to: Text }
 pub type Message = registered(Registered) | error(Refusal)
 pub Message is Json { tag = :member("type") }
 
-pub data Registered { system: Name }
+pub data Registered { system: Name, loops: List<List<Name>> }
 
 // `system` repeats what the refused request named, so that a caller can tell which one it was.
 pub data Refusal { code: Code, message: Text, system: Text? = none }

@@ -34,6 +34,6 @@ fn Session.register(edit self, registration: Registration) fails Refusal {
     fail Refusal { code: :bad_system, message: problem.reason, system: name }
   }
 
+  @send(:registered(Registered { system: name, loops: system.loops() }))
   @systems[name] = Frozen.of(system)
-  @send(:registered(Registered { system: name }))
 }

@@ -1,13 +1,26 @@
-// A registered system: its models, and the output that feeds each of their inputs.
+// A registered system: its models, the output that feeds each input, and the order of stepping.
+import graph
 import ./protocol { Connection, Declaration, Name }
 
 const max_signals = 4096  // A system may have this many inputs, and as many outputs.
 
 pub type System { pub readonly models: List<Model> }
-pub data Model { name: Name, inputs: List<Input>, outputs: List<Name> }
 
-// `source` is a position among the system's models, and `output` among that model's outputs.
-pub data Input { name: Name, source: Size, output: Size }
+// Other models are referred to by their positions in the system.
+pub data Model {
+  name: Name,
+  inputs: List<Input>,
+  outputs: List<Name>,
+  group: List<Size> = [],      // The models of its feedback loop in their order, or just itself.
+  waits_for: List<Size> = [],  // The models that have to finish a step before it can begin.
+}
+
+pub data Input {
+  name: Name,
+  source: Size,
+  output: Size,               // A position among the source's outputs.
+  is_feedback: Bool = false,  // The source doesn't step first, so its value has to be guessed.
+}
 
 pub data BadSystem { reason: Text }
 
@@ -43,6 +56,7 @@ pub fn System.new(declared: [Declaration], connections: [Connection]) -> System 
     models[sink.model].inputs.push(input)
   }
 
+  put_in_order(edit models)
   System { models }
 }
 
@@ -59,4 +73,53 @@ fn add_signals(edit places: Map<Text, Place>, kind: Str, model: Size, name: Str,
 
     places[path] = Place { model, signal }
   }
+}
+
+// Groups the models that feed each other, and decides what each model waits for. Inside a loop that
+// is the sources that come before it. For a source outside it's the source's whole group, since a
+// loop's values may change until all of its models have stepped.
+fn put_in_order(edit models: List<Model>) {
+  var consumers = List.filled(models.size, List<Int>())
+  for position, model in models {
+    for input in model.inputs { consumers[input.source].push_unique(position) }
+  }
+
+  var rank = List.filled(models.size, 0)
+  for component in graph.Graph.of_lists(consumers).strongly_connected_components().to_lists() {
+    // Reversed, they follow the connections, so a value goes all around a ring in one round.
+    group = component.reversed().map(position => Size(position))
+    for order, position in group {
+      rank[position] = order
+      models[position].group = group
+    }
+  }
+
+  groups = models.map(model => model.group)
+  for position, edit model in models {
+    var waits_for = Set<Size>()
+    for edit input in model.inputs {
+      if not model.group.has(input.source) {
+        waits_for.extend(groups[input.source])
+      } else if rank[input.source] < rank[position] {
+        waits_for.add(input.source)
+      } else {
+        input.is_feedback = true
+      }
+    }
+
+    model.waits_for = waits_for.keys()
+  }
+}
+
+// The names in each feedback loop, in the order that they step. A loop's first model is the one
+// whose inputs from the loop are all guesses.
+pub fn System.loops(self) -> List<List<Name>> {
+  var loops = List<List<Name>>()
+  for position, model in @models {
+    if model.group[0] == position and model.inputs.any(input => input.is_feedback) {
+      loops.push(model.group.map(member => @models[member].name))
+    }
+  }
+
+  loops
 }

@@ -10,7 +10,8 @@ fn problem_with(models: [Declaration], connections: [Connection]) -> Text {
 
 test "each input is tied to its source" {
   system = System([tire, brake], [slip, torque])
-  expect system.models[0].inputs == [Input { name: "torque", source: 1, output: 0 }]
+  expect system.models[0].inputs
+    == [Input { name: "torque", source: 1, output: 0, is_feedback: true }]
   expect system.models[1].inputs == [Input { name: "slip", source: 0, output: 1 }]
 }
 
@@ -28,4 +29,45 @@ test "a system may have 4,096 outputs, and no more" {
   wide = Declaration { name: "wide", outputs: List.filled_by(4096, i => "x{i}") }
   expect problem_with([wide], []) == ""
   expect problem_with([wide, brake], []) == "a system may have at most 4096 outputs"
+}
+
+// Models named m0, m1 and so on, with a connection for each (source, sink).
+fn system_of(size: Size, edges: [(Int, Int)]) -> System {
+  var models = List.filled_by(size, i => Declaration { name: "m{i}", outputs: ["out"] })
+  var connections = List<Connection>()
+  for i, (source, sink) in edges {
+    models[sink].inputs.push("in{i}")
+    connections.push(Connection { from: "m{source}.out", to: "m{sink}.in{i}" })
+  }
+
+  System(models, connections)
+}
+
+test "a ring steps along its connections, however it was listed" {
+  ring = system_of(4, [(0, 3), (3, 2), (2, 1), (1, 0)])
+  expect ring.loops() == [["m0", "m3", "m2", "m1"]]
+  expect ring.models.count(model => model.inputs[0].is_feedback) == 1
+}
+
+test "a model that feeds itself is a loop" {
+  expect system_of(2, [(0, 1), (1, 1)]).loops() == [["m1"]]
+}
+
+test "a model waits for the whole of a loop that feeds it, and for nothing else" {
+  system = system_of(4, [(0, 1), (1, 0), (0, 2)])
+  expect system.models.map(model => model.waits_for) == [[], [0], [0, 1], []]
+}
+
+type Position = Int where 0 <= it < 6
+
+test "models never wait for each other in a circle" (edges: List<(Position, Position)>) {
+  system = system_of(6, edges.map(((source, sink)) => (Int(source), Int(sink))))
+  var done = Set<Size>()
+  for _ in 0..6 {
+    for position, model in system.models {
+      if model.waits_for.all(other => done.has(other)) { done.add(position) }
+    }
+  }
+
+  expect done.size == 6
 }
