@@ -3,7 +3,10 @@ import json { Json }
 
 pub const max_line_size = 1 << 20
 const max_models = 256
+const max_tick = (1 << 53) - 1  // Every JSON reader holds a whole number of this size exactly.
 
+pub type Tick = Int where 0 <= it <= max_tick
+pub type Span = Int where 1 <= it <= max_tick
 pub type Name = Text where is_name(it), "must be 1 to 64 letters, digits, _ or -"
 
 pub fn is_name(text: Str) -> Bool {
@@ -31,6 +34,8 @@ pub type Message = registered(Registered) | error(Refusal)
 pub Message is Json { tag = :member("type") }
 
 pub data Registered { system: Name, loops: List<List<Name>> }
+
+pub type Outcome = finished | canceled | model_failed | bad_reply
 
 // `system` repeats what the refused request named, so that a caller can tell which one it was.
 pub data Refusal { code: Code, message: Text, system: Text? = none }

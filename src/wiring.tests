@@ -1,3 +1,5 @@
+import ./helpers { system_of }
+
 const tire = Declaration { name: "tire", inputs: ["torque"], outputs: ["grip", "slip"] }
 const brake = Declaration { name: "brake", inputs: ["slip"], outputs: ["torque"] }
 const slip = Connection { from: "tire.slip", to: "brake.slip" }
@@ -29,18 +31,6 @@ test "a system may have 4,096 outputs, and no more" {
   wide = Declaration { name: "wide", outputs: List.filled_by(4096, i => "x{i}") }
   expect problem_with([wide], []) == ""
   expect problem_with([wide, brake], []) == "a system may have at most 4096 outputs"
-}
-
-// Models named m0, m1 and so on, with a connection for each (source, sink).
-fn system_of(size: Size, edges: [(Int, Int)]) -> System {
-  var models = List.filled_by(size, i => Declaration { name: "m{i}", outputs: ["out"] })
-  var connections = List<Connection>()
-  for i, (source, sink) in edges {
-    models[sink].inputs.push("in{i}")
-    connections.push(Connection { from: "m{source}.out", to: "m{sink}.in{i}" })
-  }
-
-  System(models, connections)
 }
 
 test "a ring steps along its connections, however it was listed" {

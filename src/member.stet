@@ -1,0 +1,35 @@
+// One model's part in a run: which callback it's answering, where it is, and its latest values.
+import ./protocol { Tick }
+
+pub type State =
+  | idle  // It has no callback, and no result that counts.
+  | stepping
+  | stepped
+  | saving
+  | saved
+  | restoring
+  | overtaken  // Its callback no longer counts, and the caller has yet to be told.
+  | abandoned  // Its callback no longer counts, but it can't be restored until it has answered.
+  | lost       // It's never called again, and nobody knows where it is.
+
+pub data Member {
+  state: State,
+  tick: Tick,               // Where its latest callback takes it.
+  inputs: List<F64> = [],   // What its latest step was given.
+  outputs: List<F64> = [],  // What its latest step that counted gave back.
+}
+
+pub fn Member.is_called(self) -> Bool {
+  @state is :stepping | :saving | :restoring | :overtaken | :abandoned
+}
+
+pub fn Member.has_stepped(self) -> Bool { @state is :stepped | :saving | :saved }
+
+// Gives up its work on the current step, whether that's finished or not.
+pub fn Member.abandon(edit self) { @state = state_after_abandoning(@state) }
+
+table state_after_abandoning(state: State) -> State {
+  :stepping or :saving => :overtaken
+  :stepped or :saved   => :idle
+  _                    => state
+}

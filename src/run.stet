@@ -1,0 +1,169 @@
+// One run of a system, as a state machine that never waits. `next` says what to send, and `receive`
+// takes the models' answers. Models and their signals go by their positions in the System.
+//
+// A run goes from its accepted tick to a target. Every model steps there, then every model saves,
+// and then the target is published and becomes the accepted tick. To back up, a run abandons that
+// work, and each model that has moved is restored.
+import ./member { Member }
+import ./protocol { Outcome, Span, Tick }
+import ./wiring { System }
+
+pub data Settings { start: Tick, end: Tick, max_step: Span } where start <= end
+
+// `outputs` is none unless the model gave exactly the outputs that it declared.
+pub type Answer =
+  | stepped(outputs: List<F64>?)
+  | saved(outputs: List<F64>?)
+  | restored
+  | failed(message: Text)
+
+pub type Action =
+  | step(model: Size, from: Tick, to: Tick, inputs: List<F64>)
+  | save(model: Size, tick: Tick, is_initial: Bool)
+  | restore(model: Size, tick: Tick)
+  | abandon(model: Size)
+  | publish(tick: Tick, outputs: List<List<F64>>)
+  | end(stop: Stop, tick: Tick, unrestored: List<Size>)
+
+// Why a run is ending, and the model that caused it.
+pub data Stop { outcome: Outcome, model: Size? = none, message: Text? = none }
+
+pub type Run {
+  pub readonly system: Frozen<System>,
+  settings: Settings,
+  members: List<Member>,
+  accepted: Tick,  // The last tick that was published, or the start if none has been.
+  target: Tick,
+  stop: Stop? = none,
+}
+
+// The models are at the start already, so a run begins as if they had just stepped there.
+pub fn Run.new(take system: Frozen<System>, settings: Settings) -> Run {
+  require system.value.loops().is_empty()
+
+  members = List.filled(system.models.size, Member { state: :stepped, tick: settings.start })
+  Run { system, settings, members, accepted: settings.start, target: settings.start }
+}
+
+fn Run.is_starting(self) -> Bool { @target == @accepted }
+
+// ## What to send
+
+// Returns none if the run is waiting for an answer. After `:end`, drop the run.
+pub fn Run.next(edit self) -> Action? {
+  if @members.find_where(member => member.state is :overtaken) is some(model) {
+    @members[model].state = :abandoned
+    return :abandon(model)
+  }
+
+  moved = @members.find_where(member => member.state is :idle and member.tick != @accepted)
+  if moved is some(model) { return @begin_restore(model) }
+
+  if @stop is some(stop) {
+    if @members.any(member => member.is_called()) { return none }
+    return :end(stop, @accepted, @positions_where(member => member.state is :lost))
+  }
+
+  if @members.all(member => member.state is :saved) { return @publish() }
+  if @members.all(member => member.has_stepped()) {
+    return @begin_save(try @members.find_where(member => member.state is :stepped))
+  }
+
+  for model in 0..@members.size {
+    if @can_step(model) { return @begin_step(model) }
+  }
+
+  none
+}
+
+fn Run.positions_where(self, test: fn(Member) -> Bool) -> List<Size> {
+  var positions = List<Size>()
+  for position, member in @members {
+    if test(member) { positions.push(position) }
+  }
+
+  positions
+}
+
+fn Run.can_step(self, model: Size) -> Bool {
+  @members[model].state is :idle
+    and @system.models[model].waits_for.all(other => @members[other].state is :stepped)
+}
+
+fn Run.begin_step(edit self, model: Size) -> Action {
+  inputs = @system.models[model].inputs.map(input => @members[input.source].outputs[input.output])
+  edit member = @members[model]
+  member.state = :stepping
+  member.tick = @target
+  member.inputs = inputs
+  :step(model, @accepted, @target, inputs)
+}
+
+fn Run.begin_save(edit self, model: Size) -> Action {
+  @members[model].state = :saving
+  :save(model, @target, @is_starting())
+}
+
+fn Run.begin_restore(edit self, model: Size) -> Action {
+  @members[model].state = :restoring
+  @members[model].tick = @accepted
+  :restore(model, @accepted)
+}
+
+fn Run.publish(edit self) -> Action {
+  for edit member in @members { member.state = :idle }
+
+  @accepted = @target
+  @target = min(@accepted + @settings.max_step, @settings.end)
+  if @accepted == @settings.end { @stop = Stop { outcome: :finished } }
+  :publish(@accepted, @members.map(member => member.outputs))
+}
+
+// ## What comes back
+
+// Takes the answer to the one callback that a model has.
+pub fn Run.receive(edit self, model: Size, answer: Answer) {
+  require model < @members.size and @members[model].is_called()
+
+  state = @members[model].state
+  @members[model].state = :idle
+  if state is :overtaken | :abandoned { return }
+
+  match answer {
+    :stepped(outputs) if state is :stepping => @finish_step(model, outputs)
+    :saved(outputs) if state is :saving => @finish_save(model, outputs)
+    :restored if state is :restoring => {}
+    :failed(message) => @blame(model, :model_failed, message)
+    else => @blame(model, :bad_reply, "that reply doesn't answer the callback")
+  }
+
+  if state is :restoring and answer is not :restored { @members[model].state = :lost }
+}
+
+const wrong_outputs = "the reply must have exactly the outputs that the model declared"
+
+fn Run.finish_step(edit self, model: Size, outputs: List<F64>?) {
+  @members[model].outputs = outputs else return @blame(model, :bad_reply, wrong_outputs)
+  @members[model].state = :stepped
+}
+
+fn Run.finish_save(edit self, model: Size, outputs: List<F64>?) {
+  if @is_starting() {
+    @members[model].outputs = outputs else return @blame(model, :bad_reply, wrong_outputs)
+  }
+
+  @members[model].state = :saved
+}
+
+// ## Stopping
+
+// Brings the models back to the accepted tick, and then ends the run. If it was stopping already,
+// the first reason stands.
+pub fn Run.halt(edit self, stop: Stop) {
+  if @stop is none { @stop = stop }
+  for edit member in @members { member.abandon() }
+}
+
+fn Run.blame(edit self, model: Size, outcome: Outcome, message: Str) {
+  @halt(Stop { outcome, model, message })
+}

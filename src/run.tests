@@ -1,0 +1,124 @@
+import ./helpers { system_of }
+
+// Returns all that the run wants sent, in short, up to its end.
+fn Run.sent(edit self) -> Text {
+  var lines = List<Text>()
+  while @next() is some(action) {
+    lines.push(match action {
+      :step(model, from, to, inputs) => "step m{model} {from}-{to} {inputs}"
+      :save(model, tick, _) => "save m{model} {tick}"
+      :restore(model, tick) => "restore m{model} {tick}"
+      :abandon(model) => "abandon m{model}"
+      :publish(tick, outputs) => "publish {tick} {outputs}"
+      :end(stop, tick, unrestored) => "end {stop.outcome.name} {tick} {unrestored}"
+    })
+
+    if action is :end(..) { break }
+  }
+
+  lines.join("; ")
+}
+
+fn Run.answer(edit self, model: Size, answer: Answer) -> Text {
+  @receive(model, answer)
+  @sent()
+}
+
+fn Run.answer_all(edit self, answer: Answer) -> Text {
+  for model in 0..@members.size { @receive(model, answer) }
+
+  @sent()
+}
+
+fn Run.cancel(edit self) -> Text {
+  @halt(Stop { outcome: :canceled })
+  @sent()
+}
+
+fn stepped(output: F64) -> Answer { :stepped([output]) }
+
+const settings = Settings { start: 0, end: 25, max_step: 10 }
+
+// A run that has published zeros for its start, and has sent its first steps.
+fn started(size: Size, edges: [(Int, Int)] = []) -> Run {
+  var run = Run(Frozen.of(system_of(size, edges)), settings)
+  _ = run.sent()
+  _ = run.answer_all(:saved([0.0]))
+  run
+}
+
+test "independent models step together, and a consumer gets its sources' new values" {
+  var run = Run(Frozen.of(system_of(3, [(0, 2), (1, 2)])), settings)
+  expect run.sent() == "save m0 0; save m1 0; save m2 0"
+  expect run.answer_all(:saved([1.0]))
+    == "publish 0 [[1], [1], [1]]; step m0 0-10 []; step m1 0-10 []"
+  expect run.answer(1, stepped(3.0)) == ""
+  expect run.answer(0, stepped(2.0)) == "step m2 0-10 [2, 3]"
+  expect run.answer(2, stepped(5.0)) == "save m0 10; save m1 10; save m2 10"
+  expect run.answer(2, :saved(none)) == ""
+  expect run.answer(0, :saved([9.0])) == ""
+  expect run.answer(1, :saved(none))
+    == "publish 10 [[2], [3], [5]]; step m0 10-20 []; step m1 10-20 []"
+}
+
+test "the last step stops at the end" {
+  var run = started(1)
+  for next in ["publish 10 [[1]]; step m0 10-20 []", "publish 20 [[1]]; step m0 20-25 []"] {
+    _ = run.answer(0, stepped(1.0))
+    expect run.answer(0, :saved(none)) == next
+  }
+
+  _ = run.answer(0, stepped(1.0))
+  expect run.answer(0, :saved(none)) == "publish 25 [[1]]; end finished 25 []"
+}
+
+test "a run of no length publishes its start" {
+  var run = Run(Frozen.of(system_of(1, [])), Settings { start: 7, end: 7, max_step: 1 })
+  expect run.sent() == "save m0 7"
+  expect run.answer(0, :saved([4.0])) == "publish 7 [[4]]; end finished 7 []"
+}
+
+test "a cancel restores each model that moved, once it has answered" {
+  var run = started(3, [(1, 2)])
+  _ = run.answer(0, stepped(1.0))
+  expect run.cancel() == "abandon m1; restore m0 0"
+  expect run.answer(0, :restored) == ""
+  expect run.answer(1, each(stepped(1.0), :failed("oops"))) == "restore m1 0"
+  expect run.answer(1, :restored) == "end canceled 0 []"
+}
+
+test "a cancel during the saves goes back to the last published moment" {
+  var run = started(2)
+  _ = run.answer_all(stepped(1.0))
+  _ = run.answer(0, :saved(none))
+  expect run.cancel() == "abandon m1; restore m0 0"
+  expect run.answer(1, :saved(none)) == "restore m1 0"
+  expect run.answer_all(:restored) == "end canceled 0 []"
+}
+
+test "nothing is restored before the first moment, since nothing has moved" {
+  var run = Run(Frozen.of(system_of(2, [])), settings)
+  _ = run.sent()
+  expect run.answer(0, :saved(none)) == "abandon m1"
+  expect run.answer(1, :failed("no disk")) == "end bad_reply 0 []"
+}
+
+test "a failure or a bad reply stops the run, and its model is restored too" {
+  (answer, outcome) = each(
+    (Answer.failed("oops"), "model_failed"),
+    (Answer.stepped(none), "bad_reply"),
+    (Answer.restored, "bad_reply"),
+  )
+  var run = started(2)
+  _ = run.answer(0, stepped(1.0))
+  expect run.answer(1, answer) == "restore m0 0; restore m1 0"
+  expect run.answer_all(:restored) == "end {outcome} 0 []"
+}
+
+test "a model that fails its restore is named" {
+  var run = started(2)
+  _ = run.cancel()
+  _ = run.answer_all(stepped(1.0))
+  expect run.answer(1, :failed("no such save")) == ""
+  expect run.answer(0, :restored) == "end canceled 0 [1]"
+}
