@@ -35,7 +35,7 @@ pub Message is Json { tag = :member("type") }
 
 pub data Registered { system: Name, loops: List<List<Name>> }
 
-pub type Outcome = finished | canceled | model_failed | bad_reply
+pub type Outcome = finished | canceled | step_rejected | model_failed | bad_reply
 
 // `system` repeats what the refused request named, so that a caller can tell which one it was.
 pub data Refusal { code: Code, message: Text, system: Text? = none }

@@ -15,6 +15,7 @@ pub type Answer =
   | stepped(outputs: List<F64>?)
   | saved(outputs: List<F64>?)
   | restored
+  | rejected
   | failed(message: Text)
 
 pub type Action =
@@ -34,6 +35,8 @@ pub type Run {
   members: List<Member>,
   accepted: Tick,  // The last tick that was published, or the start if none has been.
   target: Tick,
+  step_size: Span,
+  has_shrunk: Bool = false,  // Whether step_size was cut since the accepted tick.
   stop: Stop? = none,
 }
 
@@ -42,7 +45,8 @@ pub fn Run.new(take system: Frozen<System>, settings: Settings) -> Run {
   require system.value.loops().is_empty()
 
   members = List.filled(system.models.size, Member { state: :stepped, tick: settings.start })
-  Run { system, settings, members, accepted: settings.start, target: settings.start }
+  Settings { start, max_step, .. } = settings
+  Run { system, settings, members, accepted: start, target: start, step_size: max_step }
 }
 
 fn Run.is_starting(self) -> Bool { @target == @accepted }
@@ -113,8 +117,11 @@ fn Run.begin_restore(edit self, model: Size) -> Action {
 fn Run.publish(edit self) -> Action {
   for edit member in @members { member.state = :idle }
 
+  // A step that has only just been cut would probably fail again if it grew at once.
+  if not @has_shrunk { @step_size = min(2 * @step_size, @settings.max_step) }
+  @has_shrunk = false
   @accepted = @target
-  @target = min(@accepted + @settings.max_step, @settings.end)
+  @target = min(@accepted + @step_size, @settings.end)
   if @accepted == @settings.end { @stop = Stop { outcome: :finished } }
   :publish(@accepted, @members.map(member => member.outputs))
 }
@@ -131,6 +138,7 @@ pub fn Run.receive(edit self, model: Size, answer: Answer) {
 
   match answer {
     :stepped(outputs) if state is :stepping => @finish_step(model, outputs)
+    :rejected if state is :stepping => @shrink(model, :step_rejected)
     :saved(outputs) if state is :saving => @finish_save(model, outputs)
     :restored if state is :restoring => {}
     :failed(message) => @blame(model, :model_failed, message)
@@ -153,6 +161,22 @@ fn Run.finish_save(edit self, model: Size, outputs: List<F64>?) {
   }
 
   @members[model].state = :saved
+}
+
+// ## Backing up
+
+// Tries again with half the step, or stops with `outcome` if it can't be any shorter.
+fn Run.shrink(edit self, model: Size, outcome: Outcome) {
+  half = Span.of((@target - @accepted) / 2)
+    else return @blame(model, outcome, "a step of one tick can't be shrunk")
+  @step_size = half
+  @has_shrunk = true
+  @retry(@accepted + half)
+}
+
+fn Run.retry(edit self, target: Tick) {
+  @target = target
+  for edit member in @members { member.abandon() }
 }
 
 // ## Stopping

@@ -122,3 +122,33 @@ test "a model that fails its restore is named" {
   expect run.answer(1, :failed("no such save")) == ""
   expect run.answer(0, :restored) == "end canceled 0 [1]"
 }
+
+test "a rejected step is halved, and a late reply to it is never used" {
+  var run = started(3, [(1, 2)])
+  expect run.answer(0, :rejected) == "abandon m1; restore m0 0"
+  expect run.answer(0, :restored) == "step m0 0-5 []"
+  expect run.answer(1, each(stepped(99.0), :rejected, :failed("oops"))) == "restore m1 0"
+  expect run.answer(1, :restored) == "step m1 0-5 []"
+  expect run.answer(1, stepped(2.0)) == "step m2 0-5 [2]"
+}
+
+test "a step grows back after one that wasn't cut" {
+  var run = started(1)
+  for _ in 0..2 {
+    _ = run.answer(0, :rejected)
+    _ = run.answer(0, :restored)
+  }
+
+  for span in ["2-4", "4-8", "8-16", "16-25"] {
+    _ = run.answer(0, stepped(1.0))
+    expect run.answer(0, :saved(none)).ends_with("step m0 {span} []")
+  }
+}
+
+test "a run stops if a step of one tick is rejected" {
+  var run = started(1)
+  for next in ["step m0 0-5 []", "step m0 0-2 []", "step m0 0-1 []", "end step_rejected 0 []"] {
+    expect run.answer(0, :rejected) == "restore m0 0"
+    expect run.answer(0, :restored) == next
+  }
+}
