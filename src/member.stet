@@ -17,6 +17,7 @@ pub data Member {
   tick: Tick,               // Where its latest callback takes it.
   inputs: List<F64> = [],   // What its latest step was given.
   outputs: List<F64> = [],  // What its latest step that counted gave back.
+  has_event: Bool = false,  // Whether that step ended with an event.
 }
 
 pub fn Member.is_called(self) -> Bool {

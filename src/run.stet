@@ -12,7 +12,7 @@ pub data Settings { start: Tick, end: Tick, max_step: Span } where start <= end
 
 // `outputs` is none unless the model gave exactly the outputs that it declared.
 pub type Answer =
-  | stepped(outputs: List<F64>?)
+  | stepped(outputs: List<F64>?, event: Tick?)
   | saved(outputs: List<F64>?)
   | restored
   | rejected
@@ -23,7 +23,7 @@ pub type Action =
   | save(model: Size, tick: Tick, is_initial: Bool)
   | restore(model: Size, tick: Tick)
   | abandon(model: Size)
-  | publish(tick: Tick, outputs: List<List<F64>>)
+  | publish(tick: Tick, outputs: List<List<F64>>, events: List<Size>)
   | end(stop: Stop, tick: Tick, unrestored: List<Size>)
 
 // Why a run is ending, and the model that caused it.
@@ -123,7 +123,8 @@ fn Run.publish(edit self) -> Action {
   @accepted = @target
   @target = min(@accepted + @step_size, @settings.end)
   if @accepted == @settings.end { @stop = Stop { outcome: :finished } }
-  :publish(@accepted, @members.map(member => member.outputs))
+  events = @positions_where(member => member.has_event)
+  :publish(@accepted, @members.map(member => member.outputs), events)
 }
 
 // ## What comes back
@@ -137,7 +138,7 @@ pub fn Run.receive(edit self, model: Size, answer: Answer) {
   if state is :overtaken | :abandoned { return }
 
   match answer {
-    :stepped(outputs) if state is :stepping => @finish_step(model, outputs)
+    :stepped(outputs, event) if state is :stepping => @finish_step(model, outputs, event)
     :rejected if state is :stepping => @shrink(model, :step_rejected)
     :saved(outputs) if state is :saving => @finish_save(model, outputs)
     :restored if state is :restoring => {}
@@ -150,8 +151,18 @@ pub fn Run.receive(edit self, model: Size, answer: Answer) {
 
 const wrong_outputs = "the reply must have exactly the outputs that the model declared"
 
-fn Run.finish_step(edit self, model: Size, outputs: List<F64>?) {
+fn Run.finish_step(edit self, model: Size, outputs: List<F64>?, event: Tick?) {
+  if event is some(tick) and tick != @target {
+    if @accepted < tick < @target { return @retry(tick) }
+    return @blame(
+      model,
+      :bad_reply,
+      "an event must be after the step's start, and not past its end",
+    )
+  }
+
   @members[model].outputs = outputs else return @blame(model, :bad_reply, wrong_outputs)
+  @members[model].has_event = event is not none
   @members[model].state = :stepped
 }
 

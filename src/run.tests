@@ -9,7 +9,8 @@ fn Run.sent(edit self) -> Text {
       :save(model, tick, _) => "save m{model} {tick}"
       :restore(model, tick) => "restore m{model} {tick}"
       :abandon(model) => "abandon m{model}"
-      :publish(tick, outputs) => "publish {tick} {outputs}"
+      :publish(tick, outputs, []) => "publish {tick} {outputs}"
+      :publish(tick, outputs, events) => "publish {tick} {outputs} with events {events}"
       :end(stop, tick, unrestored) => "end {stop.outcome.name} {tick} {unrestored}"
     })
 
@@ -35,7 +36,9 @@ fn Run.cancel(edit self) -> Text {
   @sent()
 }
 
-fn stepped(output: F64) -> Answer { :stepped([output]) }
+fn stepped(output: F64) -> Answer { :stepped([output], none) }
+
+fn event_at(tick: Tick) -> Answer { :stepped(none, tick) }
 
 const settings = Settings { start: 0, end: 25, max_step: 10 }
 
@@ -106,7 +109,9 @@ test "nothing is restored before the first moment, since nothing has moved" {
 test "a failure or a bad reply stops the run, and its model is restored too" {
   (answer, outcome) = each(
     (Answer.failed("oops"), "model_failed"),
-    (Answer.stepped(none), "bad_reply"),
+    (Answer.stepped(none, none), "bad_reply"),
+    (Answer.stepped([1.0], 0), "bad_reply"),
+    (Answer.stepped([1.0], 11), "bad_reply"),
     (Answer.restored, "bad_reply"),
   )
   var run = started(2)
@@ -151,4 +156,27 @@ test "a run stops if a step of one tick is rejected" {
     expect run.answer(0, :rejected) == "restore m0 0"
     expect run.answer(0, :restored) == next
   }
+}
+
+test "every model backs up to an event, which is published, and then steps are full again" {
+  var run = started(2)
+  _ = run.answer(0, stepped(99.0))
+  expect run.answer(1, event_at(7)) == "restore m0 0; restore m1 0"
+  expect run.answer_all(:restored) == "step m0 0-7 []; step m1 0-7 []"
+  _ = run.answer(0, stepped(1.0))
+  _ = run.answer(1, :stepped([2.0], 7))
+  expect run.answer_all(:saved(none))
+    == "publish 7 [[1], [2]] with events [1]; step m0 7-17 []; step m1 7-17 []"
+
+  _ = run.answer_all(stepped(3.0))
+  expect run.answer_all(:saved(none)).starts_with("publish 17 [[3], [3]];")
+}
+
+test "an earlier event in a late reply only counts when it's reported again" {
+  var run = started(2)
+  expect run.answer(0, event_at(7)) == "abandon m1; restore m0 0"
+  _ = run.answer(1, event_at(3))
+  expect run.answer_all(:restored) == "step m0 0-7 []; step m1 0-7 []"
+  expect run.answer(1, event_at(3)) == "abandon m0; restore m1 0"
+  expect run.answer(1, :restored) == "step m1 0-3 []"
 }
