@@ -14,10 +14,13 @@ pub type State =
 
 pub data Member {
   state: State,
-  tick: Tick,               // Where its latest callback takes it.
-  inputs: List<F64> = [],   // What its latest step was given.
-  outputs: List<F64> = [],  // What its latest step that counted gave back.
-  has_event: Bool = false,  // Whether that step ended with an event.
+  tick: Tick,                 // Where its latest callback takes it.
+  inputs: List<F64> = [],     // What its latest step was given.
+  outputs: List<F64> = [],    // What its latest step that counted gave back.
+  published: List<F64> = [],  // Its outputs at the last published moment.
+  guess: List<F64> = [],      // What its loop assumes that its outputs will be, in this round.
+  rounds: Size = 0,           // How often its loop has disagreed on the current target.
+  has_event: Bool = false,    // Whether that step ended with an event.
 }
 
 pub fn Member.is_called(self) -> Bool {
@@ -33,4 +36,11 @@ table state_after_abandoning(state: State) -> State {
   :stepping or :saving => :overtaken
   :stepped or :saved   => :idle
   _                    => state
+}
+
+// Starts over from the last published moment, so that nothing of an earlier try carries on.
+pub fn Member.reset(edit self) {
+  @abandon()
+  @guess = @published
+  @rounds = 0
 }

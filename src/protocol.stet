@@ -7,6 +7,8 @@ const max_tick = (1 << 53) - 1  // Every JSON reader holds a whole number of thi
 
 pub type Tick = Int where 0 <= it <= max_tick
 pub type Span = Int where 1 <= it <= max_tick
+pub type Rounds = Int where 1 <= it <= 1000
+pub type Tolerance = F64 where 0.0 <= it < 1.0
 pub type Name = Text where is_name(it), "must be 1 to 64 letters, digits, _ or -"
 
 pub fn is_name(text: Str) -> Bool {
@@ -26,7 +28,7 @@ pub type Declarations = List<Declaration>
 pub data Declaration { name: Name, inputs: List<Name> = [], outputs: List<Name> = [] }
 
 // Both ends are written as "model.signal".
-pub data Connection { from: Text, to: Text }
+pub data Connection { from: Text, to: Text, tolerance: Tolerance = 0.000001 }
 
 // ## To the caller
 
@@ -35,7 +37,7 @@ pub Message is Json { tag = :member("type") }
 
 pub data Registered { system: Name, loops: List<List<Name>> }
 
-pub type Outcome = finished | canceled | step_rejected | model_failed | bad_reply
+pub type Outcome = finished | canceled | no_agreement | step_rejected | model_failed | bad_reply
 
 // `system` repeats what the refused request named, so that a caller can tell which one it was.
 pub data Refusal { code: Code, message: Text, system: Text? = none }

@@ -5,10 +5,10 @@
 // and then the target is published and becomes the accepted tick. To back up, a run abandons that
 // work, and each model that has moved is restored.
 import ./member { Member }
-import ./protocol { Outcome, Span, Tick }
+import ./protocol { Outcome, Rounds, Span, Tick }
 import ./wiring { System }
 
-pub data Settings { start: Tick, end: Tick, max_step: Span } where start <= end
+pub data Settings { start: Tick, end: Tick, max_step: Span, max_rounds: Rounds } where start <= end
 
 // `outputs` is none unless the model gave exactly the outputs that it declared.
 pub type Answer =
@@ -42,8 +42,6 @@ pub type Run {
 
 // The models are at the start already, so a run begins as if they had just stepped there.
 pub fn Run.new(take system: Frozen<System>, settings: Settings) -> Run {
-  require system.value.loops().is_empty()
-
   members = List.filled(system.models.size, Member { state: :stepped, tick: settings.start })
   Settings { start, max_step, .. } = settings
   Run { system, settings, members, accepted: start, target: start, step_size: max_step }
@@ -95,7 +93,11 @@ fn Run.can_step(self, model: Size) -> Bool {
 }
 
 fn Run.begin_step(edit self, model: Size) -> Action {
-  inputs = @system.models[model].inputs.map(input => @members[input.source].outputs[input.output])
+  inputs = @system.models[model].inputs.map(input => {
+    source = @members[input.source]
+    if input.is_feedback { source.guess[input.output] } else { source.outputs[input.output] }
+  })
+
   edit member = @members[model]
   member.state = :stepping
   member.tick = @target
@@ -115,7 +117,14 @@ fn Run.begin_restore(edit self, model: Size) -> Action {
 }
 
 fn Run.publish(edit self) -> Action {
-  for edit member in @members { member.state = :idle }
+  if not @is_starting() and not every model in 0..@members.size { @agrees(model) } {
+    panic("every loop was repeated until it agreed")
+  }
+
+  for edit member in @members {
+    member.published = member.outputs
+    member.reset()
+  }
 
   // A step that has only just been cut would probably fail again if it grew at once.
   if not @has_shrunk { @step_size = min(2 * @step_size, @settings.max_step) }
@@ -164,6 +173,7 @@ fn Run.finish_step(edit self, model: Size, outputs: List<F64>?, event: Tick?) {
   @members[model].outputs = outputs else return @blame(model, :bad_reply, wrong_outputs)
   @members[model].has_event = event is not none
   @members[model].state = :stepped
+  @settle(@system.models[model].group)
 }
 
 fn Run.finish_save(edit self, model: Size, outputs: List<F64>?) {
@@ -176,6 +186,28 @@ fn Run.finish_save(edit self, model: Size, outputs: List<F64>?) {
 
 // ## Backing up
 
+// Whether a model's step was given the values that its sources produced.
+fn Run.agrees(self, model: Size) -> Bool {
+  every i, input in @system.models[model].inputs {
+    input.agrees(@members[model].inputs[i], @members[input.source].outputs[input.output])
+  }
+}
+
+// Repeats a loop's step if all of it has stepped and it disagrees. That's decided before any other
+// model can see its values, so the rest of the system keeps its work.
+fn Run.settle(edit self, group: [Size]) {
+  if not group.all(model => @members[model].state is :stepped) { return }
+  culprit = group.first_where(model => not @agrees(model)) else return
+  if @members[culprit].rounds + 1 >= @settings.max_rounds { return @shrink(culprit, :no_agreement) }
+
+  for model in group {
+    edit member = @members[model]
+    member.abandon()
+    member.guess = member.outputs
+    member.rounds += 1
+  }
+}
+
 // Tries again with half the step, or stops with `outcome` if it can't be any shorter.
 fn Run.shrink(edit self, model: Size, outcome: Outcome) {
   half = Span.of((@target - @accepted) / 2)
@@ -187,7 +219,7 @@ fn Run.shrink(edit self, model: Size, outcome: Outcome) {
 
 fn Run.retry(edit self, target: Tick) {
   @target = target
-  for edit member in @members { member.abandon() }
+  for edit member in @members { member.reset() }
 }
 
 // ## Stopping

@@ -40,7 +40,7 @@ fn stepped(output: F64) -> Answer { :stepped([output], none) }
 
 fn event_at(tick: Tick) -> Answer { :stepped(none, tick) }
 
-const settings = Settings { start: 0, end: 25, max_step: 10 }
+const settings = Settings { start: 0, end: 25, max_step: 10, max_rounds: 3 }
 
 // A run that has published zeros for its start, and has sent its first steps.
 fn started(size: Size, edges: [(Int, Int)] = []) -> Run {
@@ -76,7 +76,7 @@ test "the last step stops at the end" {
 }
 
 test "a run of no length publishes its start" {
-  var run = Run(Frozen.of(system_of(1, [])), Settings { start: 7, end: 7, max_step: 1 })
+  var run = Run(Frozen.of(system_of(1, [])), Settings { ..settings, start: 7, end: 7 })
   expect run.sent() == "save m0 7"
   expect run.answer(0, :saved([4.0])) == "publish 7 [[4]]; end finished 7 []"
 }
@@ -179,4 +179,30 @@ test "an earlier event in a late reply only counts when it's reported again" {
   expect run.answer_all(:restored) == "step m0 0-7 []; step m1 0-7 []"
   expect run.answer(1, event_at(3)) == "abandon m0; restore m1 0"
   expect run.answer(1, :restored) == "step m1 0-3 []"
+}
+
+test "a loop repeats until it agrees, while its consumer waits and the rest keep their work" {
+  var run = started(4, [(0, 1), (1, 0), (0, 2)])
+  _ = run.answer(3, stepped(7.0))
+  expect run.answer(0, stepped(1.0)) == "step m1 0-10 [1]"
+  expect run.answer(1, stepped(2.0)) == "restore m0 0; restore m1 0"
+  expect run.answer(1, :restored) == ""
+  expect run.answer(0, :restored) == "step m0 0-10 [2]"
+  expect run.answer(0, stepped(3.0)) == "step m1 0-10 [3]"
+  expect run.answer(1, stepped(2.000001)) == "step m2 0-10 [3]"
+  _ = run.answer(2, stepped(4.0))
+  expect run.answer_all(:saved(none)).starts_with("publish 10 [[3], [2.000001], [4], [7]];")
+}
+
+test "a loop that won't agree is tried with shorter steps from fresh guesses, and then stops" {
+  var run = started(1, [(0, 0)])
+  for next in ["step m0 0-5 [0]", "step m0 0-2 [0]", "step m0 0-1 [0]", "end no_agreement 0 []"] {
+    for output in [1.0, 2.0] {
+      _ = run.answer(0, stepped(output))
+      expect run.answer(0, :restored).ends_with("[{output}]")
+    }
+
+    _ = run.answer(0, stepped(3.0))
+    expect run.answer(0, :restored) == next
+  }
 }

@@ -1,6 +1,6 @@
 // A registered system: its models, the output that feeds each input, and the order of stepping.
 import graph
-import ./protocol { Connection, Declaration, Name }
+import ./protocol { Connection, Declaration, Name, Tolerance }
 
 const max_signals = 4096  // A system may have this many inputs, and as many outputs.
 
@@ -18,8 +18,15 @@ pub data Model {
 pub data Input {
   name: Name,
   source: Size,
-  output: Size,               // A position among the source's outputs.
+  output: Size,  // A position among the source's outputs.
+  tolerance: Tolerance,
   is_feedback: Bool = false,  // The source doesn't step first, so its value has to be guessed.
+}
+
+// Whether the value that an input was given is close enough to what its source produced. The
+// tolerance is relative, but absolute below 1, or a value that settles at 0 would never agree.
+pub fn Input.agrees(self, given: F64, produced: F64) -> Bool {
+  (given - produced).abs() <= @tolerance * max(1.0, max(given.abs(), produced.abs()))
 }
 
 pub data BadSystem { reason: Text }
@@ -39,7 +46,7 @@ pub fn System.new(declared: [Declaration], connections: [Connection]) -> System 
   }
 
   var feeds = Map<Place, Input>()
-  for Connection { from, to } in connections {
+  for Connection { from, to, tolerance } in connections {
     source = outputs.get(from) else fail BadSystem { reason: "there's no output {from}" }
     sink = inputs.get(to) else fail BadSystem { reason: "there's no input {to}" }
     if feeds.has(sink) {
@@ -47,7 +54,7 @@ pub fn System.new(declared: [Declaration], connections: [Connection]) -> System 
     }
 
     name = declared[sink.model].inputs[sink.signal]
-    feeds[sink] = Input { name, source: source.model, output: source.signal }
+    feeds[sink] = Input { name, source: source.model, output: source.signal, tolerance }
   }
 
   var models = declared.map(model => Model { name: model.name, inputs: [], outputs: model.outputs })

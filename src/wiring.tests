@@ -2,7 +2,7 @@ import ./helpers { system_of }
 
 const tire = Declaration { name: "tire", inputs: ["torque"], outputs: ["grip", "slip"] }
 const brake = Declaration { name: "brake", inputs: ["slip"], outputs: ["torque"] }
-const slip = Connection { from: "tire.slip", to: "brake.slip" }
+const slip = Connection { from: "tire.slip", to: "brake.slip", tolerance: 0.01 }
 const torque = Connection { from: "brake.torque", to: "tire.torque" }
 
 fn problem_with(models: [Declaration], connections: [Connection]) -> Text {
@@ -13,8 +13,8 @@ fn problem_with(models: [Declaration], connections: [Connection]) -> Text {
 test "each input is tied to its source" {
   system = System([tire, brake], [slip, torque])
   expect system.models[0].inputs
-    == [Input { name: "torque", source: 1, output: 0, is_feedback: true }]
-  expect system.models[1].inputs == [Input { name: "slip", source: 0, output: 1 }]
+    == [Input { name: "torque", source: 1, output: 0, tolerance: 0.000001, is_feedback: true }]
+  expect system.models[1].inputs == [Input { name: "slip", source: 0, output: 1, tolerance: 0.01 }]
 }
 
 test "a mistake in the wiring is named" {
@@ -60,4 +60,18 @@ test "models never wait for each other in a circle" (edges: List<(Position, Posi
   }
 
   expect done.size == 6
+}
+
+fn agree(tolerance: Tolerance, given: F64, produced: F64) -> Bool {
+  Input { name: "x", source: 0, output: 0, tolerance }.agrees(given, produced)
+}
+
+test agree {
+  0.0, 1.5, 1.5                          => true
+  0.0, 1.5, 1.5000001                    => false
+  0.01, 0.0, -0.01                       => true
+  0.01, 0.0, -0.011                      => false
+  0.01, 1000.0, 1010.0                   => true
+  0.01, 1000.0, 1011.0                   => false
+  0.9, F64.max_value(), -F64.max_value() => false
 }
