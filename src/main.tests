@@ -1,4 +1,5 @@
 // These tests run the real main on a simulated network and clock.
+import tasks
 import server/scenarios { checkpoint, send_sigterm, wait, write_bytes }
 
 const register_car = `{"type":"register","system":"car","models":[`
@@ -69,4 +70,48 @@ test "a shutdown doesn't wait for an idle caller" with scenarios {
     expect since.exit_codes() == [0]
     expect checkpoint().at - since.at < 1000
   })
+}
+
+const open_lap = `{"type":"open","run":"lap","system":"car","end":10,"max_step":10}`
+
+// Leaves the run "lap" waiting for its brake's first step, which is call 3.
+fn begin_lap(connection: Str) {
+  _ = send(connection, register_car)
+  expect send(connection, open_lap) == [
+    `{"type":"opened","run":"lap"}`,
+    `{"type":"save","call":1,"run":"lap","model":"brake","tick":0,"initial":true}`,
+    `{"type":"save","call":2,"run":"lap","model":"tire","tick":0,"initial":true}`,
+  ]
+  expect send(connection, `{"type":"saved","call":1,"outputs":{"torque":0}}`) == []
+  expect send(connection, `{"type":"saved","call":2,"outputs":{"slip":0}}`) == [
+    `{"type":"moment","run":"lap","tick":0,"values":{"brake":{"torque":0},"tire":{"slip":0}},"events":[]}`,
+    `{"type":"step","call":3,"run":"lap","model":"brake","from":0,"to":10,"inputs":{}}`,
+  ]
+}
+
+test "callers that use the same names at once each get their own run" with scenarios {
+  with_server(() => simulate(only: [], () => {
+    _ = tasks.map_index(3, i => {
+      caller = "caller-{i}"
+      own = "{i + 1}.5"
+      begin_lap(caller)
+      expect send(caller, `{"type":"stepped","call":3,"outputs":{"torque":N}}`.replace("N", own))
+        == [
+          `{"type":"step","call":4,"run":"lap","model":"tire","from":0,"to":10,"inputs":{"torque":N}}`.replace(
+            "N",
+            own,
+          ),
+        ]
+      expect send(caller, `{"type":"stepped","call":4,"outputs":{"slip":0.25},"event":10}`).size
+        == 2
+      expect send(caller, `{"type":"saved","call":6}`) == []
+      expect send(caller, `{"type":"saved","call":5}`) == [
+        `{"type":"moment","run":"lap","tick":10,"values":{"brake":{"torque":N},"tire":{"slip":0.25}},"events":["tire"]}`.replace(
+          "N",
+          own,
+        ),
+        `{"type":"ended","run":"lap","outcome":"finished","tick":10,"unrestored":[]}`,
+      ]
+    })
+  }))
 }

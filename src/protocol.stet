@@ -15,9 +15,23 @@ pub fn is_name(text: Str) -> Bool {
   1 <= text.size <= 64 and text.bytes.all(c => c.is_letter() or c.is_digit() or c is '_' | '-')
 }
 
+pub type Values = Map<Name, F64>
+
+pub data RunName { run: Name }
+pub data CallNumber { call: Int }
+
 // ## From the caller
 
-pub type Request = register(Registration)
+pub type Request =
+  | register(Registration)
+  | open(Opening)
+  | cancel(RunName)
+  | stepped(Stepped)
+  | saved(Saved)
+  | restored(CallNumber)
+  | rejected(CallNumber)
+  | failed(Failed)
+
 pub Request is Json { tag = :member("type") }
 
 pub data Registration { system: Name, models: Declarations, connections: List<Connection> = [] }
@@ -30,19 +44,74 @@ pub data Declaration { name: Name, inputs: List<Name> = [], outputs: List<Name> 
 // Both ends are written as "model.signal".
 pub data Connection { from: Text, to: Text, tolerance: Tolerance = 0.000001 }
 
+pub data Opening {
+  run: Name,
+  system: Name,
+  start: Tick = 0,
+  end: Tick,
+  max_step: Span,
+  max_rounds: Rounds = 20,
+} where start <= end, "the end can't be before the start"
+
+pub data Stepped { call: Int, outputs: Values = Map(), event: Tick? = none }
+pub data Saved { call: Int, outputs: Values = Map() }
+pub data Failed { call: Int, message: Text = "" }
+
 // ## To the caller
 
-pub type Message = registered(Registered) | error(Refusal)
+pub type Message =
+  | registered(Registered)
+  | opened(RunName)
+  | step(Step)
+  | save(Save)
+  | restore(Restore)
+  | abandon(CallNumber)
+  | moment(Published)
+  | ended(Ended)
+  | error(Refusal)
+
 pub Message is Json { tag = :member("type") }
 
 pub data Registered { system: Name, loops: List<List<Name>> }
 
+pub data Step { call: Int, run: Name, model: Name, from: Tick, to: Tick, inputs: Values }
+pub data Save { call: Int, run: Name, model: Name, tick: Tick, initial: Bool }
+pub data Restore { call: Int, run: Name, model: Name, tick: Tick }
+pub data Published { run: Name, tick: Tick, values: Map<Name, Values>, events: List<Name> }
+
+pub data Ended {
+  run: Name,
+  outcome: Outcome,
+  tick: Tick,
+  unrestored: List<Name>,
+  model: Text? = none,
+  message: Text? = none,
+}
+
 pub type Outcome = finished | canceled | no_agreement | step_rejected | model_failed | bad_reply
 
-// `system` repeats what the refused request named, so that a caller can tell which one it was.
-pub data Refusal { code: Code, message: Text, system: Text? = none }
+// The last three fields repeat what the refused request named, so that a caller can tell which one
+// it was.
+pub data Refusal {
+  code: Code,
+  message: Text,
+  system: Text? = none,
+  run: Text? = none,
+  call: Int? = none,
+}
 
-pub type Code = bad_line | bad_request | bad_system | over_quota | full | idle | shutdown
+pub type Code =
+  | bad_line
+  | bad_request
+  | bad_system
+  | unknown_system
+  | unknown_run
+  | unknown_call
+  | run_exists
+  | over_quota
+  | full
+  | idle
+  | shutdown
 
 // ## Reading and writing
 
@@ -51,7 +120,9 @@ pub type Line =
   | malformed(Refusal)  // It has a known type, but its fields are wrong.
   | foreign             // It isn't in this protocol at all.
 
-const request_types: List<Text> = ["register"]
+const request_types: List<Text> = [
+  "register", "open", "cancel", "stepped", "saved", "restored", "rejected", "failed",
+]
 
 pub fn parse(line: [u8]) -> Line {
   :request(json.decode_strict<Request>(line, accepts_non_finite: false) catch problem {
@@ -63,7 +134,13 @@ fn diagnose(line: [u8], problem: Str) -> Line {
   doc = json.parse(line) catch _ { return :foreign }
   kind = doc.at("type").as_text() else return :foreign
   if not request_types.has(kind) { return :foreign }
-  :malformed(Refusal { code: :bad_request, message: problem, system: name_at(doc, "system") })
+  :malformed(Refusal {
+    code: :bad_request,
+    message: problem,
+    system: name_at(doc, "system"),
+    run: name_at(doc, "run"),
+    call: doc.at("call").as_int(),
+  })
 }
 
 fn name_at(doc: json.Doc, field: Str) -> Text? {

@@ -17,6 +17,7 @@ pub type Answer =
   | restored
   | rejected
   | failed(message: Text)
+  | malformed(problem: Text)
 
 pub type Action =
   | step(model: Size, from: Tick, to: Tick, inputs: List<F64>)
@@ -152,6 +153,7 @@ pub fn Run.receive(edit self, model: Size, answer: Answer) {
     :saved(outputs) if state is :saving => @finish_save(model, outputs)
     :restored if state is :restoring => {}
     :failed(message) => @blame(model, :model_failed, message)
+    :malformed(problem) => @blame(model, :bad_reply, problem)
     else => @blame(model, :bad_reply, "that reply doesn't answer the callback")
   }
 

@@ -19,7 +19,7 @@ pub fn handle_connection(edit connection: listener.Connection) {
     connection.mark_idle()
     match protocol.parse(connection.read_line(protocol.max_line_size)) {
       :request(request) => session.handle(request)
-      :malformed(refusal) => session.refuse(refusal)
+      :malformed(refusal) => session.handle_malformed(refusal)
       // The caller may be speaking some other protocol, so nothing more is read.
       :foreign => return connection.send(error_line(:bad_line, "expected JSON with a known type"))
     }

@@ -1,6 +1,6 @@
 // A registered system: its models, the output that feeds each input, and the order of stepping.
 import graph
-import ./protocol { Connection, Declaration, Name, Tolerance }
+import ./protocol { Connection, Declaration, Name, Tolerance, Values }
 
 const max_signals = 4096  // A system may have this many inputs, and as many outputs.
 
@@ -13,6 +13,20 @@ pub data Model {
   outputs: List<Name>,
   group: List<Size> = [],      // The models of its feedback loop in their order, or just itself.
   waits_for: List<Size> = [],  // The models that have to finish a step before it can begin.
+}
+
+// Returns the values in the model's order, or none unless they're exactly its outputs.
+pub fn Model.read_outputs(self, values: Values) -> List<F64>? {
+  outputs = @outputs.filter_map(name => values.get(name))
+  if outputs.size == @outputs.size == values.size { outputs } else { none }
+}
+
+pub fn Model.name_inputs(self, values: [F64]) -> Values {
+  Map.of_pairs(List.filled_by(values.size, i => (@inputs[i].name, values[i])))
+}
+
+pub fn Model.name_outputs(self, values: [F64]) -> Values {
+  Map.of_pairs(List.filled_by(values.size, i => (@outputs[i], values[i])))
 }
 
 pub data Input {

@@ -1,0 +1,87 @@
+// Sends a line, and returns the lines that it causes.
+fn Session.say(edit self, line: Str) -> List<Text> {
+  match protocol.parse(line) {
+    :request(request) => @handle(request)
+    :malformed(refusal) => @handle_malformed(refusal)
+    :foreign => panic("that isn't a request")
+  }
+
+  @take_outbox().lines().map(each => copy each)
+}
+
+fn open_line(run: Str) -> Text {
+  `{"type":"open","run":"R","system":"car","end":10,"max_step":10}`.replace("R", run)
+}
+
+// The run "a" has one model, whose first step is call 2.
+fn with_stepping_run() -> Session {
+  var session = Session()
+  _ = session.say(`{"type":"register","system":"car","models":[{"name":"tire","outputs":["x"]}]}`)
+  _ = session.say(open_line("a"))
+  _ = session.say(`{"type":"saved","call":1,"outputs":{"x":0}}`)
+  session
+}
+
+test "a cancel abandons the step, drops its reply and restores the model" {
+  var session = with_stepping_run()
+  expect session.say(`{"type":"cancel","run":"a"}`) == [`{"type":"abandon","call":2}`]
+  expect session.say(`{"type":"cancel","run":"a"}`) == []
+  expect session.say(`{"type":"stepped","call":2,"outputs":{"x":1}}`)
+    == [`{"type":"restore","call":3,"run":"a","model":"tire","tick":0}`]
+  expect session.say(`{"type":"restored","call":3}`)
+    == [`{"type":"ended","run":"a","outcome":"canceled","tick":0,"unrestored":[]}`]
+  expect session.say(`{"type":"cancel","run":"a"}`)[0].contains("unknown_run")
+}
+
+test "a repeated reply isn't taken for a later callback's" {
+  var session = with_stepping_run()
+  _ = session.say(`{"type":"stepped","call":2,"outputs":{"x":1}}`)
+  expect session.say(`{"type":"saved","call":1,"outputs":{"x":0}}`)
+    == [`{"type":"error","code":"unknown_call","message":"that call isn't waiting","call":1}`]
+}
+
+test "a bad reply ends only its own run" {
+  outputs = each(`{}`, `{"y":1}`, `{"x":1,"y":1}`, `{"x":"NaN"}`, `{"x":1e999}`, `{"x":null}`, "7")
+  var session = with_stepping_run()
+  _ = session.say(open_line("b"))
+  expect session.say(`{"type":"stepped","call":2,"outputs":` + outputs + "}").last()
+    == `{"type":"restore","call":4,"run":"a","model":"tire","tick":0}`
+  expect session.say(`{"type":"restored","call":4}`)[0].contains(`"outcome":"bad_reply"`)
+  expect session.say(`{"type":"saved","call":3,"outputs":{"x":0}}`)[0].contains(`"moment"`)
+}
+
+test "a model's failure is passed on" {
+  var session = with_stepping_run()
+  _ = session.say(`{"type":"failed","call":2,"message":"flat"}`)
+  expect session.say(`{"type":"restored","call":3}`) == [
+    `{"type":"ended","run":"a","outcome":"model_failed","tick":0,"unrestored":[],`
+      + `"model":"tire","message":"flat"}`,
+  ]
+}
+
+test "a run that can't be opened is refused by name" {
+  (line, code) = each(
+    (open_line("a"), "run_exists"),
+    (open_line("b").replace("car", "van"), "unknown_system"),
+    (open_line("b").replace(`"end"`, `"start":11,"end"`), "bad_request"),
+    (open_line("b").replace(`"max_step":10`, `"max_step":0`), "bad_request"),
+    (open_line("b").replace(`"end":10`, `"end":1.5`), "bad_request"),
+    (open_line("b").replace(`"end":10`, `"end":9007199254740992`), "bad_request"),
+  )
+  var session = with_stepping_run()
+  [refusal] = session.say(line) else panic("expected one line")
+  expect refusal.contains("\"code\":\"{code}\"") and refusal.contains(`"run":`)
+}
+
+test "a connection may have 64 open runs" {
+  var session = with_stepping_run()
+  for i in 0..63 { expect session.say(open_line("r{i}"))[0].contains("opened") }
+
+  expect session.say(open_line("b"))[0].contains("over_quota")
+}
+
+test "an open run keeps its system when that's replaced" {
+  var session = with_stepping_run()
+  _ = session.say(`{"type":"register","system":"car","models":[{"name":"wheel"}]}`)
+  expect session.say(`{"type":"stepped","call":2,"outputs":{"x":1}}`)[0].contains(`"tire"`)
+}
