@@ -115,3 +115,31 @@ test "callers that use the same names at once each get their own run" with scena
     })
   }))
 }
+
+test "a silent model ends its run, and the other model is restored" with scenarios {
+  with_server(() => {
+    begin_lap("a")
+    _ = send("a", `{"type":"stepped","call":3,"outputs":{"torque":1}}`)
+    expect exchange("a", `{"type":"stepped",`) == []  // Half a line doesn't stop the clock.
+    wait(9s)
+    expect receive("a") == []
+    wait(1s)
+    expect receive("a") == [`{"type":"restore","call":5,"run":"lap","model":"brake","tick":0}`]
+    expect send("a", `"call":4,"outputs":{"slip":1}}`)[0].contains("unknown_call")
+    expect send("a", `{"type":"restored","call":5}`) == [
+      `{"type":"ended","run":"lap","outcome":"timed_out","tick":0,"unrestored":["tire"],`
+        + `"model":"tire","message":"the model didn't answer in time"}`,
+    ]
+  })
+}
+
+test "a connection isn't idle while a slow model has time left" with scenarios {
+  with_server(() => {
+    _ = send("a", register_car)
+    _ = send("a", open_lap.replace("}", `,"timeout_ms":3600000}`))
+    wait(59m, jumps: 10)
+    expect receive("a") == []
+    wait(2m, jumps: 10)
+    expect receive("a")[0].contains(`"outcome":"timed_out"`)
+  })
+}

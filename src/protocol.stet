@@ -8,6 +8,7 @@ const max_tick = (1 << 53) - 1  // Every JSON reader holds a whole number of thi
 pub type Tick = Int where 0 <= it <= max_tick
 pub type Span = Int where 1 <= it <= max_tick
 pub type Rounds = Int where 1 <= it <= 1000
+pub type Milliseconds = Int where 1 <= it <= 3_600_000
 pub type Tolerance = F64 where 0.0 <= it < 1.0
 pub type Name = Text where is_name(it), "must be 1 to 64 letters, digits, _ or -"
 
@@ -51,6 +52,7 @@ pub data Opening {
   end: Tick,
   max_step: Span,
   max_rounds: Rounds = 20,
+  timeout_ms: Milliseconds = 10_000,
 } where start <= end, "the end can't be before the start"
 
 pub data Stepped { call: Int, outputs: Values = Map(), event: Tick? = none }
@@ -88,7 +90,14 @@ pub data Ended {
   message: Text? = none,
 }
 
-pub type Outcome = finished | canceled | no_agreement | step_rejected | model_failed | bad_reply
+pub type Outcome =
+  | finished
+  | canceled
+  | no_agreement
+  | step_rejected
+  | model_failed
+  | bad_reply
+  | timed_out
 
 // The last three fields repeat what the refused request named, so that a caller can tell which one
 // it was.

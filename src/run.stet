@@ -226,6 +226,14 @@ fn Run.retry(edit self, target: Tick) {
 
 // ## Stopping
 
+// Gives up on a model that hasn't answered in time. It may still be working, so it isn't restored.
+pub fn Run.give_up_on(edit self, model: Size) {
+  require model < @members.size
+
+  @members[model].state = :lost
+  @blame(model, :timed_out, "the model didn't answer in time")
+}
+
 // Brings the models back to the accepted tick, and then ends the run. If it was stopping already,
 // the first reason stands.
 pub fn Run.halt(edit self, stop: Stop) {

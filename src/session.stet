@@ -18,14 +18,17 @@ pub type Session {
   // reply can't be taken for that of a later step, or of a later run of the same name.
   calls: Map<Int, Call> = Map(),
   last_call: Int = 0,
+  now: MonotonicTime,
+  // No call is due sooner.
+  pub readonly next_check: MonotonicTime = MonotonicTime.distant_future(),
   pub readonly outbox: Text = "",
 }
 
 // `latest_calls` has the number of each model's latest callback.
-data OpenRun { run: Run, latest_calls: List<Int> }
-data Call { run: Name, model: Size }
+data OpenRun { run: Run, timeout: Duration, latest_calls: List<Int> }
+data Call { run: Name, model: Size, deadline: MonotonicTime }
 
-pub fn Session.new() -> Session { Session {} }
+pub fn Session.new(now: MonotonicTime) -> Session { Session { now } }
 
 pub fn Session.has_runs(self) -> Bool { not @runs.is_empty() }
 
@@ -39,7 +42,8 @@ fn Session.open_run(self, name: Str) -> edit OpenRun {
 
 // ## Requests
 
-pub fn Session.handle(edit self, request: Request) {
+pub fn Session.handle(edit self, request: Request, now: MonotonicTime) {
+  @now = now
   match request {
     :register(registration) => @register(registration)
     :open(opening) => @open(opening)
@@ -56,7 +60,8 @@ pub fn Session.handle(edit self, request: Request) {
 }
 
 // A malformed reply still answers its callback, or the run would wait for one that won't come.
-pub fn Session.handle_malformed(edit self, refusal: Refusal) {
+pub fn Session.handle_malformed(edit self, refusal: Refusal, now: MonotonicTime) {
+  @now = now
   @send(:error(refusal))
   call = @calls.swap_remove(refusal.call else return) else return
   @deliver(call, :malformed(refusal.message.first_bytes(max_message_size)))
@@ -91,7 +96,8 @@ fn Session.open(edit self, opening: Opening) fails Refusal {
   system = @systems.get(opening.system)
     else fail Refusal { code: :unknown_system, message: "that system isn't registered", run: name }
   run = Run(system, Settings { start, end, max_step, max_rounds })
-  @runs[name] = OpenRun { latest_calls: List.filled(system.models.size, 0), run }
+  timeout = Duration.from_ms(opening.timeout_ms)
+  @runs[name] = OpenRun { timeout, latest_calls: List.filled(system.models.size, 0), run }
   @send(:opened(RunName { run: name }))
   @advance(name)
 }
@@ -112,6 +118,29 @@ fn Session.answer(edit self, number: Int, read_answer: fn(Model) -> Answer) fail
 fn Session.deliver(edit self, call: Call, answer: Answer) {
   @open_run(call.run).run.receive(call.model, answer)
   @advance(call.run)
+}
+
+// ## Timeouts
+
+// Gives up on the callbacks that were due by `heard_until`. Every reply that had arrived by then
+// must have been handled.
+pub fn Session.expire_calls(edit self, heard_until: MonotonicTime) {
+  if heard_until < @next_check { return }
+  @now = max(@now, heard_until)
+  @next_check = MonotonicTime.distant_future()
+  var affected = Set<Name>()
+  for _, call in @calls {
+    if call.deadline <= heard_until {
+      edit open = @runs.get(call.run) else panic("a run stays open until it has no callbacks")
+      open.run.give_up_on(call.model)
+      affected.add(call.run)
+    } else {
+      @next_check = min(@next_check, call.deadline)
+    }
+  }
+
+  @calls.retain((_, call) => call.deadline > heard_until)
+  for name in affected { @advance(name) }
 }
 
 // ## What a run sends
@@ -155,7 +184,9 @@ fn Session.message_for(edit self, run: Name, models: [Model], action: Action) ->
 
 fn Session.new_call(edit self, run: Name, model: Size) -> Int {
   @last_call += 1
-  @calls[@last_call] = Call { run, model }
+  deadline = @now + @open_run(run).timeout
+  @calls[@last_call] = Call { run, model, deadline }
+  @next_check = min(@next_check, deadline)
   @open_run(run).latest_calls[model] = @last_call
   @last_call
 }

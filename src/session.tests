@@ -1,8 +1,8 @@
 // Sends a line, and returns the lines that it causes.
 fn Session.say(edit self, line: Str) -> List<Text> {
   match protocol.parse(line) {
-    :request(request) => @handle(request)
-    :malformed(refusal) => @handle_malformed(refusal)
+    :request(request) => @handle(request, @now)
+    :malformed(refusal) => @handle_malformed(refusal, @now)
     :foreign => panic("that isn't a request")
   }
 
@@ -15,7 +15,7 @@ fn open_line(run: Str) -> Text {
 
 // The run "a" has one model, whose first step is call 2.
 fn with_stepping_run() -> Session {
-  var session = Session()
+  var session = Session(Clock.monotonic())
   _ = session.say(`{"type":"register","system":"car","models":[{"name":"tire","outputs":["x"]}]}`)
   _ = session.say(open_line("a"))
   _ = session.say(`{"type":"saved","call":1,"outputs":{"x":0}}`)
@@ -84,4 +84,22 @@ test "an open run keeps its system when that's replaced" {
   var session = with_stepping_run()
   _ = session.say(`{"type":"register","system":"car","models":[{"name":"wheel"}]}`)
   expect session.say(`{"type":"stepped","call":2,"outputs":{"x":1}}`)[0].contains(`"tire"`)
+}
+
+fn Session.wait(edit self, duration: Duration) -> List<Text> {
+  @now = @now + duration
+  @expire_calls(@now)
+  @take_outbox().lines().map(each => copy each)
+}
+
+test "a cancel doesn't wait past the timeout, and the late reply can't reach a new run" {
+  var session = with_stepping_run()
+  _ = session.say(`{"type":"cancel","run":"a"}`)
+  expect session.wait(9999ms) == []
+  expect session.wait(1ms)
+    == [`{"type":"ended","run":"a","outcome":"canceled","tick":0,"unrestored":["tire"]}`]
+
+  _ = session.say(open_line("a"))
+  _ = session.say(`{"type":"saved","call":3,"outputs":{"x":0}}`)
+  expect session.say(`{"type":"stepped","call":2,"outputs":{"x":1}}`)[0].contains("unknown_call")
 }

@@ -5,6 +5,10 @@ import server/listener
 import ./protocol { Code, Message, Refusal }
 import ./session { Session }
 
+const batch_size = 64 << 10
+const max_unhandled_input = 32 << 20    // Enough for the replies of every run at the largest sizes.
+const never_woken = tasks.Notify.new()  // Connections share nothing, so none wakes another.
+
 pub const options: listener.Options = listener.Options {
   idle_timeout: 10m,
   shutdown_timeout: 5s,
@@ -14,18 +18,58 @@ pub const options: listener.Options = listener.Options {
 }
 
 pub fn handle_connection(edit connection: listener.Connection) {
-  var session = Session()
+  var session = Session(Clock.monotonic())
   loop {
-    connection.mark_idle()
-    match protocol.parse(connection.read_line(protocol.max_line_size)) {
-      :request(request) => session.handle(request)
-      :malformed(refusal) => session.handle_malformed(refusal)
+    wait_for_work(edit connection, session)
+    heard_until = Clock.monotonic()
+    if not handle_lines(edit connection, edit session) {
       // The caller may be speaking some other protocol, so nothing more is read.
-      :foreign => return connection.send(error_line(:bad_line, "expected JSON with a known type"))
+      goodbye = error_line(:bad_line, "expected JSON with a known type")
+      return connection.send(session.take_outbox() + goodbye)
     }
 
-    connection.send(session.take_outbox())
+    session.expire_calls(heard_until)
+    send_outbox(edit connection, edit session)
   }
+}
+
+// Waits until there's input, or a callback may be overdue.
+fn wait_for_work(edit connection: listener.Connection, session: Session) {
+  if session.has_runs() {
+    _ = wait_for_input(edit connection, session.next_check - Clock.monotonic())
+  } else {
+    connection.mark_idle()
+    if not wait_for_input(edit connection, options.idle_timeout) { fail listener.EndReason.idle }
+  }
+}
+
+fn wait_for_input(edit connection: listener.Connection, timeout: Duration) -> Bool {
+  connection.wait_for_more_input_or(never_woken, timeout, () => false) is :input
+}
+
+// Handles the whole lines that have arrived so far, and no later ones, so that busy runs can't put
+// off another's timeout. Returns false at a line that isn't in this protocol.
+fn handle_lines(edit connection: listener.Connection, edit session: Session) -> Bool {
+  var unread = connection.buffered_size()
+  while connection.buffered()[..unread].find('\n') is some(end) {
+    unread -= end + 1
+    match protocol.parse(connection.read_line(protocol.max_line_size)) {
+      :request(request) => session.handle(request, Clock.monotonic())
+      :malformed(refusal) => session.handle_malformed(refusal, Clock.monotonic())
+      :foreign => return false
+    }
+
+    if session.outbox.size >= batch_size { send_outbox(edit connection, edit session) }
+  }
+
+  if unread > protocol.max_line_size + "\r".size { fail listener.EndReason.too_long }
+  true
+}
+
+// A caller may be stuck writing replies and not reading, so this reads on while it waits.
+fn send_outbox(edit connection: listener.Connection, edit session: Session) {
+  if session.outbox.is_empty() { return }
+  connection.send_while_reading(session.take_outbox(), max_unhandled_input)
 }
 
 fn error_line(code: Code, message: Str) -> Text { Message.error(Refusal { code, message }).line() }
