@@ -143,3 +143,27 @@ test "a connection isn't idle while a slow model has time left" with scenarios {
     expect receive("a")[0].contains(`"outcome":"timed_out"`)
   })
 }
+
+test "a shutdown restores the responding models before it closes the connection" with scenarios {
+  with_server(() => {
+    begin_lap("a")
+    _ = send("a", `{"type":"stepped","call":3,"outputs":{"torque":1}}`)
+    since = checkpoint()
+    _ = tasks.all(send_sigterm, () => {
+      wait(300ms)
+      expect receive("a") == [
+        `{"type":"abandon","call":4}`,
+        `{"type":"restore","call":5,"run":"lap","model":"brake","tick":0}`,
+      ]
+      expect send("a", open_lap.replace("lap", "new"))[0].contains(`"code":"shutdown"`)
+      expect send("a", `{"type":"restored","call":5}`) == []
+      wait(3s)
+      expect receive("a") == [
+        `{"type":"ended","run":"lap","outcome":"shutdown","tick":0,"unrestored":["tire"]}`,
+        `{"type":"error","code":"shutdown","message":"the server is shutting down"}`,
+      ]
+    })
+
+    expect since.exit_codes() == [0]
+  })
+}

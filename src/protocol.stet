@@ -98,6 +98,7 @@ pub type Outcome =
   | model_failed
   | bad_reply
   | timed_out
+  | shutdown
 
 // The last three fields repeat what the refused request named, so that a caller can tell which one
 // it was.

@@ -19,6 +19,7 @@ pub type Session {
   calls: Map<Int, Call> = Map(),
   last_call: Int = 0,
   now: MonotonicTime,
+  closes_at: MonotonicTime? = none,  // Set once the server is shutting down.
   // No call is due sooner.
   pub readonly next_check: MonotonicTime = MonotonicTime.distant_future(),
   pub readonly outbox: Text = "",
@@ -84,6 +85,10 @@ fn Session.register(edit self, registration: Registration) fails Refusal {
 
 fn Session.open(edit self, opening: Opening) fails Refusal {
   Opening { run: name, start, end, max_step, max_rounds, .. } = opening
+  if @closes_at is not none {
+    fail Refusal { code: :shutdown, message: "the server is shutting down", run: name }
+  }
+
   if @runs.has(name) {
     fail Refusal { code: :run_exists, message: "that run is open", run: name }
   }
@@ -120,7 +125,7 @@ fn Session.deliver(edit self, call: Call, answer: Answer) {
   @advance(call.run)
 }
 
-// ## Timeouts
+// ## Timeouts and shutdown
 
 // Gives up on the callbacks that were due by `heard_until`. Every reply that had arrived by then
 // must have been handled.
@@ -141,6 +146,21 @@ pub fn Session.expire_calls(edit self, heard_until: MonotonicTime) {
 
   @calls.retain((_, call) => call.deadline > heard_until)
   for name in affected { @advance(name) }
+}
+
+// Stops every run as a cancel does, and gives the models at most `grace` to be restored.
+pub fn Session.shut_down(edit self, now: MonotonicTime, grace: Duration) {
+  if @closes_at is not none { return }
+  closes_at = now + grace
+  @now = now
+  @closes_at = closes_at
+  @next_check = min(@next_check, closes_at)
+  for _, edit call in @calls { call.deadline = min(call.deadline, closes_at) }
+
+  for name in @runs.keys() {
+    @open_run(name).run.halt(Stop { outcome: :shutdown })
+    @advance(name)
+  }
 }
 
 // ## What a run sends
@@ -184,7 +204,7 @@ fn Session.message_for(edit self, run: Name, models: [Model], action: Action) ->
 
 fn Session.new_call(edit self, run: Name, model: Size) -> Int {
   @last_call += 1
-  deadline = @now + @open_run(run).timeout
+  deadline = min(@now + @open_run(run).timeout, @closes_at else MonotonicTime.distant_future())
   @calls[@last_call] = Call { run, model, deadline }
   @next_check = min(@next_check, deadline)
   @open_run(run).latest_calls[model] = @last_call

@@ -5,6 +5,8 @@ import server/listener
 import ./protocol { Code, Message, Refusal }
 import ./session { Session }
 
+const shutdown_poll = 250ms  // A shutdown doesn't wake a connection that has runs.
+const shutdown_grace = 3s    // With the poll, this has to fit in options.shutdown_timeout.
 const batch_size = 64 << 10
 const max_unhandled_input = 32 << 20    // Enough for the replies of every run at the largest sizes.
 const never_woken = tasks.Notify.new()  // Connections share nothing, so none wakes another.
@@ -28,15 +30,17 @@ pub fn handle_connection(edit connection: listener.Connection) {
       return connection.send(session.take_outbox() + goodbye)
     }
 
+    if listener.is_draining() { session.shut_down(Clock.monotonic(), shutdown_grace) }
     session.expire_calls(heard_until)
     send_outbox(edit connection, edit session)
   }
 }
 
-// Waits until there's input, or a callback may be overdue.
+// Waits until there's input, or a callback may be overdue. The connection is only marked idle when
+// it has no runs, so that a shutdown waits for their models to be restored.
 fn wait_for_work(edit connection: listener.Connection, session: Session) {
   if session.has_runs() {
-    _ = wait_for_input(edit connection, session.next_check - Clock.monotonic())
+    _ = wait_for_input(edit connection, min(session.next_check - Clock.monotonic(), shutdown_poll))
   } else {
     connection.mark_idle()
     if not wait_for_input(edit connection, options.idle_timeout) { fail listener.EndReason.idle }
