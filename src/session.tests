@@ -1,3 +1,7 @@
+import json
+import random
+import ./fake_caller { FakeRun }
+
 // Sends a line, and returns the lines that it causes.
 fn Session.say(edit self, line: Str) -> List<Text> {
   match protocol.parse(line) {
@@ -102,4 +106,40 @@ test "a cancel doesn't wait past the timeout, and the late reply can't reach a n
   _ = session.say(open_line("a"))
   _ = session.say(`{"type":"saved","call":3,"outputs":{"x":0}}`)
   expect session.say(`{"type":"stepped","call":2,"outputs":{"x":1}}`)[0].contains("unknown_call")
+}
+
+// Three runs of random systems share a session, and their replies arrive in a random order. Two may
+// fail, fall silent or be canceled. The other has to finish without waiting for their timeouts.
+test "runs keep the rules, whatever the order of their replies" (seed: u64) {
+  var rng = random.new(seed), session = Session(Clock.monotonic())
+  var runs = List.filled_by(3, i => FakeRun("run{i}", i > 0, edit rng))
+  for fake in runs {
+    for request in fake.first_requests() { session.handle(request, session.now) }
+  }
+
+  var waits = 0
+  loop {
+    for line in session.take_outbox().lines() {
+      message = json.decode<Message>(line)
+      expect message is not :error(_)
+      for edit fake in runs { fake.hear(message) }
+    }
+
+    if runs.all(fake => fake.ended is not none) { break }
+    called = List.filled_by(3, i => runs[i].called_models().map(model => (i, model))).join([])
+    if rng.choice(called) is some((i, model)) {
+      if runs[i].has_faults and rng.chance(0.01) {
+        session.handle(:cancel(RunName { run: runs[i].name }), session.now)
+      } else if runs[i].answer(model, edit rng) is some(reply) {
+        session.handle(reply, session.now)
+      }
+    } else {
+      waits += 1
+      expect runs[0].ended is not none and waits <= 10
+      session.expire_calls(session.now + 10s)
+    }
+  }
+
+  expect runs[0].ended?.outcome == :finished
+  expect session.runs.is_empty() and session.calls.is_empty()
 }
