@@ -35,7 +35,7 @@ test "a refused request leaves the connection open" with scenarios {
 
 test "a line of another protocol closes the connection" with scenarios {
   with_server(() => {
-    line = each("HELO", "[1]", `{"type":"eat"}`, "x".repeat((1 << 20) + 1))
+    line = each("HELO", "[1]", `{"type":"eat"}`, "x".repeat((2 << 20) + 1))
     reply = write_bytes("a", "{line}\n{register_car}\n", 1s)
     expect reply.bytes().starts_with(`{"type":"error","code":"bad_line"`)
     expect reply.bytes().utf8_lossy().lines().size == 1 and reply.is_closed()
@@ -166,4 +166,8 @@ test "a shutdown restores the responding models before it closes the connection"
 
     expect since.exit_codes() == [0]
   })
+}
+
+test "a line that never ends is refused at the limit" with scenarios {
+  with_server(() => expect exchange("a", "x".repeat((2 << 20) + 2))[0].contains("bad_line"))
 }

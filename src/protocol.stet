@@ -1,7 +1,7 @@
 // The messages on the wire. Each is a JSON object on one line, whose "type" names its case.
 import json { Json }
 
-pub const max_line_size = 1 << 20
+pub const max_line_size = 2 << 20  // Enough to register the largest system, with the longest names.
 const max_models = 256
 const max_tick = (1 << 53) - 1  // Every JSON reader holds a whole number of this size exactly.
 

@@ -1,8 +1,91 @@
-// Checks the built server, for what a simulation can't show: real sockets, speed and memory.
+// Drives the built server at its largest sizes, over real sockets. The caller here doesn't read
+// while it writes, which would deadlock a server that did the same.
 import exec
+import json
 import net
 import settings
+import tasks
 import unix
+import server/listener
+
+// The first model's inputs come from the last, so each of these systems is one large loop.
+data Shape { models: Size, signals: Size }
+
+fn long_name(prefix: Str, number: Int) -> Text { "{prefix}{number}".pad_end(64, '_') }
+
+fn register_line(name: Str, shape: Shape) -> Text {
+  signals = List.filled_by(shape.signals, i => long_name("s", i))
+  var models = List<Text>(), connections = List<Text>()
+  for position in 0..shape.models {
+    model = long_name("m", position)
+    models.push(
+      json.object().put("name", model).put("inputs", signals).put("outputs", signals).finish()
+    )
+    for i, signal in signals {
+      source = long_name("m", (position - 1 - i).floor_mod(shape.models))
+      connections.push(
+        json.object().put("from", "{source}.{signal}").put("to", "{model}.{signal}").finish()
+      )
+    }
+  }
+
+  json.object()
+      .put("type", "register")
+      .text("system", name)
+      .raw_list("models", models)
+      .raw_list("connections", connections)
+      .finish()
+    + "\n"
+}
+
+// Every output is the step's last tick, so a loop agrees in its second round.
+fn reply_line(kind: Str, call: Int, signals: [Text], tick: Int) -> Text {
+  reply = json.object().text("type", kind).put("call", call)
+  if kind == "restored" { return reply.finish() + "\n" }
+  reply.put("outputs", Map.of(signals, name => (name, F64(tick) + 0.1234567890123))).finish() + "\n"
+}
+
+// Registers `runs` systems, and takes a run of each through `steps` steps on one connection.
+fn drive(port: net.Port, shape: Shape, runs: Size, steps: Size) {
+  socket = net.connect("127.0.0.1", port)
+  var connection = listener.wrap_outgoing(socket.id(), 60s)
+  for i in 0..runs {
+    connection.send(register_line("s{i}", shape))
+    if not connection.read_line(1 << 20).contains("registered") { panic("it wasn't registered") }
+  }
+
+  for i in 0..runs {
+    open = json.object().put("type", "open").put("run", "r{i}").put("system", "s{i}")
+    connection.send(
+      open.put("end", steps).put("max_step", 1).put("timeout_ms", 60_000).finish() + "\n"
+    )
+  }
+
+  signals = List.filled_by(shape.signals, i => long_name("s", i))
+  var moments = 0, finished = 0
+  while finished < runs {
+    line = connection.read_line(1 << 20)
+    message = json.parse(line)
+    call = message.at("call").opt_int() else 0
+    match message.at("type").text() {
+      "opened" => {}
+      "step" => connection.send(reply_line("stepped", call, signals, message.at("to").int()))
+      "save" => connection.send(reply_line("saved", call, signals, message.at("tick").int()))
+      "restore" => connection.send(reply_line("restored", call, signals, 0))
+      "moment" => moments += 1
+      "ended" if message.at("outcome").text() == "finished" => finished += 1
+      else => panic("unexpected: {line.utf8_lossy()}")
+    }
+  }
+
+  if moments != runs * (steps + 1) { panic("a moment is missing") }
+}
+
+fn timed<E>(title: Str, work: fn() fails E) {
+  began = Clock.monotonic()
+  work()
+  Console.print("{title}: {Clock.monotonic() - began}")
+}
 
 fn main() {
   program = Env.get("PROGRAM") else panic("PROGRAM isn't set")
@@ -12,9 +95,11 @@ fn main() {
     else panic("the server didn't start")
   if Exec.stream(server, :output)?.next() is none { panic("the server didn't start") }
 
-  client = net.connect("127.0.0.1", port)
-  client.add((`{"type":"register","system":"car","models":[{"name":"tire"}]}` + "\n").bytes)
-  if not (client.next() else []).contains("registered") { panic("it wasn't registered") }
+  small = Shape { models: 3, signals: 2 }
+  timed("64 runs of 256 models", () => drive(port, Shape { models: 256, signals: 16 }, 64, 1))
+  timed("64 runs of 4,096 signals", () => drive(port, Shape { models: 1, signals: 4096 }, 64, 1))
+  timed("5,000 steps", () => drive(port, small, 1, 5000))
+  timed("100 callers", () => _ = tasks.map_index(100, _ => drive(port, small, 4, 20)))
 
   // On Windows, :term is a kill.
   stopped = exec.stop(server, :term, 10s)
