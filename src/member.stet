@@ -29,6 +29,9 @@ pub fn Member.is_called(self) -> Bool {
 
 pub fn Member.has_stepped(self) -> Bool { @state is :stepped | :saving | :saved }
 
+// Whether it has work on the current step that still counts.
+pub spec fn Member.is_working(self) -> Bool { @state is :stepping | :stepped | :saving | :saved }
+
 // Gives up its work on the current step, whether that's finished or not.
 pub fn Member.abandon(edit self) { @state = state_after_abandoning(@state) }
 

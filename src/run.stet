@@ -38,8 +38,25 @@ pub type Run {
   target: Tick,
   step_size: Span,
   has_shrunk: Bool = false,  // Whether step_size was cut since the accepted tick.
+  is_starting: Bool = true,  // Nothing has been published yet.
   stop: Stop? = none,
 }
+  claim @accepted <= @target <= @settings.end
+  claim if @is_starting { @accepted == @target } else { @accepted < @target or @stop is not none }
+
+  // Work only counts if it's for the current target, and none does once the run is stopping.
+  claim every member in @members {
+    if member.is_working() { member.tick == @target and @stop is none }
+  }
+
+  // Nothing moves before the first moment is published.
+  claim if @is_starting {
+    every member in @members {
+      member.tick == @accepted
+        and member.state is not :stepping
+        and (member.is_working() or @stop is not none)
+    }
+  }
 
 // The models are at the start already, so a run begins as if they had just stepped there.
 pub fn Run.new(take system: Frozen<System>, settings: Settings) -> Run {
@@ -48,12 +65,45 @@ pub fn Run.new(take system: Frozen<System>, settings: Settings) -> Run {
   Run { system, settings, members, accepted: start, target: start, step_size: max_step }
 }
 
-fn Run.is_starting(self) -> Bool { @target == @accepted }
-
 // ## What to send
 
 // Returns none if the run is waiting for an answer. After `:end`, drop the run.
 pub fn Run.next(edit self) -> Action? {
+  // **Publishing.** A moment is published only when every model has saved exactly that tick. Ticks
+  // only go forward, and nothing is published once a run is stopping.
+  claim if result is some(:publish(tick, outputs, _)) {
+    (every member in old @members { member.state is :saved and member.tick == tick })
+      and (old @is_starting or old @accepted < tick)
+      and tick == @accepted <= @settings.end
+      and old @stop is none
+      and not @is_starting
+      and identical(outputs, (old @members).map(member => member.outputs))
+  } else {
+    @accepted == old @accepted and @is_starting == old @is_starting
+  }
+
+  // **Ending.** When a run ends, each model is at the accepted tick with no callback, or it's
+  // named.
+  claim if result is some(:end(_, tick, unrestored)) {
+    tick == @accepted and every i, member in @members {
+      if member.state is :lost {
+        unrestored.has(i)
+      } else {
+        member.state is :idle and member.tick == tick and not unrestored.has(i)
+      }
+    }
+  }
+
+  // A run that's stopping only ever waits for an answer.
+  claim if result is none and @stop is not none {
+    any member in @members { member.state is :restoring | :abandoned }
+  }
+
+  // **Callbacks.** A model is only called when it has no callback. It only steps from the accepted
+  // tick, only saves where it has stepped to, and is only restored to the accepted tick.
+  claim @members.size == old @members.size
+  claim every i, member in @members { follows(old @members[i], member, i, result, @accepted) }
+
   if @members.find_where(member => member.state is :overtaken) is some(model) {
     @members[model].state = :abandoned
     return :abandon(model)
@@ -79,6 +129,24 @@ pub fn Run.next(edit self) -> Action? {
   none
 }
 
+// Whether an action may be sent while a model is as `was`, and leaves it as `now`.
+spec fn follows(was: Member, now: Member, model: Int, action: Action?, accepted: Int) -> Bool {
+  match action {
+    some(:step(called, from, to, _)) if called == model => was.state is :idle
+      and now.state is :stepping
+      and was.tick == from == accepted
+      and from < to == now.tick
+    some(:save(called, tick, _)) if called == model =>
+      was.state is :stepped and now.state is :saving and was.tick == tick == now.tick
+    some(:restore(called, tick)) if called == model =>
+      was.state is :idle and now.state is :restoring and tick == accepted == now.tick
+    some(:abandon(called)) if called == model =>
+      was.state is :overtaken and now.state is :abandoned and was.tick == now.tick
+    some(:publish(..)) => now.state is :idle and was.tick == now.tick
+    else => identical(was, now)
+  }
+}
+
 fn Run.positions_where(self, test: fn(Member) -> Bool) -> List<Size> {
   var positions = List<Size>()
   for position, member in @members {
@@ -94,6 +162,8 @@ fn Run.can_step(self, model: Size) -> Bool {
 }
 
 fn Run.begin_step(edit self, model: Size) -> Action {
+  proved require @stop is none and not @is_starting
+
   inputs = @system.models[model].inputs.map(input => {
     source = @members[input.source]
     if input.is_feedback { source.guess[input.output] } else { source.outputs[input.output] }
@@ -107,18 +177,22 @@ fn Run.begin_step(edit self, model: Size) -> Action {
 }
 
 fn Run.begin_save(edit self, model: Size) -> Action {
+  proved require model < @members.size and @members[model].state is :stepped
+
   @members[model].state = :saving
-  :save(model, @target, @is_starting())
+  :save(model, @target, @is_starting)
 }
 
 fn Run.begin_restore(edit self, model: Size) -> Action {
+  proved require not @is_starting
+
   @members[model].state = :restoring
   @members[model].tick = @accepted
   :restore(model, @accepted)
 }
 
 fn Run.publish(edit self) -> Action {
-  if not @is_starting() and not every model in 0..@members.size { @agrees(model) } {
+  if not @is_starting and not every model in 0..@members.size { @agrees(model) } {
     panic("every loop was repeated until it agreed")
   }
 
@@ -130,6 +204,7 @@ fn Run.publish(edit self) -> Action {
   // A step that has only just been cut would probably fail again if it grew at once.
   if not @has_shrunk { @step_size = min(2 * @step_size, @settings.max_step) }
   @has_shrunk = false
+  @is_starting = false
   @accepted = @target
   @target = min(@accepted + @step_size, @settings.end)
   if @accepted == @settings.end { @stop = Stop { outcome: :finished } }
@@ -143,11 +218,36 @@ fn Run.publish(edit self) -> Action {
 pub fn Run.receive(edit self, model: Size, answer: Answer) {
   require model < @members.size and @members[model].is_called()
 
-  state = @members[model].state
-  @members[model].state = :idle
-  if state is :overtaken | :abandoned { return }
+  // **Late replies.** The answer to an abandoned callback frees its model, and changes nothing
+  // else.
+  claim if old @members[model].state is :overtaken | :abandoned {
+    identical(self, Run { ..old self, members: @members }) and every i, member in @members {
+      identical(
+        member,
+        if i == model { Member { ..old @members[i], state: :idle } } else { old @members[i] },
+      )
+    }
+  }
 
+  // **Backing up.** After a rejection, or an event partway, no work on that step counts any longer.
+  claim if old @members[model].state is :stepping {
+    match answer {
+      :rejected => @has_no_work() and (@target < old @target or @stop is not none)
+      :stepped(_, some(event)) if @accepted < event < old @target =>
+        @has_no_work() and @target == event
+      else => true
+    }
+  }
+
+  // A model only counts as having stepped, saved or been restored on its own word.
+  claim @members.size == old @members.size and @accepted == old @accepted
+  claim every i, member in @members {
+    is_earned(old @members[i], member, if i == model { answer } else { none })
+  }
+
+  state = @members[model].state
   match answer {
+    _ if state is :overtaken | :abandoned => {}
     :stepped(outputs, event) if state is :stepping => @finish_step(model, outputs, event)
     :rejected if state is :stepping => @shrink(model, :step_rejected)
     :saved(outputs) if state is :saving => @finish_save(model, outputs)
@@ -157,12 +257,47 @@ pub fn Run.receive(edit self, model: Size, answer: Answer) {
     else => @blame(model, :bad_reply, "that reply doesn't answer the callback")
   }
 
-  if state is :restoring and answer is not :restored { @members[model].state = :lost }
+  if state is :restoring and answer is not :restored {
+    @members[model].state = :lost
+  } else if @members[model].is_called() {
+    @members[model].state = :idle
+  }
+}
+
+spec fn Run.has_no_work(self) -> Bool {
+  every member in @members { not member.is_working() }
+}
+
+// Whether a model may go from `was` to `now` on giving this answer, or on giving none.
+spec fn is_earned(was: Member, now: Member, answer: Answer?) -> Bool {
+  now.tick == was.tick and match answer {
+    none => is_kept_or_abandoned(was, now)
+    some(given) => match now.state {
+      :stepped => was.state is :stepping
+        and given is :stepped(some(outputs), event)
+        and identical(now.outputs, outputs)
+        and (event else now.tick) == now.tick
+      :saved => was.state is :saving and given is :saved(_)
+      :idle => was.state is not :restoring or given is :restored
+      :lost => was.state is :restoring and given is not :restored
+      else => false
+    }
+  }
+}
+
+spec fn is_kept_or_abandoned(was: Member, now: Member) -> Bool {
+  now.tick == was.tick and identical(now.outputs, was.outputs) and match now.state {
+    :overtaken => was.state is :overtaken | :stepping | :saving
+    :idle => was.state is :idle | :stepped | :saved
+    else => now.state == was.state
+  }
 }
 
 const wrong_outputs = "the reply must have exactly the outputs that the model declared"
 
 fn Run.finish_step(edit self, model: Size, outputs: List<F64>?, event: Tick?) {
+  proved require not @is_starting and model < @members.size and @members[model].state is :stepping
+
   if event is some(tick) and tick != @target {
     if @accepted < tick < @target { return @retry(tick) }
     return @blame(
@@ -179,7 +314,9 @@ fn Run.finish_step(edit self, model: Size, outputs: List<F64>?, event: Tick?) {
 }
 
 fn Run.finish_save(edit self, model: Size, outputs: List<F64>?) {
-  if @is_starting() {
+  proved require model < @members.size and @members[model].state is :saving
+
+  if @is_starting {
     @members[model].outputs = outputs else return @blame(model, :bad_reply, wrong_outputs)
   }
 
@@ -198,6 +335,8 @@ fn Run.agrees(self, model: Size) -> Bool {
 // Repeats a loop's step if all of it has stepped and it disagrees. That's decided before any other
 // model can see its values, so the rest of the system keeps its work.
 fn Run.settle(edit self, group: [Size]) {
+  proved require not @is_starting
+
   if not group.all(model => @members[model].state is :stepped) { return }
   culprit = group.first_where(model => not @agrees(model)) else return
   if @members[culprit].rounds + 1 >= @settings.max_rounds { return @shrink(culprit, :no_agreement) }
@@ -220,6 +359,8 @@ fn Run.shrink(edit self, model: Size, outcome: Outcome) {
 }
 
 fn Run.retry(edit self, target: Tick) {
+  proved require @accepted < target < @target
+
   @target = target
   for edit member in @members { member.reset() }
 }
@@ -230,13 +371,21 @@ fn Run.retry(edit self, target: Tick) {
 pub fn Run.give_up_on(edit self, model: Size) {
   require model < @members.size
 
-  @members[model].state = :lost
+  claim @stop is not none and @accepted == old @accepted and @members.size == old @members.size
+  claim every i, member in @members {
+    if i == model { member.state is :lost } else { is_kept_or_abandoned(old @members[i], member) }
+  }
+
   @blame(model, :timed_out, "the model didn't answer in time")
+  @members[model].state = :lost
 }
 
 // Brings the models back to the accepted tick, and then ends the run. If it was stopping already,
 // the first reason stands.
 pub fn Run.halt(edit self, stop: Stop) {
+  claim @stop is not none and @accepted == old @accepted and @members.size == old @members.size
+  claim every i, member in @members { is_kept_or_abandoned(old @members[i], member) }
+
   if @stop is none { @stop = stop }
   for edit member in @members { member.abandon() }
 }
