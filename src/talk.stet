@@ -24,6 +24,7 @@ pub fn handle_connection(edit connection: listener.Connection) {
   loop {
     wait_for_work(edit connection, session)
     heard_until = Clock.monotonic()
+    if heard_until >= session.next_check { read_backlog(edit connection) }
     if not handle_lines(edit connection, edit session) {
       // The caller may be speaking some other protocol, so nothing more is read.
       goodbye = error_line(:bad_line, "expected JSON with a known type")
@@ -45,6 +46,11 @@ fn wait_for_work(edit connection: listener.Connection, session: Session) {
     connection.mark_idle()
     if not wait_for_input(edit connection, options.idle_timeout) { fail listener.EndReason.idle }
   }
+}
+
+// Buffers all that has arrived, since a reply that came in time may be queued behind other runs'.
+fn read_backlog(edit connection: listener.Connection) {
+  while connection.buffered_size() < max_unhandled_input and wait_for_input(edit connection, 0s) {}
 }
 
 fn wait_for_input(edit connection: listener.Connection, timeout: Duration) -> Bool {
