@@ -130,9 +130,8 @@ pub type Line =
   | malformed(Refusal)  // It has a known type, but its fields are wrong.
   | foreign             // It isn't in this protocol at all.
 
-const request_types: List<Text> = [
-  "register", "open", "cancel", "stepped", "saved", "restored", "rejected", "failed",
-]
+const command_types: List<Text> = ["register", "open", "cancel"]
+const reply_types: List<Text> = ["stepped", "saved", "restored", "rejected", "failed"]
 
 pub fn parse(line: [u8]) -> Line {
   :request(json.decode_strict<Request>(line, accepts_non_finite: false) catch problem {
@@ -140,16 +139,25 @@ pub fn parse(line: [u8]) -> Line {
   })
 }
 
+// Reads leniently, since a model whose numbers have blown up may write NaN or Infinity. That isn't
+// JSON, but it should only end that model's run, and not the connection.
 fn diagnose(line: [u8], problem: Str) -> Line {
-  doc = json.parse(line) catch _ { return :foreign }
+  doc = json.parse_with(json.make_strict(line, :null), json.Options {
+    allow_duplicates: true,
+    keep_deeper_raw: true,
+  }) catch _ {
+    return :foreign
+  }
+
   kind = doc.at("type").as_text() else return :foreign
-  if not request_types.has(kind) { return :foreign }
+  is_reply = reply_types.has(kind)
+  if not is_reply and not command_types.has(kind) { return :foreign }
   :malformed(Refusal {
     code: :bad_request,
     message: problem,
     system: name_at(doc, "system"),
     run: name_at(doc, "run"),
-    call: doc.at("call").as_int(),
+    call: if is_reply { doc.at("call").as_int() } else { none },
   })
 }
 

@@ -45,7 +45,18 @@ test "a repeated reply isn't taken for a later callback's" {
 }
 
 test "a bad reply ends only its own run" {
-  outputs = each(`{}`, `{"y":1}`, `{"x":1,"y":1}`, `{"x":"NaN"}`, `{"x":1e999}`, `{"x":null}`, "7")
+  outputs = each(
+    `{}`,
+    `{"y":1}`,
+    `{"x":1,"y":1}`,
+    `{"x":"NaN"}`,
+    `{"x":1e999}`,
+    `{"x":null}`,
+    `{"x":NaN}`,
+    `{"x":-Infinity}`,
+    `{"x":1,"x":2}`,
+    "7",
+  )
   var session = with_stepping_run()
   _ = session.say(open_line("b"))
   expect session.say(`{"type":"stepped","call":2,"outputs":` + outputs + "}").last()
@@ -142,4 +153,10 @@ test "runs keep the rules, whatever the order of their replies" (seed: u64) {
 
   expect runs[0].ended?.outcome == :finished
   expect session.runs.is_empty() and session.calls.is_empty()
+}
+
+test "a malformed command isn't taken for a reply" {
+  var session = with_stepping_run()
+  expect session.say(`{"type":"cancel","run":"not a name","call":2}`).size == 1
+  expect session.say(`{"type":"stepped","call":2,"outputs":{"x":1}}`)[0].contains(`"save"`)
 }
