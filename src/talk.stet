@@ -40,6 +40,7 @@ pub fn handle_connection(edit connection: listener.Connection) {
 // Waits until there's input, or a callback may be overdue. The connection is only marked idle when
 // it has no runs, so that a shutdown waits for their models to be restored.
 fn wait_for_work(edit connection: listener.Connection, session: Session) {
+  if connection.buffered().has('\n') { return }  // It was read during a send.
   if session.has_runs() {
     _ = wait_for_input(edit connection, min(session.next_check - Clock.monotonic(), shutdown_poll))
   } else {
