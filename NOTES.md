@@ -20,3 +20,17 @@
 5. Every step starts from the last published moment, and a model has one callback at a time.
 6. No step is published that a model rejected, or in the middle of which it reported an event.
 7. A slow, failed or canceled run doesn't hold up or change the others on its connection.
+
+## Other rules
+- Registering a name again replaces its system. Runs that are open keep the old one.
+- A run's name can be used again once it has ended. A call's number never is, on that connection.
+- A model that hasn't left the last moment gets no restore.
+- A run that's already stopping keeps its first outcome, through a cancel, a timeout or a shutdown.
+- The first moment has the outputs that the models report, whether or not they agree.
+- If two models ask to back up in the same step, the first reply wins and the other is late. So the
+  ticks that are published can depend on the order of replies.
+- A callback's timeout starts when the server makes it, so it includes time that the caller takes to
+  read it. A step that times out isn't retried, since the model may still be working on it.
+- An unknown field is refused. A malformed reply, such as one with NaN in it, gets an error and also
+  stops its run, unless its callback had been abandoned.
+- Only the first 1,000 bytes of a failed model's message are passed on.
