@@ -44,6 +44,13 @@ pub type Run {
   claim @accepted <= @target <= @settings.end
   claim if @is_starting { @accepted == @target } else { @accepted < @target or @stop is not none }
 
+  // A run never starts over, carries on after it has begun to stop, or moves its end.
+  claim every method {
+    (old @is_starting or not @is_starting)
+      and (old @stop is none or @stop is not none)
+      and @settings == old @settings
+  }
+
   // Work only counts if it's for the current target, and none does once the run is stopping.
   claim every member in @members {
     if member.is_working() { member.tick == @target and @stop is none }
