@@ -4,14 +4,23 @@ import random { Rng }
 import ./protocol
 import ./protocol {
   CallNumber, Connection, Declaration, Ended, Failed, Message, Opening, Published, Registration,
-  Request, Saved, Step, Stepped, Values,
+  Request, Saved, Step, Stepped, Tolerance, Values,
 }
 
 const end = 40
 const max_step = 16
-const poison = 1.0e9  // What a model is left holding after a step that mustn't be used.
+
+// What a model is left holding after a step that mustn't be used. No offset changes it.
+const poison = 1.0e300
+const output_names: List<Text> = ["x", "y", "z"]
+const tolerances: List<Tolerance> = [1.0e-9, 0.000001, 0.001, 0.1]
+
+// What feeds one of a model's inputs.
+data Wire { source: Text, output: Text, tolerance: Tolerance }
 
 data FakeModel {
+  wires: Map<Text, Wire> = Map(),
+  offsets: Map<Text, F64>,  // Each output is `value` plus its offset, so no two are alike.
   longest_step: Int,
   events: List<Int>,
   tick: Int = 0,
@@ -24,40 +33,50 @@ data FakeModel {
   is_gone: Bool = false,  // It fell silent, or failed a restore.
 }
 
-// An input is named after the model that feeds it. A run that `has_faults` may fail or fall silent.
+// A run that `has_faults` may fail or fall silent.
 pub type FakeRun {
   pub readonly name: Text,
   pub readonly has_faults: Bool,
   pub readonly ended: Ended? = none,
   models: Map<Text, FakeModel>,
-  sources: Map<Text, List<Text>>,
   published: Published? = none,
 }
 
 pub fn FakeRun.new(name: Str, has_faults: Bool, edit rng: Rng) -> FakeRun {
   names = List.filled_by(1 + rng.below(5), i => "m{i}")
-  var models = Map<Text, FakeModel>(), sources = Map<Text, List<Text>>()
+  var models = Map<Text, FakeModel>()
   for model in names {
+    outputs = rng.sample(output_names, 1 + rng.below(3))
+    offsets = Map.of(outputs, output => (output, rng.float()))
     events = List.filled_by(rng.below(3), _ => 1 + rng.below(end))
-    models[model] = FakeModel { longest_step: 1 + rng.below(40), events }
-    sources[model] = names.filter(_ => rng.chance(0.3))
+    models[model] = FakeModel { offsets, longest_step: 1 + rng.below(40), events }
   }
 
-  FakeRun { name, has_faults, models, sources }
-}
-
-pub fn FakeRun.first_requests(self) -> List<Request> {
-  var connections = List<Connection>()
-  for model, sources in @sources {
-    for source in sources {
-      connections.push(Connection { from: "{source}.out", to: "{model}.{source}" })
+  for model in names {
+    for source in names.filter(_ => rng.chance(0.3)) {
+      for output in rng.sample(models[source].offsets.keys(), 1 + rng.below(2)) {
+        tolerance = tolerances[rng.below(tolerances.size)]
+        models[model].wires["{source}_{output}"] = Wire { source, output, tolerance }
+      }
     }
   }
 
-  models = @sources.map((name, sources) => Declaration {
+  FakeRun { name, has_faults, models }
+}
+
+pub fn FakeRun.first_requests(self, edit rng: Rng) -> List<Request> {
+  var connections = List<Connection>()
+  for name, model in @models {
+    for input, Wire { source, output, tolerance } in model.wires {
+      connections.push(Connection { from: "{source}.{output}", to: "{name}.{input}", tolerance })
+    }
+  }
+
+  rng.shuffle(edit connections)
+  models = @models.map((name, model) => Declaration {
     name,
-    inputs: sources.map(s => s),
-    outputs: ["out"],
+    inputs: model.wires.map((input, _) => input),
+    outputs: model.offsets.map((output, _) => output),
   })
 
   [
@@ -71,8 +90,11 @@ pub fn FakeRun.first_requests(self) -> List<Request> {
 fn FakeRun.last_tick(self) -> Int { @published?.tick else 0 }
 
 fn FakeRun.is_at_last_moment(self, name: Str) -> Bool {
-  value = @published.map(moment => moment.values[name]["out"]) else 0.0
-  @models[name].tick == @last_tick() and @models[name].value == value
+  model = @models[name]
+  model.tick == @last_tick() and match @published {
+    some(moment) => model.outputs() == moment.values[name]
+    none => model.value == 0.0
+  }
 }
 
 pub fn FakeRun.hear(edit self, message: Message) {
@@ -80,7 +102,7 @@ pub fn FakeRun.hear(edit self, message: Message) {
     :step(step) if step.run == @name => {
       expect @published is not none and @is_at_last_moment(step.model)
       expect @last_tick() == step.from < step.to <= min(step.from + max_step, end)
-      expect step.inputs.all((_, value) => value != poison)
+      @check_inputs(step)
       @take_call(step.model, step.call, message)
     }
     :save(save) if save.run == @name => {
@@ -100,6 +122,32 @@ pub fn FakeRun.hear(edit self, message: Message) {
   }
 }
 
+// Whether one model's values reach another, directly or not.
+fn FakeRun.feeds(self, source: Str, sink: Str) -> Bool {
+  var reached = Set.of(@models[sink].wires.map((_, wire) => wire.source))
+  for _ in 0..@models.size {
+    for name in reached.keys() {
+      reached.extend(@models[name].wires.map((_, wire) => wire.source))
+    }
+  }
+
+  reached.has(source)
+}
+
+// Only a value that comes around a loop may be a guess.
+fn FakeRun.check_inputs(self, step: Step) {
+  wires = @models[step.model].wires
+  expect step.inputs.size == wires.size
+  for input, wire in wires {
+    expect step.inputs[input] != poison
+    if not @feeds(step.model, wire.source) {
+      source = @models[wire.source]
+      expect source.callback is none and source.tick == step.to
+      expect step.inputs[input] == source.outputs()[wire.output]
+    }
+  }
+}
+
 fn FakeRun.take_call(edit self, name: Str, call: Int, message: Message) {
   edit model = @models[name]
   expect @ended is none and model.callback is none and not model.is_gone
@@ -114,13 +162,17 @@ fn FakeRun.check_moment(edit self, moment: Published) {
   for name, edit model in @models {
     expect model.callback is none and not model.is_gone and not model.is_abandoned
     expect model.tick == moment.tick and model.saves.get(moment.tick) == model.value
-    expect moment.values[name]["out"] == model.value and model.value != poison
+    expect moment.values[name] == model.outputs() and model.value != poison
     expect moment.tick - from <= model.longest_step
     expect not model.events.any(event => from < event < moment.tick)
     expect moment.events.has(name) == model.events.has(moment.tick)
-    expect model.inputs.size == if moment.tick == 0 { 0 } else { @sources[name].size }
-    for source, given in model.inputs {
-      expect (given - moment.values[source]["out"]).abs() <= 0.0000011 * max(1.0, given.abs())
+    expect model.inputs.size == if moment.tick == 0 { 0 } else { model.wires.size }
+    for input, given in model.inputs {
+      Wire { source, output, tolerance } = model.wires[input]
+      produced = moment.values[source][output]
+      expect [1.0, given, produced].any(
+        scale => (given - produced).abs() <= tolerance * scale.abs()
+      )
     }
 
     model.saves.retain((tick, _) => tick == moment.tick)  // A caller only has to keep this one.
@@ -161,7 +213,7 @@ pub fn FakeRun.answer(edit self, name: Str, edit rng: Rng) -> Request? {
     :step(step) => model.step(step, edit rng)
     :save(save) => {
       model.saves[save.tick] = model.value
-      :saved(Saved { call: save.call, outputs: model.outputs() })
+      :saved(Saved { call: save.call, outputs: shuffled(model.outputs(), edit rng) })
     }
     :restore(restore) => {
       model.tick = restore.tick
@@ -172,7 +224,16 @@ pub fn FakeRun.answer(edit self, name: Str, edit rng: Rng) -> Request? {
   }
 }
 
-fn FakeModel.outputs(self) -> Values { Map.of_pairs([("out", @value)]) }
+fn FakeModel.outputs(self) -> Values {
+  Map.of_pairs(@offsets.map((name, offset) => (protocol.Name(name), @value + offset)))
+}
+
+// A reply needn't list its outputs in the order that they were declared.
+fn shuffled(values: Values, edit rng: Rng) -> Values {
+  var names = values.keys()
+  rng.shuffle(edit names)
+  Map.of(names, name => (name, values[name]))
+}
 
 // The pull of the inputs grows with the step, so a loop only agrees on a short one.
 fn FakeModel.step(edit self, step: Step, edit rng: Rng) -> Request {
@@ -186,5 +247,5 @@ fn FakeModel.step(edit self, step: Step, edit rng: Rng) -> Request {
   if @is_abandoned or span > @longest_step or (event else step.to) < step.to { @value = poison }
   if @is_abandoned and rng.chance(0.3) { return :failed(Failed { call }) }
   if span > @longest_step { return :rejected(CallNumber { call }) }
-  :stepped(Stepped { call, outputs: @outputs(), event })
+  :stepped(Stepped { call, outputs: shuffled(@outputs(), edit rng), event })
 }

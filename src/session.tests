@@ -101,6 +101,51 @@ test "an open run keeps its system when that's replaced" {
   expect session.say(`{"type":"stepped","call":2,"outputs":{"x":1}}`)[0].contains(`"tire"`)
 }
 
+// A model feeds itself twice: x within a half, and y exactly. Its first step is call 2.
+fn with_tolerances() -> Session {
+  var session = Session(Clock.monotonic())
+  _ = session.say(
+    `{"type":"register","system":"car","models":[{"name":"m","inputs":["x","y"],"outputs":["y","x"]}],`
+      + `"connections":[{"from":"m.y","to":"m.y","tolerance":0},{"from":"m.x","to":"m.x","tolerance":0.5}]}`
+  )
+  _ = session.say(open_line("a"))
+  _ = session.say(`{"type":"saved","call":1,"outputs":{"x":4,"y":1}}`)
+  session
+}
+
+test "a loop's step is saved only if each connection is within its own tolerance" {
+  (outputs, next) = each(
+    (`{"x":4,"y":1}`, "save"),
+    (`{"x":8,"y":1}`, "save"),
+    (`{"x":2,"y":1}`, "save"),
+    (`{"x":8.001,"y":1}`, "restore"),
+    (`{"x":1.999,"y":1}`, "restore"),
+    (`{"x":4,"y":1.0000000000000002}`, "restore"),
+    (`{"x":-1.7e308,"y":1}`, "restore"),
+  )
+  var session = with_tolerances()
+  [callback] = session.say(`{"type":"stepped","call":2,"outputs":` + outputs + "}")
+    else panic("expected one line")
+  expect callback.contains("\"type\":\"{next}\"")
+}
+
+test "a loop repeats with its new values, and publishes what was produced and not the guess" {
+  var session = with_tolerances()
+  _ = session.say(`{"type":"stepped","call":2,"outputs":{"x":9,"y":3}}`)
+  expect session.say(`{"type":"restored","call":3}`)[0].contains(`"inputs":{"x":9,"y":3}`)
+  _ = session.say(`{"type":"stepped","call":4,"outputs":{"x":12,"y":3}}`)
+  expect session.say(`{"type":"saved","call":5}`)[0]
+    == `{"type":"moment","run":"a","tick":10,"values":{"m":{"y":3,"x":12}},"events":[]}`
+}
+
+test "a tolerance must be from 0 to under 1" {
+  line = `{"type":"register","system":"s","models":[{"name":"m","inputs":["x"],"outputs":["x"]}],`
+    + `"connections":[{"from":"m.x","to":"m.x","tolerance":T}]}`
+  var session = Session(Clock.monotonic())
+  expect session.say(line.replace("T", "0.999"))[0].contains("registered")
+  expect session.say(line.replace("T", each("1", "-0.001", "NaN")))[0].contains("bad_request")
+}
+
 fn Session.wait(edit self, duration: Duration) -> List<Text> {
   @now = @now + duration
   @expire_calls(@now)
@@ -125,7 +170,7 @@ test "runs keep the rules, whatever the order of their replies" (seed: u64) {
   var rng = random.new(seed), session = Session(Clock.monotonic())
   var runs = List.filled_by(3, i => FakeRun("run{i}", i > 0, edit rng))
   for fake in runs {
-    for request in fake.first_requests() { session.handle(request, session.now) }
+    for request in fake.first_requests(edit rng) { session.handle(request, session.now) }
   }
 
   var waits = 0
