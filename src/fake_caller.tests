@@ -4,10 +4,10 @@ import random { Rng }
 import ./protocol
 import ./protocol {
   CallNumber, Connection, Declaration, Ended, Failed, Message, Opening, Published, Registration,
-  Request, Saved, Step, Stepped, Tolerance, Values,
+  Request, Saved, Step, Stepped, Tick, Tolerance, Values,
 }
 
-const end = 40
+const length = 40
 const max_step = 16
 
 // What a model is left holding after a step that mustn't be used. No offset changes it.
@@ -23,7 +23,7 @@ data FakeModel {
   offsets: Map<Text, F64>,  // Each output is `value` plus its offset, so no two are alike.
   longest_step: Int,
   events: List<Int>,
-  tick: Int = 0,
+  tick: Int,
   value: F64 = 0.0,
   inputs: Values = Map(),
   saves: Map<Int, F64> = Map(),
@@ -38,18 +38,22 @@ pub type FakeRun {
   pub readonly name: Text,
   pub readonly has_faults: Bool,
   pub readonly ended: Ended? = none,
+  start: Tick,
+  end: Tick,
   models: Map<Text, FakeModel>,
-  published: Published? = none,
+  published: Published? = none,  // The last moment, even if that was on an earlier connection.
+  is_starting: Bool = true,      // It has had no moment since it was opened.
 }
 
 pub fn FakeRun.new(name: Str, has_faults: Bool, edit rng: Rng) -> FakeRun {
+  start = Tick([0, 1 + rng.below(1000), (1 << 53) - 1 - length][rng.below(3)])
   names = List.filled_by(1 + rng.below(5), i => "m{i}")
   var models = Map<Text, FakeModel>()
   for model in names {
     outputs = rng.sample(output_names, 1 + rng.below(3))
     offsets = Map.of(outputs, output => (output, rng.float()))
-    events = List.filled_by(rng.below(3), _ => 1 + rng.below(end))
-    models[model] = FakeModel { offsets, longest_step: 1 + rng.below(40), events }
+    events = List.filled_by(rng.below(3), _ => start + 1 + rng.below(length))
+    models[model] = FakeModel { offsets, longest_step: 1 + rng.below(40), events, tick: start }
   }
 
   for model in names {
@@ -61,7 +65,7 @@ pub fn FakeRun.new(name: Str, has_faults: Bool, edit rng: Rng) -> FakeRun {
     }
   }
 
-  FakeRun { name, has_faults, models }
+  FakeRun { name, has_faults, start, end: start + length, models }
 }
 
 pub fn FakeRun.first_requests(self, edit rng: Rng) -> List<Request> {
@@ -81,13 +85,27 @@ pub fn FakeRun.first_requests(self, edit rng: Rng) -> List<Request> {
 
   [
     :register(Registration { system: @name, models, connections }),
-    :open(Opening { run: @name, system: @name, end, max_step }),
+    :open(Opening { run: @name, system: @name, start: @start, end: @end, max_step }),
   ]
+}
+
+// Does what README.md says to after a connection breaks. Its first requests then open it again.
+pub fn FakeRun.recover(edit self) {
+  @start = @last_tick()
+  @is_starting = true
+  @ended = none
+  for _, edit model in @models {
+    if @published is not none { model.value = model.saves[@start] }
+    model.tick = @start
+    model.inputs = Map()
+    model.callback = none
+    model.call = 0
+  }
 }
 
 // ## Checking what the server sends
 
-fn FakeRun.last_tick(self) -> Int { @published?.tick else 0 }
+fn FakeRun.last_tick(self) -> Tick { @published?.tick else @start }
 
 fn FakeRun.is_at_last_moment(self, name: Str) -> Bool {
   model = @models[name]
@@ -100,17 +118,17 @@ fn FakeRun.is_at_last_moment(self, name: Str) -> Bool {
 pub fn FakeRun.hear(edit self, message: Message) {
   match message {
     :step(step) if step.run == @name => {
-      expect @published is not none and @is_at_last_moment(step.model)
-      expect @last_tick() == step.from < step.to <= min(step.from + max_step, end)
+      expect not @is_starting and @is_at_last_moment(step.model)
+      expect @last_tick() == step.from < step.to <= min(step.from + max_step, @end)
       @check_inputs(step)
       @take_call(step.model, step.call, message)
     }
     :save(save) if save.run == @name => {
-      expect @models[save.model].tick == save.tick and save.initial == (@published is none)
+      expect @models[save.model].tick == save.tick and save.initial == @is_starting
       @take_call(save.model, save.call, message)
     }
     :restore(restore) if restore.run == @name => {
-      expect @published?.tick == restore.tick
+      expect not @is_starting and restore.tick == @last_tick()
       @take_call(restore.model, restore.call, message)
     }
     :abandon(CallNumber { call }) => for _, edit model in @models {
@@ -158,15 +176,15 @@ fn FakeRun.take_call(edit self, name: Str, call: Int, message: Message) {
 
 fn FakeRun.check_moment(edit self, moment: Published) {
   from = @last_tick()
-  expect if @published is none { moment.tick == 0 } else { from < moment.tick <= end }
+  expect if @is_starting { moment.tick == @start } else { from < moment.tick <= @end }
   for name, edit model in @models {
     expect model.callback is none and not model.is_gone and not model.is_abandoned
     expect model.tick == moment.tick and model.saves.get(moment.tick) == model.value
     expect moment.values[name] == model.outputs() and model.value != poison
     expect moment.tick - from <= model.longest_step
     expect not model.events.any(event => from < event < moment.tick)
-    expect moment.events.has(name) == model.events.has(moment.tick)
-    expect model.inputs.size == if moment.tick == 0 { 0 } else { model.wires.size }
+    expect moment.events.has(name) == (model.events.has(moment.tick) and not @is_starting)
+    expect model.inputs.size == if @is_starting { 0 } else { model.wires.size }
     for input, given in model.inputs {
       Wire { source, output, tolerance } = model.wires[input]
       produced = moment.values[source][output]
@@ -179,11 +197,12 @@ fn FakeRun.check_moment(edit self, moment: Published) {
   }
 
   @published = moment
+  @is_starting = false
 }
 
 fn FakeRun.check_end(edit self, ended: Ended) {
   expect @ended is none and ended.tick == @last_tick()
-  expect (ended.outcome is :finished) == (ended.tick == end)
+  expect (ended.outcome is :finished) == (ended.tick == @end)
   for name, model in @models {
     expect model.callback is none and ended.unrestored.has(name) == model.is_gone
     expect model.is_gone or @is_at_last_moment(name)
@@ -243,7 +262,7 @@ fn FakeModel.step(edit self, step: Step, edit rng: Rng) -> Request {
   @value = 0.5 * @value + 1.0 - 0.1 * F64(span) * pull
   @tick = step.to
   @inputs = step.inputs
-  event = @events.filter(tick => step.from < tick <= step.to).min().map(tick => protocol.Tick(tick))
+  event = @events.filter(tick => step.from < tick <= step.to).min().map(tick => Tick(tick))
   if @is_abandoned or span > @longest_step or (event else step.to) < step.to { @value = poison }
   if @is_abandoned and rng.chance(0.3) { return :failed(Failed { call }) }
   if span > @longest_step { return :rejected(CallNumber { call }) }

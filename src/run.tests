@@ -81,6 +81,17 @@ test "a run of no length publishes its start" {
   expect run.answer(0, :saved([4.0])) == "publish 7 [[4]]; end finished 7 []"
 }
 
+test "a run with a later start steps, shrinks and restores from there" {
+  later = Settings { ..settings, start: 100, end: 125 }
+  var run = Run(Frozen.of(system_of(1, [(0, 0)])), later)
+  expect run.sent() == "save m0 100"
+  expect run.answer(0, :saved([4.0])) == "publish 100 [[4]]; step m0 100-110 [4]"
+  expect run.answer(0, :rejected) == "restore m0 100"
+  expect run.answer(0, :restored) == "step m0 100-105 [4]"
+  expect run.answer(0, event_at(each(7, 100))) == "restore m0 100"
+  expect run.answer(0, :restored) == "end bad_reply 100 []"
+}
+
 test "a cancel restores each model that moved, once it has answered" {
   var run = started(3, [(1, 2)])
   _ = run.answer(0, stepped(1.0))

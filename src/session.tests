@@ -164,6 +164,13 @@ test "a cancel doesn't wait past the timeout, and the late reply can't reach a n
   expect session.say(`{"type":"stepped","call":2,"outputs":{"x":1}}`)[0].contains("unknown_call")
 }
 
+// Returns what has been sent, which mustn't include an error.
+fn Session.take_messages(edit self) -> List<Message> {
+  messages = @take_outbox().lines().map(line => json.decode<Message>(line))
+  expect messages.all(message => message is not :error(_))
+  messages
+}
+
 // Three runs of random systems share a session, and their replies arrive in a random order. Two may
 // fail, fall silent or be canceled. The other has to finish without waiting for their timeouts.
 test "runs keep the rules, whatever the order of their replies" (seed: u64) {
@@ -175,9 +182,7 @@ test "runs keep the rules, whatever the order of their replies" (seed: u64) {
 
   var waits = 0
   loop {
-    for line in session.take_outbox().lines() {
-      message = json.decode<Message>(line)
-      expect message is not :error(_)
+    for message in session.take_messages() {
       for edit fake in runs { fake.hear(message) }
     }
 
@@ -198,6 +203,26 @@ test "runs keep the rules, whatever the order of their replies" (seed: u64) {
 
   expect runs[0].ended?.outcome == :finished
   expect session.runs.is_empty() and session.calls.is_empty()
+}
+
+// Each break loses the server's latest messages, which may include a moment.
+test "a run carries on from its last moment after its connection breaks" (seed: u64) {
+  var rng = random.new(seed)
+  var fake = FakeRun("run", false, edit rng)
+  for replies in [rng.below(10), rng.below(100), rng.below(100), 1_000_000] {
+    var session = Session(Clock.monotonic())
+    fake.recover()
+    for request in fake.first_requests(edit rng) { session.handle(request, session.now) }
+
+    for _ in 0..replies {
+      for message in session.take_messages() { fake.hear(message) }
+
+      model = rng.choice(fake.called_models()) else break
+      session.handle(fake.answer(model, edit rng) else panic("it has no faults"), session.now)
+    }
+  }
+
+  expect fake.ended?.outcome == :finished
 }
 
 test "a malformed command isn't taken for a reply" {
