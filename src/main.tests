@@ -1,6 +1,6 @@
 // These tests run the real main on a simulated network and clock.
 import tasks
-import server/scenarios { checkpoint, send_sigterm, wait, write_bytes }
+import server/scenarios { checkpoint, close, send_sigterm, wait, write_bytes }
 
 const register_car = `{"type":"register","system":"car","models":[`
   + `{"name":"brake","outputs":["torque"]},{"name":"tire","inputs":["torque"],"outputs":["slip"]}],`
@@ -170,4 +170,60 @@ test "a shutdown restores the responding models before it closes the connection"
 
 test "a line that never ends is refused at the limit" with scenarios {
   with_server(() => expect exchange("a", "x".repeat((2 << 20) + 2))[0].contains("bad_line"))
+}
+
+// The runs time out with 69 KB of `ended` messages, and a send waits once 64 KB is unread. So the
+// last one blocks, and afterward there's no run left to wake the connection. The caller has a plain
+// socket, since `write_bytes` would read at once and unblock the send.
+test "a line that's read during a blocked send is answered" with scenarios {
+  with_server(
+    () => {
+      socket = net.connect("127.0.0.1", 8090)
+      var caller = listener.wrap_outgoing(socket.id(), 1s)
+      models = List.filled_by(256, i => `{"name":"N"}`.replace("N", "m{i}".pad_end(64, '_')))
+      caller.send(`{"type":"register","system":"car","models":[M]}`.replace("M", models.join(",")))
+      for i in 0..4 { caller.send("\n" + open_lap.replace("lap", "lap{i}")) }
+
+      caller.send("\n")
+      for _ in 0..1 + 4 * 257 { _ = caller.read_line(1 << 20) }
+
+      for (part, pause) in [(register_car[..20], 11s), (register_car[20..] + "\n", 1s)] {
+        caller.send(part)
+        caller.flush()
+        wait(pause)
+      }
+
+      for _ in 0..4 {
+        expect caller.read_line(1 << 20).contains(`"outcome":"timed_out"`)
+      }
+
+      expect caller.read_line(1 << 20) == registered.bytes
+    } catch reason {
+      panic("the caller's connection failed: {reason}")
+    }
+  )
+}
+
+fn serve_two_callers() -> u8 {
+  Options { listen: address } = cli.read<Options>("lockstep") catch _ { return 2 }
+  serve(address, listener.Options { ..talk.options, max_connections: 2 })
+  0
+}
+
+test "a full server turns a newcomer away, and keeps the callers that it has" with scenarios {
+  scenarios.run(serve_two_callers, settings: ["--listen", "127.0.0.1:8090"], () => {
+    expect send("a", "{register_car}\n{open_lap}").size == 4
+    expect send("b", register_car) == [registered]
+    wait(6s)  // This is long enough for a listener to evict a caller that it takes for unused.
+    reply = write_bytes("c", "{register_car}\n", 1s)
+    expect reply.bytes().utf8_lossy()
+      == `{"type":"error","code":"full","message":"the server is full"}` + "\n"
+    expect reply.is_closed()
+
+    expect send("a", `{"type":"saved","call":1,"outputs":{"torque":0}}`) == []
+    expect send("a", `{"type":"saved","call":2,"outputs":{"slip":0}}`)[0].contains("moment")
+    expect send("b", register_car) == [registered]
+    close("b")
+    expect send("d", register_car) == [registered]
+  })
 }
