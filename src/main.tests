@@ -54,7 +54,7 @@ test "a connection may register 64 systems, and replace any of them" with scenar
 
 test "an idle connection is closed after ten minutes" with scenarios {
   with_server(() => {
-    _ = send("a", register_car)
+    _ = exchange("a", each("{register_car}\n", register_car[..20], ""))
     wait(590s)
     expect receive("a") == []
     wait(20s)
@@ -141,6 +141,17 @@ test "a connection isn't idle while a slow model has time left" with scenarios {
     expect receive("a") == []
     wait(2m, jumps: 10)
     expect receive("a")[0].contains(`"outcome":"timed_out"`)
+  })
+}
+
+test "half a line doesn't close a connection while a slow model has time left" with scenarios {
+  with_server(() => {
+    _ = send("a", register_car)
+    _ = send("a", open_lap.replace("}", `,"timeout_ms":3600000}`))
+    expect exchange("a", `{"type":"saved",`) == []
+    wait(59m, jumps: 10)
+    expect send("a", `"call":1,"outputs":{"torque":0}}`) == []
+    expect send("a", `{"type":"saved","call":2,"outputs":{"slip":0}}`)[0].contains("moment")
   })
 }
 

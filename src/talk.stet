@@ -13,6 +13,7 @@ const never_woken = tasks.Notify.new()  // Connections share nothing, so none wa
 
 pub const options: listener.Options = listener.Options {
   idle_timeout: 10m,
+  read_timeout: forever,  // Half a line mustn't drop runs. wait_for_work ends a silent connection.
   shutdown_timeout: 5s,
   files_per_connection: 0,
   memory_per_connection: 4 << 20,
