@@ -5,12 +5,58 @@ import ./protocol { Connection, Declaration, Name, Tolerance, Values }
 const max_signals = 4096  // A system may have this many inputs, and as many outputs.
 
 pub type System { pub readonly models: List<Model> }
+  // Every input has a source, and only one that's inside a loop is ever guessed.
+  claim every model in @models {
+    every input in model.inputs {
+      has_source(@models, input)
+        and if input.is_feedback {
+          @models[input.source].turn.stage == model.turn.stage
+        } else {
+          model.waits_for.has(input.source)
+        }
+    }
+  }
+
+  // A model's group is exactly the models of its stage.
+  claim every model in @models {
+    every other: Size {
+      model.group.has(other)
+        == (other < @models.size and @models[other].turn.stage == model.turn.stage)
+    }
+  }
+
+  // A model only waits for those whose turn is earlier, so none ever wait in a circle.
+  claim every model in @models {
+    every other in model.waits_for {
+      other < @models.size and @models[other].turn.is_before(model.turn)
+    }
+  }
+
+  // A model that waits for part of another loop waits for all of it.
+  claim every model in @models {
+    every other in model.waits_for {
+      every position, partner in @models {
+        if partner.turn.stage == @models[other].turn.stage and not model.group.has(other) {
+          model.waits_for.has(position)
+        }
+      }
+    }
+  }
+
+// When a model steps. The models of a feedback loop share a stage, and go in order of rank. Any
+// other model has a stage to itself.
+pub data Turn { stage: Size = 0, rank: Size = 0 }
+
+pub fn Turn.is_before(self, other: Turn) -> Bool {
+  @stage < other.stage or (@stage == other.stage and @rank < other.rank)
+}
 
 // Other models are referred to by their positions in the system.
 pub data Model {
   name: Name,
   inputs: List<Input>,
   outputs: List<Name>,
+  turn: Turn = Turn {},
   group: List<Size> = [],      // The models of its feedback loop in their order, or just itself.
   waits_for: List<Size> = [],  // The models that have to finish a step before it can begin.
 }
@@ -77,8 +123,28 @@ pub fn System.new(declared: [Declaration], connections: [Connection]) -> System 
     models[sink.model].inputs.push(input)
   }
 
-  put_in_order(edit models)
-  System { models }
+  System.in_order(models, find_turns(models))
+}
+
+fn System.in_order(models: [Model], turns: [Turn]) -> System {
+  require can_take_turns(models, turns)
+
+  ordered = List.filled_by(models.size, i => put_in_order(models[i], turns[i], turns))
+  prove every i in 0..models.size {
+    every other: Size {
+      if other < turns.size and needs(models[i], turns[i], other, turns) {
+        turns[other].is_before(turns[i])
+      }
+    }
+  }
+
+  prove every i, model in ordered {
+    every other in model.waits_for {
+      other < turns.size and needs(models[i], turns[i], other, turns)
+    }
+  }
+
+  System { models: ordered }
 }
 
 fn add_signals(edit places: Map<Text, Place>, kind: Str, model: Size, name: Str, signals: [Name]) {
@@ -96,39 +162,88 @@ fn add_signals(edit places: Map<Text, Place>, kind: Str, model: Size, name: Str,
   }
 }
 
-// Groups the models that feed each other, and decides what each model waits for. Inside a loop that
-// is the sources that come before it. For a source outside it's the source's whole group, since a
-// loop's values may change until all of its models have stepped.
-fn put_in_order(edit models: List<Model>) {
+// Groups the models that feed each other, and puts the groups in order.
+fn find_turns(models: [Model]) -> List<Turn> {
   var consumers = List.filled(models.size, List<Int>())
   for position, model in models {
     for input in model.inputs { consumers[input.source].push_unique(position) }
   }
 
-  var rank = List.filled(models.size, 0)
-  for component in graph.Graph.of_lists(consumers).strongly_connected_components().to_lists() {
-    // Reversed, they follow the connections, so a value goes all around a ring in one round.
-    group = component.reversed().map(position => Size(position))
-    for order, position in group {
-      rank[position] = order
-      models[position].group = group
-    }
+  var turns = List.filled(models.size, Turn {})
+  components = graph.Graph.of_lists(consumers).strongly_connected_components().to_lists()
+
+  // Reversed, both follow the connections, so a value goes all around a ring in one round.
+  for stage, component in components.reversed() {
+    for rank, position in component.reversed() { turns[position] = Turn { stage, rank } }
   }
 
-  groups = models.map(model => model.group)
-  for position, edit model in models {
-    var waits_for = Set<Size>()
-    for edit input in model.inputs {
-      if not model.group.has(input.source) {
-        waits_for.extend(groups[input.source])
-      } else if rank[input.source] < rank[position] {
-        waits_for.add(input.source)
-      } else {
-        input.is_feedback = true
-      }
-    }
+  turns
+}
 
-    model.waits_for = waits_for.keys()
+pub fn has_source(models: [Model], input: Input) -> Bool {
+  input.source < models.size and input.output < models[input.source].outputs.size
+}
+
+// Whether no value flows to an earlier stage. It's all that the proofs need of the graph library.
+fn can_take_turns(models: [Model], turns: [Turn]) -> Bool {
+  turns.size == models.size and every position, model in models {
+    model.inputs.all(input => {
+      has_source(models, input) and turns[input.source].stage <= turns[position].stage
+    })
+  }
+}
+
+// Decides what a model waits for. Inside its loop that is the sources that come before it. For a
+// source outside it's the source's whole group, since a loop's values may change until all of its
+// models have stepped.
+fn put_in_order(model: Model, turn: Turn, turns: [Turn]) -> Model {
+  proved require every input in model.inputs { input.source < turns.size }
+
+  claim result.turn == turn and result.outputs == model.outputs
+  claim result.inputs.size == model.inputs.size and every i, input in result.inputs {
+    input.source == model.inputs[i].source
+      and input.output == model.inputs[i].output
+      and input.is_feedback == not turns[input.source].is_before(turn)
+  }
+
+  claim every other: Size {
+    result.group.has(other) == (other < turns.size and turns[other].stage == turn.stage)
+  }
+
+  claim every other: Size {
+    result.waits_for.has(other) == (other < turns.size and needs(model, turn, other, turns))
+  }
+
+  sources = Set.of(model.inputs.map(input => input.source))
+  source_stages = Set.of(model.inputs.map(input => turns[input.source].stage))
+  positions = List.filled_by(turns.size, i => Size(i))
+  Model {
+    ..model,
+    turn,
+    inputs: model.inputs.map(input => Input {
+      ..input,
+      is_feedback: not turns[input.source].is_before(turn),
+    }),
+    group: positions
+      .filter(other => turns[other].stage == turn.stage)
+      .sorted_by(other => turns[other].rank),
+    waits_for: positions.filter(other => if turns[other].stage == turn.stage {
+      sources.has(other) and turns[other].rank < turn.rank
+    } else {
+      source_stages.has(turns[other].stage)
+    }),
+  }
+}
+
+spec fn needs(model: Model, turn: Turn, other: Size, turns: [Turn]) -> Bool {
+  require other < turns.size and every input in model.inputs { input.source < turns.size }
+
+  any input in model.inputs {
+    if turns[other].stage == turn.stage {
+      input.source == other and turns[other].rank < turn.rank
+    } else {
+      turns[input.source].stage == turns[other].stage
+    }
   }
 }
 
