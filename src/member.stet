@@ -32,6 +32,14 @@ pub fn Member.has_stepped(self) -> Bool { @state is :stepped | :saving | :saved 
 // Whether it has work on the current step that still counts.
 pub spec fn Member.is_working(self) -> Bool { @state is :stepping | :stepped | :saving | :saved }
 
+pub spec fn Member.has_values(self, outputs: Int, is_starting: Bool) -> Bool {
+  if is_starting {
+    @state is not :saved or @outputs.size == outputs
+  } else {
+    @outputs.size == @published.size == @guess.size == outputs
+  }
+}
+
 // Gives up its work on the current step, whether that's finished or not.
 pub fn Member.abandon(edit self) { @state = state_after_abandoning(@state) }
 
@@ -39,6 +47,11 @@ table state_after_abandoning(state: State) -> State {
   :stepping or :saving => :overtaken
   :stepped or :saved   => :idle
   _                    => state
+}
+
+// The same member, when its loop is to step again with its latest outputs as the guess.
+pub spec fn Member.repeated(self, rounds: Size) -> Member {
+  Member { ..self, state: state_after_abandoning(@state), guess: @outputs, rounds }
 }
 
 // Starts over from the last published moment, so that nothing of an earlier try carries on.

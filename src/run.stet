@@ -6,7 +6,7 @@
 // work, and each model that has moved is restored.
 import ./member { Member }
 import ./protocol { Outcome, Rounds, Span, Tick }
-import ./wiring { System }
+import ./wiring { Input, System }
 
 pub data Settings { start: Tick, end: Tick, max_step: Span, max_rounds: Rounds } where start <= end
 
@@ -18,6 +18,14 @@ pub type Answer =
   | rejected
   | failed(message: Text)
   | malformed(problem: Text)
+
+// Whether it has a value for each of a model's outputs, if it has any.
+pub fn Answer.fits(self, outputs: Size) -> Bool {
+  match self {
+    :stepped(some(values), _) | :saved(some(values)) => values.size == outputs
+    else => true
+  }
+}
 
 pub type Action =
   | step(model: Size, from: Tick, to: Tick, inputs: List<F64>)
@@ -49,6 +57,7 @@ pub type Run {
     (old @is_starting or not @is_starting)
       and (old @stop is none or @stop is not none)
       and @settings == old @settings
+      and identical(@system, old @system)
   }
 
   // Work only counts if it's for the current target, and none does once the run is stopping.
@@ -65,6 +74,26 @@ pub type Run {
     }
   }
 
+  // Each model has a value for each of its outputs, from when it first reports them.
+  claim @members.size == @system.models.size and every i, member in @members {
+    member.has_values(@system.models[i].outputs.size, @is_starting)
+  }
+
+  // A loop's first round guesses the last moment's values.
+  claim every member in @members {
+    member.rounds > 0 or identical(member.guess, member.published)
+  }
+
+  // Whatever a model's step waited for still counts.
+  claim if not @is_starting {
+    every i, member in @members {
+      if member.is_working() {
+        member.inputs.size == @system.models[i].inputs.size
+          and every other in @system.models[i].waits_for { @members[other].has_stepped() }
+      }
+    }
+  }
+
 // The models are at the start already, so a run begins as if they had just stepped there.
 pub fn Run.new(take system: Frozen<System>, settings: Settings) -> Run {
   members = List.filled(system.models.size, Member { state: :stepped, tick: settings.start })
@@ -78,13 +107,14 @@ pub fn Run.new(take system: Frozen<System>, settings: Settings) -> Run {
 pub fn Run.next(edit self) -> Action? {
   // **Publishing.** A moment is published only when every model has saved exactly that tick. Ticks
   // only go forward, and nothing is published once a run is stopping.
-  claim if result is some(:publish(tick, outputs, _)) {
+  claim if result is some(:publish(tick, outputs, events)) {
     (every member in old @members { member.state is :saved and member.tick == tick })
       and (old @is_starting or old @accepted < tick)
       and tick == @accepted <= @settings.end
       and old @stop is none
       and not @is_starting
       and identical(outputs, (old @members).map(member => member.outputs))
+      and every i, member in old @members { events.has(i) == member.has_event }
   } else {
     @accepted == old @accepted and @is_starting == old @is_starting
   }
@@ -99,6 +129,15 @@ pub fn Run.next(edit self) -> Action? {
         member.state is :idle and member.tick == tick and not unrestored.has(i)
       }
     }
+  }
+
+  // **Inputs.** A step is given its sources' outputs for the same tick, or inside a loop, a guess.
+  claim if result is some(:step(model, _, to, inputs)) {
+    model < @members.size
+      and inputs.size == @system.models[model].inputs.size
+      and every i, input in @system.models[model].inputs {
+        is_supplied(inputs[i], input, old @members[input.source], to)
+      }
   }
 
   // A run that's stopping only ever waits for an answer.
@@ -136,20 +175,30 @@ pub fn Run.next(edit self) -> Action? {
   none
 }
 
+spec fn is_supplied(value: F64, input: Input, source: Member, tick: Int) -> Bool {
+  if input.is_feedback { return identical(source.guess.get(input.output), value) }
+  source.state is :stepped
+    and source.tick == tick
+    and identical(source.outputs.get(input.output), value)
+}
+
 // Whether an action may be sent while a model is as `was`, and leaves it as `now`.
 spec fn follows(was: Member, now: Member, model: Int, action: Action?, accepted: Int) -> Bool {
   match action {
-    some(:step(called, from, to, _)) if called == model => was.state is :idle
-      and now.state is :stepping
+    some(:step(called, from, to, inputs)) if called == model => was.state is :idle
       and was.tick == from == accepted
-      and from < to == now.tick
-    some(:save(called, tick, _)) if called == model =>
-      was.state is :stepped and now.state is :saving and was.tick == tick == now.tick
-    some(:restore(called, tick)) if called == model =>
-      was.state is :idle and now.state is :restoring and tick == accepted == now.tick
+      and from < to
+      and identical(now, Member { ..was, state: :stepping, tick: to, inputs })
+    some(:save(called, tick, _)) if called == model => was.state is :stepped
+      and was.tick == tick
+      and identical(now, Member { ..was, state: :saving })
+    some(:restore(called, tick)) if called == model => was.state is :idle
+      and tick == accepted
+      and identical(now, Member { ..was, state: :restoring, tick })
     some(:abandon(called)) if called == model =>
-      was.state is :overtaken and now.state is :abandoned and was.tick == now.tick
-    some(:publish(..)) => now.state is :idle and was.tick == now.tick
+      was.state is :overtaken and identical(now, Member { ..was, state: :abandoned })
+    some(:publish(..)) =>
+      now.state is :idle and was.tick == now.tick and identical(now.published, was.outputs)
     else => identical(was, now)
   }
 }
@@ -169,7 +218,7 @@ fn Run.can_step(self, model: Size) -> Bool {
 }
 
 fn Run.begin_step(edit self, model: Size) -> Action {
-  proved require @stop is none and not @is_starting
+  proved require @stop is none and not @is_starting and model < @members.size and @can_step(model)
 
   inputs = @system.models[model].inputs.map(input => {
     source = @members[input.source]
@@ -191,7 +240,7 @@ fn Run.begin_save(edit self, model: Size) -> Action {
 }
 
 fn Run.begin_restore(edit self, model: Size) -> Action {
-  proved require not @is_starting
+  proved require not @is_starting and model < @members.size and @members[model].state is :idle
 
   @members[model].state = :restoring
   @members[model].tick = @accepted
@@ -199,6 +248,8 @@ fn Run.begin_restore(edit self, model: Size) -> Action {
 }
 
 fn Run.publish(edit self) -> Action {
+  proved require @stop is none and every member in @members { member.state is :saved }
+
   if not @is_starting and not every model in 0..@members.size { @agrees(model) } {
     panic("every loop was repeated until it agreed")
   }
@@ -224,6 +275,7 @@ fn Run.publish(edit self) -> Action {
 // Takes the answer to the one callback that a model has.
 pub fn Run.receive(edit self, model: Size, answer: Answer) {
   require model < @members.size and @members[model].is_called()
+  require answer.fits(@system.models[model].outputs.size)
 
   // **Late replies.** The answer to an abandoned callback frees its model, and changes nothing
   // else.
@@ -249,7 +301,7 @@ pub fn Run.receive(edit self, model: Size, answer: Answer) {
   // A model only counts as having stepped, saved or been restored on its own word.
   claim @members.size == old @members.size and @accepted == old @accepted
   claim every i, member in @members {
-    is_earned(old @members[i], member, if i == model { answer } else { none })
+    is_earned(old @members[i], member, if i == model { answer } else { none }, @is_starting)
   }
 
   state = @members[model].state
@@ -276,15 +328,19 @@ spec fn Run.has_no_work(self) -> Bool {
 }
 
 // Whether a model may go from `was` to `now` on giving this answer, or on giving none.
-spec fn is_earned(was: Member, now: Member, answer: Answer?) -> Bool {
-  now.tick == was.tick and match answer {
+spec fn is_earned(was: Member, now: Member, answer: Answer?, is_starting: Bool) -> Bool {
+  is_same_step(was, now) and match answer {
     none => is_kept_or_abandoned(was, now)
     some(given) => match now.state {
       :stepped => was.state is :stepping
         and given is :stepped(some(outputs), event)
         and identical(now.outputs, outputs)
         and (event else now.tick) == now.tick
-      :saved => was.state is :saving and given is :saved(_)
+        and now.has_event == (event is not none)
+      :saved => was.state is :saving
+        and given is :saved(outputs)
+        and identical(now.outputs, if is_starting { outputs } else { was.outputs })
+        and now.has_event == was.has_event
       :idle => was.state is not :restoring or given is :restored
       :lost => was.state is :restoring and given is not :restored
       else => false
@@ -293,17 +349,31 @@ spec fn is_earned(was: Member, now: Member, answer: Answer?) -> Bool {
 }
 
 spec fn is_kept_or_abandoned(was: Member, now: Member) -> Bool {
-  now.tick == was.tick and identical(now.outputs, was.outputs) and match now.state {
-    :overtaken => was.state is :overtaken | :stepping | :saving
-    :idle => was.state is :idle | :stepped | :saved
-    else => now.state == was.state
-  }
+  is_same_step(was, now)
+    and identical(now.outputs, was.outputs)
+    and now.has_event == was.has_event
+    and match now.state {
+      :overtaken => was.state is :overtaken | :stepping | :saving
+      :idle => was.state is :idle | :stepped | :saved
+      else => now.state == was.state
+    }
+}
+
+// A guess only ever changes to the last moment's values, or to those of a round that disagreed.
+spec fn is_same_step(was: Member, now: Member) -> Bool {
+  now.tick == was.tick
+    and identical(now.inputs, was.inputs)
+    and identical(now.published, was.published)
+    and (identical(now.guess, was.guess)
+      or identical(now.guess, now.published)
+      or identical(now.guess, now.outputs))
 }
 
 const wrong_outputs = "the reply must have exactly the outputs that the model declared"
 
 fn Run.finish_step(edit self, model: Size, outputs: List<F64>?, event: Tick?) {
   proved require not @is_starting and model < @members.size and @members[model].state is :stepping
+  proved require if outputs is some(values) { values.size == @system.models[model].outputs.size }
 
   if event is some(tick) and tick != @target {
     if @accepted < tick < @target { return @retry(tick) }
@@ -316,12 +386,12 @@ fn Run.finish_step(edit self, model: Size, outputs: List<F64>?, event: Tick?) {
 
   @members[model].outputs = outputs else return @blame(model, :bad_reply, wrong_outputs)
   @members[model].has_event = event is not none
-  @members[model].state = :stepped
-  @settle(@system.models[model].group)
+  @settle(model)
 }
 
 fn Run.finish_save(edit self, model: Size, outputs: List<F64>?) {
   proved require model < @members.size and @members[model].state is :saving
+  proved require if outputs is some(values) { values.size == @system.models[model].outputs.size }
 
   if @is_starting {
     @members[model].outputs = outputs else return @blame(model, :bad_reply, wrong_outputs)
@@ -339,20 +409,53 @@ fn Run.agrees(self, model: Size) -> Bool {
   }
 }
 
-// Repeats a loop's step if all of it has stepped and it disagrees. That's decided before any other
-// model can see its values, so the rest of the system keeps its work.
-fn Run.settle(edit self, group: [Size]) {
-  proved require not @is_starting
+// Counts a model's step, unless it's the last of its loop and the loop disagrees. Then the loop
+// steps again. No other model has seen its values, so the rest of the system keeps its work.
+fn Run.settle(edit self, model: Size) {
+  proved require not @is_starting and model < @members.size and @members[model].state is :stepping
 
-  if not group.all(model => @members[model].state is :stepped) { return }
-  culprit = group.first_where(model => not @agrees(model)) else return
-  if @members[culprit].rounds + 1 >= @settings.max_rounds { return @shrink(culprit, :no_agreement) }
+  claim @members.size == old @members.size and @accepted == old @accepted and not @is_starting
+  claim every i, member in @members {
+    if i == model and member.state is :stepped {
+      identical(member, Member { ..old @members[i], state: :stepped })
+    } else {
+      is_kept_or_abandoned(old @members[i], member) and (i != model or member.state is :overtaken)
+    }
+  }
 
-  for model in group {
-    edit member = @members[model]
+  group = @system.models[model].group
+  is_last = group.all(other => other == model or @members[other].state is :stepped)
+  disagreeing = if is_last { group.first_where(other => not @agrees(other)) } else { none }
+  culprit = disagreeing else {
+    @members[model].state = :stepped
+    return
+  }
+
+  rounds = @members[culprit].rounds + 1
+  if rounds >= @settings.max_rounds { return @shrink(culprit, :no_agreement) }
+
+  repeat_step(edit @members, group, rounds)
+}
+
+fn repeat_step(edit members: [Member], group: [Size], rounds: Size) {
+  proved require every model in group { model < members.size }
+
+  claim every i, member in members {
+    identical(member, if group.has(i) { (old members[i]).repeated(rounds) } else { old members[i] })
+  }
+
+  for done, model in group {
+    invariant every i, member in members {
+      identical(
+        member,
+        if group[..done].has(i) { (old members[i]).repeated(rounds) } else { old members[i] },
+      )
+    }
+
+    edit member = members[model]
     member.abandon()
     member.guess = member.outputs
-    member.rounds += 1
+    member.rounds = rounds
   }
 }
 
@@ -367,6 +470,12 @@ fn Run.shrink(edit self, model: Size, outcome: Outcome) {
 
 fn Run.retry(edit self, target: Tick) {
   proved require @accepted < target < @target
+
+  claim @members.size == old @members.size
+    and identical(self, Run { ..old self, target, members: @members })
+  claim every i, member in @members {
+    not member.is_working() and is_kept_or_abandoned(old @members[i], member)
+  }
 
   @target = target
   for edit member in @members { member.reset() }
