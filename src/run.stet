@@ -6,7 +6,7 @@
 // work, and each model that has moved is restored.
 import ./member { Member }
 import ./protocol { Outcome, Rounds, Span, Tick }
-import ./wiring { Input, System }
+import ./wiring { Input, Model, System }
 
 pub data Settings { start: Tick, end: Tick, max_step: Span, max_rounds: Rounds } where start <= end
 
@@ -94,6 +94,30 @@ pub type Run {
     }
   }
 
+  // No model saves until they have all stepped.
+  claim if any member in @members { member.state is :saving | :saved } {
+    every member in @members { member.has_stepped() }
+  }
+
+  // A loop only counts as having stepped if it agrees, and so does a model that's in no loop.
+  claim if not @is_starting {
+    every i, model in @system.models {
+      if every other in model.group { @members[other].has_stepped() } {
+        is_agreed(model, @members[i], @members)
+      }
+    }
+  }
+
+// Whether each input of a model's latest step is within its tolerance of its source's output.
+spec fn is_agreed(model: Model, member: Member, members: [Member]) -> Bool {
+  every i, input in model.inputs {
+    member.inputs.get(i) is some(given)
+      and members.get(input.source) is some(source)
+      and source.outputs.get(input.output) is some(produced)
+      and wiring.is_within(input.tolerance, given, produced)
+  }
+}
+
 // The models are at the start already, so a run begins as if they had just stepped there.
 pub fn Run.new(take system: Frozen<System>, settings: Settings) -> Run {
   members = List.filled(system.models.size, Member { state: :stepped, tick: settings.start })
@@ -117,6 +141,11 @@ pub fn Run.next(edit self) -> Action? {
       and every i, member in old @members { events.has(i) == member.has_event }
   } else {
     @accepted == old @accepted and @is_starting == old @is_starting
+  }
+
+  // **Agreeing.** What each model was given for a published step agrees with what's published.
+  claim if result is some(:publish(..)) and not old @is_starting {
+    every i, model in @system.models { is_agreed(model, old @members[i], old @members) }
   }
 
   // **Ending.** When a run ends, each model is at the accepted tick with no callback, or it's
@@ -234,6 +263,7 @@ fn Run.begin_step(edit self, model: Size) -> Action {
 
 fn Run.begin_save(edit self, model: Size) -> Action {
   proved require model < @members.size and @members[model].state is :stepped
+  proved require every member in @members { member.has_stepped() }
 
   @members[model].state = :saving
   :save(model, @target, @is_starting)
@@ -249,10 +279,6 @@ fn Run.begin_restore(edit self, model: Size) -> Action {
 
 fn Run.publish(edit self) -> Action {
   proved require @stop is none and every member in @members { member.state is :saved }
-
-  if not @is_starting and not every model in 0..@members.size { @agrees(model) } {
-    panic("every loop was repeated until it agreed")
-  }
 
   for edit member in @members {
     member.published = member.outputs
@@ -404,6 +430,10 @@ fn Run.finish_save(edit self, model: Size, outputs: List<F64>?) {
 
 // Whether a model's step was given the values that its sources produced.
 fn Run.agrees(self, model: Size) -> Bool {
+  proved require model < @members.size and not @is_starting and @members[model].is_working()
+
+  claim result == is_agreed(@system.models[model], @members[model], @members)
+
   every i, input in @system.models[model].inputs {
     input.agrees(@members[model].inputs[i], @members[input.source].outputs[input.output])
   }

@@ -86,7 +86,17 @@ pub data Input {
 // Whether the value that an input was given is close enough to what its source produced. The
 // tolerance is relative, but absolute below 1, or a value that settles at 0 would never agree.
 pub fn Input.agrees(self, given: F64, produced: F64) -> Bool {
+  claim result == is_within(@tolerance, given, produced)
+  claim if result { not given.is_nan() and not produced.is_nan() }
+  claim if result and @tolerance == 0.0 { given == produced }
+
   (given - produced).abs() <= @tolerance * max(1.0, max(given.abs(), produced.abs()))
+}
+
+// The rule as README.md gives it.
+pub spec fn is_within(tolerance: F64, input: F64, output: F64) -> Bool {
+  opaque
+  (input - output).abs() <= tolerance * max(1.0, max(input.abs(), output.abs()))
 }
 
 pub data BadSystem { reason: Text }
