@@ -94,6 +94,9 @@ pub type Run {
     }
   }
 
+  // A run that has lost a model is stopping.
+  claim every member in @members { member.state is not :lost or @stop is not none }
+
   // No model saves until they have all stepped.
   claim if any member in @members { member.state is :saving | :saved } {
     every member in @members { member.has_stepped() }
@@ -169,9 +172,15 @@ pub fn Run.next(edit self) -> Action? {
       }
   }
 
-  // A run that's stopping only ever waits for an answer.
+  // **Waiting.** A run only ever waits for an answer, and if it's stopping, not for new work.
+  claim if result is none { @is_waiting() }
   claim if result is none and @stop is not none {
     any member in @members { member.state is :restoring | :abandoned }
+  }
+
+  // It doesn't hold back a model that could step, so independent models step together.
+  claim if result is none and @stop is none {
+    every model in 0..@members.size { not @is_ready(model) }
   }
 
   // **Callbacks.** A model is only called when it has no callback. It only steps from the accepted
@@ -198,10 +207,52 @@ pub fn Run.next(edit self) -> Action? {
   }
 
   for model in 0..@members.size {
+    invariant every earlier in 0..model { not @is_ready(earlier) }
+
     if @can_step(model) { return @begin_step(model) }
   }
 
+  prove every model in 0..@members.size {
+    if @members[model].state is :idle { @is_waiting() }
+  } by {
+    waits_on_a_callback(self, model)
+  }
+
   none
+}
+
+// Whether the caller owes the run an answer.
+pub spec fn Run.is_waiting(self) -> Bool {
+  any member in @members {
+    member.state is :stepping | :saving | :restoring | :abandoned
+  }
+}
+
+spec fn Run.is_ready(self, model: Int) -> Bool {
+  require 0 <= model < @members.size
+
+  @members[model].state is :idle
+    and every other in @system.models[model].waits_for { @members[other].state is :stepped }
+}
+
+// A model that can't step waits for one whose turn is earlier, and so on, down to one that's
+// called.
+proof fn waits_on_a_callback(run: Run, model: Size) {
+  require model < run.members.size and run.members[model].state is :idle
+  require every other in 0..run.members.size { not run.is_ready(other) }
+  require every member in run.members { member.state is not :overtaken | :lost }
+  decreases (run.system.models[model].turn.stage, run.system.models[model].turn.rank)
+
+  claim run.is_waiting()
+
+  prove not run.is_ready(model)
+
+  blocker = run.system.models[model].waits_for.first_where(
+    other => run.members[other].state is not :stepped
+  )
+  if blocker is some(other) and run.members[other].state is :idle {
+    waits_on_a_callback(run, other)
+  }
 }
 
 spec fn is_supplied(value: F64, input: Input, source: Member, tick: Int) -> Bool {
@@ -242,12 +293,16 @@ fn Run.positions_where(self, test: fn(Member) -> Bool) -> List<Size> {
 }
 
 fn Run.can_step(self, model: Size) -> Bool {
+  proved require model < @members.size
+
+  claim result == @is_ready(model)
+
   @members[model].state is :idle
     and @system.models[model].waits_for.all(other => @members[other].state is :stepped)
 }
 
 fn Run.begin_step(edit self, model: Size) -> Action {
-  proved require @stop is none and not @is_starting and model < @members.size and @can_step(model)
+  proved require @stop is none and not @is_starting and model < @members.size and @is_ready(model)
 
   inputs = @system.models[model].inputs.map(input => {
     source = @members[input.source]
