@@ -52,10 +52,10 @@ pub type Run {
   claim @accepted <= @target <= @settings.end
   claim if @is_starting { @accepted == @target } else { @accepted < @target or @stop is not none }
 
-  // A run never starts over, carries on after it has begun to stop, or moves its end.
+  // A run never starts over, changes its mind about stopping, or changes its end or its system.
   claim every method {
     (old @is_starting or not @is_starting)
-      and (old @stop is none or @stop is not none)
+      and (old @stop is none or @stop == old @stop)
       and @settings == old @settings
       and identical(@system, old @system)
   }
@@ -123,6 +123,10 @@ spec fn is_agreed(model: Model, member: Member, members: [Member]) -> Bool {
 
 // The models are at the start already, so a run begins as if they had just stepped there.
 pub fn Run.new(take system: Frozen<System>, settings: Settings) -> Run {
+  claim result.is_starting and result.accepted == settings.start and result.settings == settings
+  claim identical(result.system, old system) and result.stop is none
+  claim every member in result.members { not member.is_called() }
+
   members = List.filled(system.models.size, Member { state: :stepped, tick: settings.start })
   Settings { start, max_step, .. } = settings
   Run { system, settings, members, accepted: start, target: start, step_size: max_step }
@@ -132,6 +136,8 @@ pub fn Run.new(take system: Frozen<System>, settings: Settings) -> Run {
 
 // Returns none if the run is waiting for an answer. After `:end`, drop the run.
 pub fn Run.next(edit self) -> Action? {
+  claim never panics
+
   // **Publishing.** A moment is published only when every model has saved exactly that tick. Ticks
   // only go forward, and nothing is published once a run is stopping.
   claim if result is some(:publish(tick, outputs, events)) {
@@ -149,6 +155,15 @@ pub fn Run.next(edit self) -> Action? {
   // **Agreeing.** What each model was given for a published step agrees with what's published.
   claim if result is some(:publish(..)) and not old @is_starting {
     every i, model in @system.models { is_agreed(model, old @members[i], old @members) }
+  }
+
+  // **Finishing.** A run only stops by itself once it has published its end.
+  claim if old @stop is none {
+    if result is some(:publish(tick, _, _)) and tick == @settings.end {
+      @stop?.outcome == :finished
+    } else {
+      @stop is none
+    }
   }
 
   // **Ending.** When a run ends, each model is at the accepted tick with no callback, or it's
@@ -358,6 +373,14 @@ pub fn Run.receive(edit self, model: Size, answer: Answer) {
   require model < @members.size and @members[model].is_called()
   require answer.fits(@system.models[model].outputs.size)
 
+  claim never panics
+
+  // **Good replies.** A reply that does what was asked never stops a run, unless its loop
+  // disagrees.
+  claim if old @stop is none and @stop is some(stop) {
+    stop.outcome is :no_agreement or not does_as_asked(old @members[model], answer, @is_starting)
+  }
+
   // **Late replies.** The answer to an abandoned callback frees its model, and changes nothing
   // else.
   claim if old @members[model].state is :overtaken | :abandoned {
@@ -401,6 +424,16 @@ pub fn Run.receive(edit self, model: Size, answer: Answer) {
     @members[model].state = :lost
   } else if @members[model].is_called() {
     @members[model].state = :idle
+  }
+}
+
+spec fn does_as_asked(member: Member, answer: Answer, is_starting: Bool) -> Bool {
+  match answer {
+    :stepped(outputs, event) =>
+      member.state is :stepping and outputs is not none and (event else member.tick) == member.tick
+    :saved(outputs) => member.state is :saving and (outputs is not none or not is_starting)
+    :restored => member.state is :restoring
+    else => false
   }
 }
 
@@ -500,6 +533,7 @@ fn Run.settle(edit self, model: Size) {
   proved require not @is_starting and model < @members.size and @members[model].state is :stepping
 
   claim @members.size == old @members.size and @accepted == old @accepted and not @is_starting
+  claim @stop is none or @stop?.outcome == :no_agreement
   claim every i, member in @members {
     if i == model and member.state is :stepped {
       identical(member, Member { ..old @members[i], state: :stepped })
@@ -546,6 +580,10 @@ fn repeat_step(edit members: [Member], group: [Size], rounds: Size) {
 
 // Tries again with half the step, or stops with `outcome` if it can't be any shorter.
 fn Run.shrink(edit self, model: Size, outcome: Outcome) {
+  claim if old @stop is none and @stop is some(stop) {
+    stop.outcome == outcome and @target <= @accepted + 1
+  }
+
   half = Span.of((@target - @accepted) / 2)
     else return @blame(model, outcome, "a step of one tick can't be shrunk")
   @step_size = half
@@ -572,6 +610,7 @@ fn Run.retry(edit self, target: Tick) {
 pub fn Run.give_up_on(edit self, model: Size) {
   require model < @members.size
 
+  claim never panics
   claim @stop is not none and @accepted == old @accepted and @members.size == old @members.size
   claim every i, member in @members {
     if i == model { member.state is :lost } else { is_kept_or_abandoned(old @members[i], member) }
@@ -584,6 +623,7 @@ pub fn Run.give_up_on(edit self, model: Size) {
 // Brings the models back to the accepted tick, and then ends the run. If it was stopping already,
 // the first reason stands.
 pub fn Run.halt(edit self, stop: Stop) {
+  claim never panics
   claim @stop is not none and @accepted == old @accepted and @members.size == old @members.size
   claim every i, member in @members { is_kept_or_abandoned(old @members[i], member) }
 
