@@ -20,7 +20,7 @@ pub type Answer =
   | malformed(problem: Text)
 
 // Whether it has a value for each of a model's outputs, if it has any.
-pub fn Answer.fits(self, outputs: Size) -> Bool {
+pub spec fn Answer.fits(self, outputs: Int) -> Bool {
   match self {
     :stepped(some(values), _) | :saved(some(values)) => values.size == outputs
     else => true
@@ -41,7 +41,7 @@ pub data Stop { outcome: Outcome, model: Size? = none, message: Text? = none }
 pub type Run {
   pub readonly system: Frozen<System>,
   settings: Settings,
-  members: List<Member>,
+  pub readonly members: List<Member>,
   accepted: Tick,  // The last tick that was published, or the start if none has been.
   target: Tick,
   step_size: Span,
@@ -370,8 +370,8 @@ fn Run.publish(edit self) -> Action {
 
 // Takes the answer to the one callback that a model has.
 pub fn Run.receive(edit self, model: Size, answer: Answer) {
-  require model < @members.size and @members[model].is_called()
-  require answer.fits(@system.models[model].outputs.size)
+  proved require model < @members.size and @members[model].is_called()
+  proved require answer.fits(@system.models[model].outputs.size)
 
   claim never panics
 
@@ -406,6 +406,10 @@ pub fn Run.receive(edit self, model: Size, answer: Answer) {
   claim @members.size == old @members.size and @accepted == old @accepted
   claim every i, member in @members {
     is_earned(old @members[i], member, if i == model { answer } else { none }, @is_starting)
+  }
+
+  claim every i, member in @members {
+    member.is_called() == (i != model and old @members[i].is_called())
   }
 
   state = @members[model].state
@@ -608,7 +612,7 @@ fn Run.retry(edit self, target: Tick) {
 
 // Gives up on a model that hasn't answered in time. It may still be working, so it isn't restored.
 pub fn Run.give_up_on(edit self, model: Size) {
-  require model < @members.size
+  proved require model < @members.size and @members[model].is_called()
 
   claim never panics
   claim @stop is not none and @accepted == old @accepted and @members.size == old @members.size

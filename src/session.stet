@@ -24,10 +24,31 @@ pub type Session {
   pub readonly next_check: MonotonicTime = MonotonicTime.distant_future(),
   pub readonly outbox: Text = "",
 }
+  // A waiting number is the latest callback of a model in an open run, which is waiting for it too.
+  claim every number, call in @calls {
+    number <= @last_call and @runs.get(call.run) is some(open) and open.awaits(call.model, number)
+  }
+
+  // A model that has a callback can be answered by that number.
+  claim every name, open in @runs {
+    open.latest_calls.size == open.run.members.size and every model, member in open.run.members {
+      if member.is_called() {
+        @calls.get(open.latest_calls[model]) is some(call)
+          and call.run == name
+          and call.model == model
+      }
+    }
+  }
 
 // `latest_calls` has the number of each model's latest callback.
 data OpenRun { run: Run, timeout: Duration, latest_calls: List<Int> }
 data Call { run: Name, model: Size, deadline: MonotonicTime }
+
+spec fn OpenRun.awaits(self, model: Int, number: Int) -> Bool {
+  @latest_calls.get(model) == number
+    and @run.members.get(model) is some(member)
+    and member.is_called()
+}
 
 pub fn Session.new(now: MonotonicTime) -> Session { Session { now } }
 
@@ -36,10 +57,6 @@ pub fn Session.has_runs(self) -> Bool { not @runs.is_empty() }
 pub fn Session.take_outbox(edit self) -> Text { replace(edit @outbox, "") }
 
 fn Session.send(edit self, message: Message) { @outbox.add(message.line()) }
-
-fn Session.open_run(self, name: Str) -> edit OpenRun {
-  @runs.get(name) else panic("a run stays open until it has no callbacks")
-}
 
 // ## Requests
 
@@ -64,8 +81,9 @@ pub fn Session.handle(edit self, request: Request, now: MonotonicTime) {
 pub fn Session.handle_malformed(edit self, refusal: Refusal, now: MonotonicTime) {
   @now = now
   @send(:error(refusal))
-  call = @calls.swap_remove(refusal.call else return) else return
-  @deliver(call, :malformed(refusal.message.first_bytes(max_message_size)))
+  if refusal.call is some(number) and @calls.has(number) {
+    @advance(@deliver(number, :malformed(refusal.message.first_bytes(max_message_size))))
+  }
 }
 
 fn Session.register(edit self, registration: Registration) fails Refusal {
@@ -114,15 +132,23 @@ fn Session.cancel(edit self, name: Name) fails Refusal {
   @advance(name)
 }
 
-fn Session.answer(edit self, number: Int, read_answer: fn(Model) -> Answer) fails Refusal {
-  call = @calls.swap_remove(number)
+inline fn Session.answer(edit self, number: Int, read_answer: fn(Model) -> Answer) fails Refusal {
+  call = @calls.get(number)
     else fail Refusal { code: :unknown_call, message: "that call isn't waiting", call: number }
-  @deliver(call, read_answer(@open_run(call.run).run.system.models[call.model]))
+  answer = read_answer(@runs[call.run].run.system.models[call.model])
+  @advance(@deliver(number, answer))
 }
 
-fn Session.deliver(edit self, call: Call, answer: Answer) {
-  @open_run(call.run).run.receive(call.model, answer)
-  @advance(call.run)
+// Gives an answer to the model that was called by this number, and returns the name of its run.
+fn Session.deliver(edit self, number: Int, answer: Answer) -> Name {
+  proved require @calls.get(number) is some(call)
+    and answer.fits(@runs[call.run].run.system.models[call.model].outputs.size)
+
+  claim result == (old @calls)[number].run and @runs.has(result)
+
+  call = @calls.swap_remove(number) else panic("the call is waiting")
+  @runs[call.run].run.receive(call.model, answer)
+  call.run
 }
 
 // ## Timeouts and shutdown
@@ -132,20 +158,21 @@ fn Session.deliver(edit self, call: Call, answer: Answer) {
 pub fn Session.expire_calls(edit self, heard_until: MonotonicTime) {
   if heard_until < @next_check { return }
   @now = max(@now, heard_until)
-  @next_check = MonotonicTime.distant_future()
+  overdue = @calls.keys().filter(number => @calls[number].deadline <= heard_until)
   var affected = Set<Name>()
-  for _, call in @calls {
-    if call.deadline <= heard_until {
-      edit open = @runs.get(call.run) else panic("a run stays open until it has no callbacks")
-      open.run.give_up_on(call.model)
-      affected.add(call.run)
-    } else {
-      @next_check = min(@next_check, call.deadline)
-    }
-  }
+  for number in overdue { affected.add(@give_up_on(number)) }
 
-  @calls.retain((_, call) => call.deadline > heard_until)
+  @next_check = MonotonicTime.distant_future()
+  for _, call in @calls { @next_check = min(@next_check, call.deadline) }
+
   for name in affected { @advance(name) }
+}
+
+// Stops waiting for a callback, and returns the name of its run.
+fn Session.give_up_on(edit self, number: Int) -> Name {
+  call = @calls.swap_remove(number) else panic("the call is waiting")
+  @runs[call.run].run.give_up_on(call.model)
+  call.run
 }
 
 // Stops every run as a cancel does, and gives the models at most `grace` to be restored.
@@ -158,7 +185,7 @@ pub fn Session.shut_down(edit self, now: MonotonicTime, grace: Duration) {
   for _, edit call in @calls { call.deadline = min(call.deadline, closes_at) }
 
   for name in @runs.keys() {
-    @open_run(name).run.halt(Stop { outcome: :shutdown })
+    @runs[name].run.halt(Stop { outcome: :shutdown })
     @advance(name)
   }
 }
@@ -167,24 +194,40 @@ pub fn Session.shut_down(edit self, now: MonotonicTime, grace: Duration) {
 
 // Sends all that a run has to say, until it waits or ends.
 fn Session.advance(edit self, name: Name) {
-  system = copy @open_run(name).run.system
-  while @open_run(name).run.next() is some(action) {
-    @send(@message_for(name, system.models, action))
-    if action is :end(..) { return @runs.swap_remove(name) }
+  while @next_message(name) is some(message) {
+    @send(message)
+    if message is :ended(_) { return }
   }
 }
 
-fn Session.message_for(edit self, run: Name, models: [Model], action: Action) -> Message {
+// Gives each callback a new number, and forgets a run when it ends.
+fn Session.next_message(edit self, name: Name) -> Message? {
+  edit open = @runs[name]
+  action = try open.run.next()
+  if action is :step(model, ..) | :save(model, ..) | :restore(model, _) {
+    deadline = min(@now + open.timeout, @closes_at else MonotonicTime.distant_future())
+    @last_call += 1
+    @calls[@last_call] = Call { run: name, model, deadline }
+    @next_check = min(@next_check, deadline)
+    open.latest_calls[model] = @last_call
+  }
+
+  message = message_for(name, open.run.system.models, open.latest_calls, action)
+  if action is :end(..) { @runs.swap_remove(name) }
+  message
+}
+
+fn message_for(run: Name, models: [Model], calls: [Int], action: Action) -> Message {
   match action {
     :step(model, from, to, values) => {
       inputs = models[model].name_inputs(values)
-      :step(Step { call: @new_call(run, model), run, model: models[model].name, from, to, inputs })
+      :step(Step { call: calls[model], run, model: models[model].name, from, to, inputs })
     }
     :save(model, tick, initial) =>
-      :save(Save { call: @new_call(run, model), run, model: models[model].name, tick, initial })
+      :save(Save { call: calls[model], run, model: models[model].name, tick, initial })
     :restore(model, tick) =>
-      :restore(Restore { call: @new_call(run, model), run, model: models[model].name, tick })
-    :abandon(model) => :abandon(CallNumber { call: @open_run(run).latest_calls[model] })
+      :restore(Restore { call: calls[model], run, model: models[model].name, tick })
+    :abandon(model) => :abandon(CallNumber { call: calls[model] })
     :publish(tick, outputs, events) => {
       var values = Map<Name, protocol.Values>()
       for i, model in models { values[model.name] = model.name_outputs(outputs[i]) }
@@ -200,13 +243,4 @@ fn Session.message_for(edit self, run: Name, models: [Model], action: Action) ->
       message: stop.message,
     })
   }
-}
-
-fn Session.new_call(edit self, run: Name, model: Size) -> Int {
-  @last_call += 1
-  deadline = min(@now + @open_run(run).timeout, @closes_at else MonotonicTime.distant_future())
-  @calls[@last_call] = Call { run, model, deadline }
-  @next_check = min(@next_check, deadline)
-  @open_run(run).latest_calls[model] = @last_call
-  @last_call
 }
