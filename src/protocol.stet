@@ -35,6 +35,16 @@ pub type Request =
 
 pub Request is Json { tag = :member("type") }
 
+// The callback that it answers, if it's a reply.
+pub spec fn Request.call(self) -> Int? {
+  match self {
+    :stepped(Stepped { call, .. }) | :saved(Saved { call, .. }) | :failed(Failed { call, .. }) =>
+      call
+    :restored(reply) | :rejected(reply) => reply.call
+    :register(_) | :open(_) | :cancel(_) => none
+  }
+}
+
 pub data Registration { system: Name, models: Declarations, connections: List<Connection> = [] }
 
 pub type Declarations = List<Declaration>
@@ -73,6 +83,16 @@ pub type Message =
   | error(Refusal)
 
 pub Message is Json { tag = :member("type") }
+
+// Its number, run and model, if it's a callback.
+pub spec fn Message.callback(self) -> (Int, Name, Name)? {
+  match self {
+    :step(Step { call, run, model, .. })
+      | :save(Save { call, run, model, .. })
+      | :restore(Restore { call, run, model, .. }) => (call, run, model)
+    else => none
+  }
+}
 
 pub data Registered { system: Name, loops: List<List<Name>> }
 

@@ -383,14 +383,7 @@ pub fn Run.receive(edit self, model: Size, answer: Answer) {
 
   // **Late replies.** The answer to an abandoned callback frees its model, and changes nothing
   // else.
-  claim if old @members[model].state is :overtaken | :abandoned {
-    identical(self, Run { ..old self, members: @members }) and every i, member in @members {
-      identical(
-        member,
-        if i == model { Member { ..old @members[i], state: :idle } } else { old @members[i] },
-      )
-    }
-  }
+  claim if old @members[model].state is :overtaken | :abandoned { @has_only_freed(old self, model) }
 
   // **Backing up.** After a rejection, or an event partway, no work on that step counts any longer.
   claim if old @members[model].state is :stepping {
@@ -429,6 +422,14 @@ pub fn Run.receive(edit self, model: Size, answer: Answer) {
   } else if @members[model].is_called() {
     @members[model].state = :idle
   }
+}
+
+pub spec fn Run.has_only_freed(self, was: Run, model: Int) -> Bool {
+  identical(self, Run { ..was, members: @members })
+    and @members.size == was.members.size
+    and every i, member in was.members {
+      identical(@members[i], if i == model { Member { ..member, state: :idle } } else { member })
+    }
 }
 
 spec fn does_as_asked(member: Member, answer: Answer, is_starting: Bool) -> Bool {

@@ -40,6 +40,21 @@ pub type Session {
     }
   }
 
+  // A number that's late stays late, so it's never given to another callback.
+  claim every method {
+    @last_call >= old @last_call and every number: Int {
+      if (old self).is_late(number) { @is_late(number) }
+    }
+  }
+
+// Whether a number has been used, and its callback has since been abandoned, answered or timed out.
+spec fn Session.is_late(self, number: Int) -> Bool {
+  call = @calls.get(number) else return number <= @last_call
+  @runs.get(call.run) is some(open)
+    and open.run.members.get(call.model) is some(member)
+    and member.state is :abandoned
+}
+
 // `latest_calls` has the number of each model's latest callback.
 data OpenRun { run: Run, timeout: Duration, latest_calls: List<Int> }
 data Call { run: Name, model: Size, deadline: MonotonicTime }
@@ -61,6 +76,17 @@ fn Session.send(edit self, message: Message) { @outbox.add(message.line()) }
 // ## Requests
 
 pub fn Session.handle(edit self, request: Request, now: MonotonicTime) {
+  // A reply only reaches a run through `deliver`, once, and by its own number.
+  claim before Session.deliver(_, number, _) { request.call() == number }
+  claim Session.deliver.calls.size <= 1
+  claim if request.call() is some(number) and (old @calls).has(number) { Session.deliver called }
+  claim never uses Run.receive except [Session.deliver]
+
+  // A reply that's repeated, or comes after its timeout, changes no run.
+  claim if request.call() is some(number) and not (old @calls).has(number) {
+    identical(@runs, old @runs) and identical(@calls, old @calls)
+  }
+
   @now = now
   match request {
     :register(registration) => @register(registration)
@@ -79,6 +105,9 @@ pub fn Session.handle(edit self, request: Request, now: MonotonicTime) {
 
 // A malformed reply still answers its callback, or the run would wait for one that won't come.
 pub fn Session.handle_malformed(edit self, refusal: Refusal, now: MonotonicTime) {
+  claim before Session.deliver(_, number, _) { refusal.call == number }
+  claim never uses Run.receive except [Session.deliver]
+
   @now = now
   @send(:error(refusal))
   if refusal.call is some(number) and @calls.has(number) {
@@ -145,6 +174,21 @@ fn Session.deliver(edit self, number: Int, answer: Answer) -> Name {
     and answer.fits(@runs[call.run].run.system.models[call.model].outputs.size)
 
   claim result == (old @calls)[number].run and @runs.has(result)
+  claim not @calls.has(number)
+  claim Run.receive.calls.size == 1
+  claim before Run.receive(_, model, given) {
+    model == (old @calls)[number].model and identical(given, answer)
+  }
+
+  // **Late replies.** Whatever a late reply says, it frees its model and changes nothing else.
+  claim if (old self).is_late(number) {
+    @runs[result].run.has_only_freed((old @runs)[result].run, (old @calls)[number].model)
+  }
+
+  claim identical(self, Session { ..old self, runs: @runs, calls: @calls })
+  claim every name: Name {
+    name == result or identical(@runs.get(name), (old @runs).get(name))
+  }
 
   call = @calls.swap_remove(number) else panic("the call is waiting")
   @runs[call.run].run.receive(call.model, answer)
@@ -202,6 +246,19 @@ fn Session.advance(edit self, name: Name) {
 
 // Gives each callback a new number, and forgets a run when it ends.
 fn Session.next_message(edit self, name: Name) -> Message? {
+  // **Abandoning.** A number is late from when the caller is told that it's abandoned.
+  claim if result is some(:abandon(CallNumber { call })) { @calls.has(call) and @is_late(call) }
+
+  // **Numbering.** A callback has a new number, which leads back to the run and model that it
+  // names.
+  claim if result?.callback() is some((number, run, model)) {
+    number > old @last_call
+      and run == name
+      and @calls.get(number) is some(call)
+      and call.run == name
+      and @runs[name].run.system.models[call.model].name == model
+  }
+
   edit open = @runs[name]
   action = try open.run.next()
   if action is :step(model, ..) | :save(model, ..) | :restore(model, _) {
