@@ -47,6 +47,34 @@ pub type Session {
     }
   }
 
+  // No callback is due before the next check.
+  claim every _, call in @calls { @next_check <= call.deadline }
+
+  // An open run always has a callback out. The exceptions are steps that `advance` completes.
+  claim every method except [deliver, give_up_on, next_message] {
+    every name: Name {
+      if @is_stalled(name) { (old self).is_stalled(name) }
+    }
+  }
+
+spec fn Session.is_stalled(self, name: Name) -> Bool {
+  @runs.get(name) is some(open) and not open.run.is_waiting()
+}
+
+// Whether a run and its callbacks are just as they were.
+spec fn Session.leaves_alone(self, was: Session, name: Name) -> Bool {
+  identical(@runs.get(name), was.runs.get(name))
+    and every number, call in was.calls { call.run != name or @calls.get(number) == call }
+}
+
+// The run that a request is about.
+spec fn Session.subject(self, request: Request) -> Name? {
+  match request {
+    :open(Opening { run, .. }) | :cancel(RunName { run }) => run
+    else => @calls.get(try request.call())?.run
+  }
+}
+
 // Whether a number has been used, and its callback has since been abandoned, answered or timed out.
 spec fn Session.is_late(self, number: Int) -> Bool {
   call = @calls.get(number) else return number <= @last_call
@@ -65,7 +93,11 @@ spec fn OpenRun.awaits(self, model: Int, number: Int) -> Bool {
     and member.is_called()
 }
 
-pub fn Session.new(now: MonotonicTime) -> Session { Session { now } }
+pub fn Session.new(now: MonotonicTime) -> Session {
+  claim result.runs.is_empty()
+
+  Session { now }
+}
 
 pub fn Session.has_runs(self) -> Bool { not @runs.is_empty() }
 
@@ -81,6 +113,11 @@ pub fn Session.handle(edit self, request: Request, now: MonotonicTime) {
   claim Session.deliver.calls.size <= 1
   claim if request.call() is some(number) and (old @calls).has(number) { Session.deliver called }
   claim never uses Run.receive except [Session.deliver]
+
+  // **Other runs.** A request changes no run but its own.
+  claim every name: Name {
+    (old self).subject(request) == name or @leaves_alone(old self, name)
+  }
 
   // A reply that's repeated, or comes after its timeout, changes no run.
   claim if request.call() is some(number) and not (old @calls).has(number) {
@@ -107,6 +144,10 @@ pub fn Session.handle(edit self, request: Request, now: MonotonicTime) {
 pub fn Session.handle_malformed(edit self, refusal: Refusal, now: MonotonicTime) {
   claim before Session.deliver(_, number, _) { refusal.call == number }
   claim never uses Run.receive except [Session.deliver]
+  claim every name: Name {
+    (refusal.call is some(number) and (old @calls).get(number)?.run == name)
+      or @leaves_alone(old self, name)
+  }
 
   @now = now
   @send(:error(refusal))
@@ -186,9 +227,7 @@ fn Session.deliver(edit self, number: Int, answer: Answer) -> Name {
   }
 
   claim identical(self, Session { ..old self, runs: @runs, calls: @calls })
-  claim every name: Name {
-    name == result or identical(@runs.get(name), (old @runs).get(name))
-  }
+  claim every name: Name { name == result or @leaves_alone(old self, name) }
 
   call = @calls.swap_remove(number) else panic("the call is waiting")
   @runs[call.run].run.receive(call.model, answer)
@@ -200,20 +239,68 @@ fn Session.deliver(edit self, number: Int, answer: Answer) -> Name {
 // Gives up on the callbacks that were due by `heard_until`. Every reply that had arrived by then
 // must have been handled.
 pub fn Session.expire_calls(edit self, heard_until: MonotonicTime) {
+  // **Timeouts.** No overdue callback is left waiting, and a run that has none isn't touched.
+  claim every number, call in old @calls { call.deadline > heard_until or not @calls.has(number) }
+  claim every name: Name {
+    (old self).is_overdue(name, heard_until) or @leaves_alone(old self, name)
+  }
+
   if heard_until < @next_check { return }
   @now = max(@now, heard_until)
   overdue = @calls.keys().filter(number => @calls[number].deadline <= heard_until)
   var affected = Set<Name>()
-  for number in overdue { affected.add(@give_up_on(number)) }
+  for done, number in overdue {
+    invariant @last_call == old @last_call
+    invariant every other: Int {
+      @calls.get(other) == if overdue[..done].has(other) { none } else { (old @calls).get(other) }
+    }
 
-  @next_check = MonotonicTime.distant_future()
-  for _, call in @calls { @next_check = min(@next_check, call.deadline) }
+    invariant every name: Name { affected.has(name) or @leaves_alone(old self, name) }
+    invariant every name in affected { (old self).is_overdue(name, heard_until) }
 
-  for name in affected { @advance(name) }
+    affected.add(@give_up_on(number))
+  }
+
+  @next_check = earliest_deadline(@calls)
+  for name in affected {
+    invariant @last_call >= old @last_call
+    invariant every number, call in old @calls {
+      call.deadline > heard_until or not @calls.has(number)
+    }
+
+    invariant every other: Name { affected.has(other) or @leaves_alone(old self, other) }
+    invariant every other: Name {
+      if @is_stalled(other) { _rest.has(other) or (old self).is_stalled(other) }
+    }
+
+    @advance(name)
+  }
+}
+
+fn earliest_deadline(calls: Map<Int, Call>) -> MonotonicTime {
+  claim every _, call in calls { result <= call.deadline }
+
+  var earliest = MonotonicTime.distant_future()
+  for _, call in calls { earliest = min(earliest, call.deadline) }
+
+  earliest
+}
+
+spec fn Session.is_overdue(self, name: Name, now: MonotonicTime) -> Bool {
+  any _, call in @calls { call.run == name and call.deadline <= now }
 }
 
 // Stops waiting for a callback, and returns the name of its run.
 fn Session.give_up_on(edit self, number: Int) -> Name {
+  claim (old @calls).get(number)?.run == result
+  claim every other: Int {
+    @calls.get(other) == if other == number { none } else { (old @calls).get(other) }
+  }
+
+  claim every name: Name {
+    name == result or identical(@runs.get(name), (old @runs).get(name))
+  }
+
   call = @calls.swap_remove(number) else panic("the call is waiting")
   @runs[call.run].run.give_up_on(call.model)
   call.run
@@ -238,6 +325,10 @@ pub fn Session.shut_down(edit self, now: MonotonicTime, grace: Duration) {
 
 // Sends all that a run has to say, until it waits or ends.
 fn Session.advance(edit self, name: Name) {
+  claim not @is_stalled(name)
+  claim every number, _ in @calls { number > old @last_call or (old @calls).has(number) }
+  claim every other: Name { other == name or @leaves_alone(old self, other) }
+
   while @next_message(name) is some(message) {
     @send(message)
     if message is :ended(_) { return }
@@ -258,6 +349,9 @@ fn Session.next_message(edit self, name: Name) -> Message? {
       and call.run == name
       and @runs[name].run.system.models[call.model].name == model
   }
+
+  claim if result is none | some(:ended(_)) { not @is_stalled(name) }
+  claim every other: Name { other == name or @leaves_alone(old self, other) }
 
   edit open = @runs[name]
   action = try open.run.next()
