@@ -353,6 +353,13 @@ fn Session.next_message(edit self, name: Name) -> Message? {
   claim if result is none | some(:ended(_)) { not @is_stalled(name) }
   claim every other: Name { other == name or @leaves_alone(old self, other) }
 
+  // The message reports what the run has just asked for.
+  claim (result is none) == (last Run.next returned none)
+  claim if result is some(message) {
+    last Run.next returned some(action)
+      and reports(message, action, name, (old @runs)[name].run.system.models)
+  }
+
   edit open = @runs[name]
   action = try open.run.next()
   if action is :step(model, ..) | :save(model, ..) | :restore(model, _) {
@@ -369,6 +376,8 @@ fn Session.next_message(edit self, name: Name) -> Message? {
 }
 
 fn message_for(run: Name, models: [Model], calls: [Int], action: Action) -> Message {
+  claim reports(result, action, run, models)
+
   match action {
     :step(model, from, to, values) => {
       inputs = models[model].name_inputs(values)
@@ -394,4 +403,32 @@ fn message_for(run: Name, models: [Model], calls: [Int], action: Action) -> Mess
       message: stop.message,
     })
   }
+}
+
+// Whether a message has an action's ticks, models and outcome. It leaves out the signals' values.
+spec fn reports(message: Message, action: Action, run: Name, models: [Model]) -> Bool {
+  match (action, message) {
+    (:step(model, from, to, _), :step(step)) => step.run == run
+      and models.get(model)?.name == step.model
+      and step.from == from
+      and step.to == to
+    (:save(model, tick, initial), :save(save)) => save.run == run
+      and models.get(model)?.name == save.model
+      and save.tick == tick
+      and save.initial == initial
+    (:restore(model, tick), :restore(restore)) =>
+      restore.run == run and models.get(model)?.name == restore.model and restore.tick == tick
+    (:abandon(_), :abandon(_)) => true
+    (:publish(tick, _, events), :moment(moment)) =>
+      moment.run == run and moment.tick == tick and are_names_of(moment.events, events, models)
+    (:end(stop, tick, unrestored), :ended(ended)) => ended.run == run
+      and ended.outcome == stop.outcome
+      and ended.tick == tick
+      and are_names_of(ended.unrestored, unrestored, models)
+    else => false
+  }
+}
+
+spec fn are_names_of(names: [Name], positions: [Size], models: [Model]) -> Bool {
+  names.size == positions.size and every i, name in names { models.get(positions[i])?.name == name }
 }
