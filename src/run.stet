@@ -260,8 +260,6 @@ proof fn waits_on_a_callback(run: Run, model: Size) {
 
   claim run.is_waiting()
 
-  prove not run.is_ready(model)
-
   blocker = run.system.models[model].waits_for.first_where(
     other => run.members[other].state is not :stepped
   )
@@ -568,14 +566,7 @@ fn repeat_step(edit members: [Member], group: [Size], rounds: Size) {
     identical(member, if group.has(i) { (old members[i]).repeated(rounds) } else { old members[i] })
   }
 
-  for done, model in group {
-    invariant every i, member in members {
-      identical(
-        member,
-        if group[..done].has(i) { (old members[i]).repeated(rounds) } else { old members[i] },
-      )
-    }
-
+  for model in group {
     edit member = members[model]
     member.abandon()
     member.guess = member.outputs
