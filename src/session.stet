@@ -143,6 +143,7 @@ pub fn Session.handle(edit self, request: Request, now: MonotonicTime) {
 // A malformed reply still answers its callback, or the run would wait for one that won't come.
 pub fn Session.handle_malformed(edit self, refusal: Refusal, now: MonotonicTime) {
   claim before Session.deliver(_, number, _) { refusal.call == number }
+  claim if refusal.call is some(number) and (old @calls).has(number) { Session.deliver called }
   claim never uses Run.receive except [Session.deliver]
   claim every name: Name {
     (refusal.call is some(number) and (old @calls).get(number)?.run == name)

@@ -164,6 +164,36 @@ test "a cancel doesn't wait past the timeout, and the late reply can't reach a n
   expect session.say(`{"type":"stepped","call":2,"outputs":{"x":1}}`)[0].contains("unknown_call")
 }
 
+test "each run times out by its own limit, counted from each callback" {
+  var session = with_stepping_run()
+  _ = session.say(open_line("b").replace("}", `,"timeout_ms":3000}`))
+  expect session.wait(2s) == []
+  _ = session.say(`{"type":"saved","call":3,"outputs":{"x":0}}`)
+  for (run, time_left) in [("b", 3s), ("a", 5s)] {
+    expect session.wait(time_left - 1ms) == []
+    expect session.next_check == session.now + 1ms
+    [ended] = session.wait(1ms) else panic("expected one line")
+    expect ended.contains("\"run\":\"{run}\",\"outcome\":\"timed_out\"")
+  }
+}
+
+test "a malformed reply that's late gets an error, and doesn't stop its run" {
+  var session = Session(Clock.monotonic())
+  _ = session.say(`{"type":"register","system":"car","models":[{"name":"m"},{"name":"n"}]}`)
+  for line in [open_line("a"), `{"type":"saved","call":1}`, `{"type":"saved","call":2}`] {
+    _ = session.say(line)
+  }
+
+  expect session.say(`{"type":"rejected","call":3}`)[0] == `{"type":"abandon","call":4}`
+  late = `{"type":"stepped","call":4,"outputs":{"x":NaN}}`
+  [refusal, restore] = session.say(late) else panic("expected two lines")
+  expect refusal.contains("bad_request")
+  expect restore == `{"type":"restore","call":6,"run":"a","model":"n","tick":0}`
+  expect session.say(late) == [refusal]
+  expect session.say(`{"type":"restored","call":6}`)
+    == [`{"type":"step","call":7,"run":"a","model":"n","from":0,"to":5,"inputs":{}}`]
+}
+
 // Returns what has been sent, which mustn't include an error.
 fn Session.take_messages(edit self) -> List<Message> {
   messages = @take_outbox().lines().map(line => json.decode<Message>(line))
