@@ -297,6 +297,8 @@ spec fn follows(was: Member, now: Member, model: Int, action: Action?, accepted:
 }
 
 fn Run.positions_where(self, test: fn(Member) -> Bool) -> List<Size> {
+  claim every i, member in @members { result.has(i) == test(member) }
+
   var positions = List<Size>()
   for position, member in @members {
     if test(member) { positions.push(position) }
@@ -492,6 +494,10 @@ fn Run.finish_step(edit self, model: Size, outputs: List<F64>?, event: Tick?) {
   proved require not @is_starting and model < @members.size and @members[model].state is :stepping
   proved require if outputs is some(values) { values.size == @system.models[model].outputs.size }
 
+  claim if outputs is not none and (event else old @target) == old @target {
+    @stop is none or @stop?.outcome == :no_agreement
+  }
+
   if event is some(tick) and tick != @target {
     if @accepted < tick < @target { return @retry(tick) }
     return @blame(
@@ -509,6 +515,8 @@ fn Run.finish_step(edit self, model: Size, outputs: List<F64>?, event: Tick?) {
 fn Run.finish_save(edit self, model: Size, outputs: List<F64>?) {
   proved require model < @members.size and @members[model].state is :saving
   proved require if outputs is some(values) { values.size == @system.models[model].outputs.size }
+
+  claim if outputs is not none or not @is_starting { @stop is none }
 
   if @is_starting {
     @members[model].outputs = outputs else return @blame(model, :bad_reply, wrong_outputs)
