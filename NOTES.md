@@ -34,3 +34,4 @@
 - An unknown field is refused. A malformed reply, such as one with NaN in it, gets an error and also
   stops its run, unless its callback had been abandoned.
 - Only the first 1,000 bytes of a failed model's message are passed on.
+- A connection with an open run is never closed as idle, even while half a line is waiting.
