@@ -74,6 +74,12 @@ test "a model's failure is passed on" {
   ]
 }
 
+test "only the first 1,000 bytes of a failure are passed on" {
+  var session = with_stepping_run()
+  _ = session.say(`{"type":"failed","call":2,"message":"M"}`.replace("M", "x".repeat(1001)))
+  expect session.say(`{"type":"restored","call":3}`)[0].contains("\"{"x".repeat(1000)}\"")
+}
+
 test "a run that can't be opened is refused by name" {
   (line, code) = each(
     (open_line("a"), "run_exists"),
@@ -136,6 +142,15 @@ test "a loop repeats with its new values, and publishes what was produced and no
   _ = session.say(`{"type":"stepped","call":4,"outputs":{"x":12,"y":3}}`)
   expect session.say(`{"type":"saved","call":5}`)[0]
     == `{"type":"moment","run":"a","tick":10,"values":{"m":{"y":3,"x":12}},"events":[]}`
+}
+
+test "a loop's step is halved after the run's max_rounds" {
+  (max_rounds, to) = each((1, 5), (2, 10))
+  var session = with_tolerances()
+  _ = session.say(open_line("b").replace("}", ",\"max_rounds\":{max_rounds}\}"))
+  _ = session.say(`{"type":"saved","call":3,"outputs":{"x":4,"y":1}}`)
+  _ = session.say(`{"type":"stepped","call":4,"outputs":{"x":4,"y":2}}`)
+  expect session.say(`{"type":"restored","call":5}`)[0].contains("\"to\":{to},")
 }
 
 test "a tolerance must be from 0 to under 1" {
