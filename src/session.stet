@@ -47,6 +47,16 @@ pub type Session {
     }
   }
 
+  // A waiting number never passes to another run or model.
+  claim every method {
+    every number, call in @calls {
+      number > old @last_call
+        or ((old @calls).get(number) is some(was)
+          and was.run == call.run
+          and was.model == call.model)
+    }
+  }
+
   // No callback is due before the next check.
   claim every _, call in @calls { @next_check <= call.deadline }
 
@@ -327,7 +337,6 @@ pub fn Session.shut_down(edit self, now: MonotonicTime, grace: Duration) {
 // Sends all that a run has to say, until it waits or ends.
 fn Session.advance(edit self, name: Name) {
   claim not @is_stalled(name)
-  claim every number, _ in @calls { number > old @last_call or (old @calls).has(number) }
   claim every other: Name { other == name or @leaves_alone(old self, other) }
 
   while @next_message(name) is some(message) {
@@ -425,6 +434,7 @@ spec fn reports(message: Message, action: Action, run: Name, models: [Model]) ->
     (:end(stop, tick, unrestored), :ended(ended)) => ended.run == run
       and ended.outcome == stop.outcome
       and ended.tick == tick
+      and ended.model == if stop.model is some(model) { models.get(model)?.name } else { none }
       and are_names_of(ended.unrestored, unrestored, models)
     else => false
   }
