@@ -153,6 +153,17 @@ test "a loop's step is halved after the run's max_rounds" {
   expect session.say(`{"type":"restored","call":5}`)[0].contains("\"to\":{to},")
 }
 
+test "a loop whose rounds blow up is tried with a shorter step" {
+  var session = with_tolerances()
+  _ = session.say(`{"type":"stepped","call":2,"outputs":{"x":-1e200,"y":1}}`)
+  _ = session.say(`{"type":"restored","call":3}`)
+  [refusal, _] = session.say(`{"type":"stepped","call":4,"outputs":{"x":Infinity,"y":1}}`)
+    else panic("expected an error and a restore")
+  expect refusal.contains("bad_request")
+  expect session.say(`{"type":"restored","call":5}`)
+    == [`{"type":"step","call":6,"run":"a","model":"m","from":0,"to":5,"inputs":{"x":4,"y":1}}`]
+}
+
 test "a tolerance must be from 0 to under 1" {
   line = `{"type":"register","system":"s","models":[{"name":"m","inputs":["x"],"outputs":["x"]}],`
     + `"connections":[{"from":"m.x","to":"m.x","tolerance":T}]}`
