@@ -1,6 +1,7 @@
 import json
 import random
 import ./fake_caller { FakeRun }
+import ./protocol { Connection, Declaration }
 
 // Sends a line, and returns the lines that it causes.
 fn Session.say(edit self, line: Str) -> List<Text> {
@@ -162,6 +163,63 @@ test "a loop whose rounds blow up is tried with a shorter step" {
   expect refusal.contains("bad_request")
   expect session.say(`{"type":"restored","call":5}`)
     == [`{"type":"step","call":6,"run":"a","model":"m","from":0,"to":5,"inputs":{"x":4,"y":1}}`]
+}
+
+// A ring of models holds a speed, and its first model slows that by a drag of speed^power.
+data Drag { models: RingSize, power: Power, max_step: LongStep, max_rounds: ManyRounds }
+
+type RingSize = Int where 1 <= it <= 3
+type Power = Int where 1 <= it <= 3
+type LongStep = Int where 1 <= it <= 500
+type ManyRounds = Int where 10 <= it <= 1000
+
+// One tick takes off about 2%, so a step of one tick agrees in a few rounds.
+fn Drag.speed_after(self, ticks: Int, given: F64) -> F64 {
+  1.0 - 0.02 * F64(ticks) * given * given.abs().powi(@power - 1)
+}
+
+fn Drag.requests(self) -> List<Request> {
+  models = List.filled_by(@models, i => Declaration { name: "m{i}", inputs: ["v"], outputs: ["v"] })
+  connections =
+    List.filled_by(@models, i => Connection { from: "m{i}.v", to: "m{(i + 1) % @models}.v" })
+  [
+    :register(Registration { system: "s", models, connections }),
+    :open(Opening {
+      run: "a",
+      system: "s",
+      end: 500,
+      max_step: @max_step,
+      max_rounds: @max_rounds,
+    }),
+  ]
+}
+
+test "a loop that agrees on a short step advances, however it diverges on a long one" (drag: Drag) {
+  overflow = each("Infinity", "null")  // As Python and JavaScript write it.
+  var session = Session(Clock.monotonic())
+  for request in drag.requests() { session.handle(request, session.now) }
+
+  var lines = session.take_outbox().lines().map(line => copy line)
+  loop {
+    reply = match json.decode<Message>(lines.remove(0)) {
+      :step(Step { call, model, to, inputs, .. }) => {
+        speed = if model == "m0" { drag.speed_after(to, inputs["v"]) } else { inputs["v"] }
+        written = if speed.is_finite() { json.encode(speed) } else { overflow }
+        `{"type":"stepped","call":C,"outputs":{"v":V}}`.replace("C", "{call}").replace("V", written)
+      }
+      :save(save) => `{"type":"saved","call":C,"outputs":{"v":1}}`.replace("C", "{save.call}")
+      :restore(restore) => `{"type":"restored","call":C}`.replace("C", "{restore.call}")
+      :moment(moment) if moment.tick > 0 => {
+        speed = moment.values["m0"]["v"]
+        expect (speed - drag.speed_after(moment.tick, speed)).abs() < 0.00001
+        return
+      }
+      :ended(ended) => panic("the run ended as {ended.outcome.name}")
+      else => continue
+    }
+
+    lines.append(session.say(reply))
+  }
 }
 
 test "a tolerance must be from 0 to under 1" {
