@@ -32,6 +32,6 @@
 - A callback's timeout starts when the server makes it, so it includes time that the caller takes to
   read it. A step that times out isn't retried, since the model may still be working on it.
 - An unknown field is refused. A malformed reply, such as one with NaN in it, gets an error and also
-  stops its run, unless its callback had been abandoned.
+  stops its run, unless its callback had been abandoned or was a loop's repeated step.
 - Only the first 1,000 bytes of a failed model's message are passed on.
 - A connection with an open run is never closed as idle, even while half a line is waiting.

@@ -113,7 +113,9 @@ def main():
                 if len(endings) == len(runs):
                     return print("\n".join(sorted(endings)))
             elif message["type"] == "error":
-                sys.exit(message["message"])
+                if "call" not in message:
+                    sys.exit(message["message"])
+                print(message["message"], file=sys.stderr)  # The run retries, or says why it ended.
     sys.exit("the server closed the connection")
 
 

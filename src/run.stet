@@ -413,6 +413,9 @@ pub fn Run.receive(edit self, model: Size, answer: Answer) {
     :saved(outputs) if state is :saving => @finish_save(model, outputs)
     :restored if state is :restoring => {}
     :failed(message) => @blame(model, :model_failed, message)
+    // A loop that diverges feeds its models ever wilder guesses, until their numbers overflow.
+    :malformed(_) if state is :stepping and @members[model].rounds > 0 =>
+      @shrink(model, :no_agreement)
     :malformed(problem) => @blame(model, :bad_reply, problem)
     else => @blame(model, :bad_reply, "that reply doesn't answer the callback")
   }

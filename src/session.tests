@@ -165,6 +165,16 @@ test "a loop whose rounds blow up is tried with a shorter step" {
     == [`{"type":"step","call":6,"run":"a","model":"m","from":0,"to":5,"inputs":{"x":4,"y":1}}`]
 }
 
+test "a loop that blows up even on one tick ends with no_agreement" {
+  var session = with_tolerances()
+  _ = session.say(open_line("b").replace(`"max_step":10`, `"max_step":1`))
+  _ = session.say(`{"type":"saved","call":3,"outputs":{"x":4,"y":1}}`)
+  _ = session.say(`{"type":"stepped","call":4,"outputs":{"x":1e200,"y":1}}`)
+  _ = session.say(`{"type":"restored","call":5}`)
+  _ = session.say(`{"type":"stepped","call":6,"outputs":{"x":NaN,"y":1}}`)
+  expect session.say(`{"type":"restored","call":7}`)[0].contains(`"outcome":"no_agreement"`)
+}
+
 // A ring of models holds a speed, and its first model slows that by a drag of speed^power.
 data Drag { models: RingSize, power: Power, max_step: LongStep, max_rounds: ManyRounds }
 
