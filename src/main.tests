@@ -183,36 +183,54 @@ test "a line that never ends is refused at the limit" with scenarios {
   with_server(() => expect exchange("a", "x".repeat((2 << 20) + 2))[0].contains("bad_line"))
 }
 
-// The runs time out with 69 KB of `ended` messages, and a send waits once 64 KB is unread. So the
-// last one blocks, and afterward there's no run left to wake the connection. The caller has a plain
-// socket, since `write_bytes` would read at once and unblock the send.
+// The caller has a plain socket, since `write_bytes` would read at once and unblock a send.
+fn with_plain_caller(scenario: fn(edit listener.Connection) fails listener.EndReason) {
+  with_server(() => {
+    socket = net.connect("127.0.0.1", 8090)
+    var caller = listener.wrap_outgoing(socket.id(), 1s)
+    scenario(edit caller) catch reason { panic("the caller's connection failed: {reason}") }
+  })
+}
+
+// Opens runs of 256 models. Each run's first saves take 38 KB, and a send waits once 64 KB is
+// unread.
+fn open_wide_runs(edit caller: listener.Connection, runs: Size, timeout: Duration) {
+  models = List.filled_by(256, i => `{"name":"N"}`.replace("N", "m{i}".pad_end(64, '_')))
+  caller.send(`{"type":"register","system":"car","models":[M]}`.replace("M", models.join(",")))
+  open = open_lap.replace("}", ",\"timeout_ms\":{timeout.ms()}\}")
+  for i in 0..runs { caller.send("\n" + open.replace("lap", "lap{i}")) }
+
+  caller.send("\n")
+  caller.flush()
+}
+
+// The runs time out with 69 KB of `ended` messages. So the last send blocks, and afterward there's
+// no run left to wake the connection.
 test "a line that's read during a blocked send is answered" with scenarios {
-  with_server(
-    () => {
-      socket = net.connect("127.0.0.1", 8090)
-      var caller = listener.wrap_outgoing(socket.id(), 1s)
-      models = List.filled_by(256, i => `{"name":"N"}`.replace("N", "m{i}".pad_end(64, '_')))
-      caller.send(`{"type":"register","system":"car","models":[M]}`.replace("M", models.join(",")))
-      for i in 0..4 { caller.send("\n" + open_lap.replace("lap", "lap{i}")) }
+  with_plain_caller(caller => {
+    open_wide_runs(edit caller, 4, 10s)
+    for _ in 0..1 + 4 * 257 { _ = caller.read_line(1 << 20) }
 
-      caller.send("\n")
-      for _ in 0..1 + 4 * 257 { _ = caller.read_line(1 << 20) }
-
-      for (part, pause) in [(register_car[..20], 11s), (register_car[20..] + "\n", 1s)] {
-        caller.send(part)
-        caller.flush()
-        wait(pause)
-      }
-
-      for _ in 0..4 {
-        expect caller.read_line(1 << 20).contains(`"outcome":"timed_out"`)
-      }
-
-      expect caller.read_line(1 << 20) == registered.bytes
-    } catch reason {
-      panic("the caller's connection failed: {reason}")
+    for (part, pause) in [(register_car[..20], 11s), (register_car[20..] + "\n", 1s)] {
+      caller.send(part)
+      caller.flush()
+      wait(pause)
     }
-  )
+
+    for _ in 0..4 {
+      expect caller.read_line(1 << 20).contains(`"outcome":"timed_out"`)
+    }
+
+    expect caller.read_line(1 << 20) == registered.bytes
+  })
+}
+
+test "a caller that's too busy with a slow model to read keeps its runs" with scenarios {
+  with_plain_caller(caller => {
+    open_wide_runs(edit caller, 4, 1h)
+    wait(2m)
+    for _ in 0..1 + 4 * 257 { _ = caller.read_line(1 << 20) }
+  })
 }
 
 fn serve_two_callers() -> u8 {
