@@ -233,6 +233,27 @@ test "a caller that's too busy with a slow model to read keeps its runs" with sc
   })
 }
 
+// Only a run's own timeout may limit a caller's silence, whatever is left over in either direction.
+test "a caller may fall silent at any point, for as long as its runs allow" with scenarios {
+  pause = each(61s, 11m, 3595s)
+  runs = each(1, 4)
+  reads_first = each(false, true)
+  early = each(0, 9)  // This much of the first reply is sent before the pause.
+  with_plain_caller(caller => {
+    open_wide_runs(edit caller, runs, 1h)
+    replies =
+      List.filled_by(256, i => `{"type":"saved","call":N}`.replace("N", "{i + 1}") + "\n").join("")
+    caller.send(replies[..early])
+    caller.flush()
+    if not reads_first { wait(pause, jumps: 10) }
+    for _ in 0..1 + runs * 257 { _ = caller.read_line(1 << 20) }
+
+    if reads_first { wait(pause, jumps: 10) }
+    caller.send(replies[early..])
+    expect caller.read_line(1 << 20).starts_with(`{"type":"moment","run":"lap0"`)
+  })
+}
+
 fn serve_two_callers() -> u8 {
   Options { listen: address } = cli.read<Options>("lockstep") catch _ { return 2 }
   serve(address, listener.Options { ..talk.options, max_connections: 2 })
