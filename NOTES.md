@@ -35,3 +35,4 @@
   stops its run, unless its callback had been abandoned or was a loop's repeated step.
 - Only the first 1,000 bytes of a failed model's message are passed on.
 - A connection with an open run is never closed as idle, even while half a line is waiting.
+- A caller may leave output unread for an hour, the longest timeout. Then its connection is reset.

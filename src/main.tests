@@ -204,13 +204,17 @@ fn open_wide_runs(edit caller: listener.Connection, runs: Size, timeout: Duratio
   caller.flush()
 }
 
+// Reads the `registered`, and each run's `opened` and first saves.
+fn read_openings(edit caller: listener.Connection, runs: Size) {
+  for _ in 0..1 + runs * 257 { _ = caller.read_line(1 << 20) }
+}
+
 // The runs time out with 69 KB of `ended` messages. So the last send blocks, and afterward there's
 // no run left to wake the connection.
 test "a line that's read during a blocked send is answered" with scenarios {
   with_plain_caller(caller => {
     open_wide_runs(edit caller, 4, 10s)
-    for _ in 0..1 + 4 * 257 { _ = caller.read_line(1 << 20) }
-
+    read_openings(edit caller, 4)
     for (part, pause) in [(register_car[..20], 11s), (register_car[20..] + "\n", 1s)] {
       caller.send(part)
       caller.flush()
@@ -229,7 +233,9 @@ test "a caller that's too busy with a slow model to read keeps its runs" with sc
   with_plain_caller(caller => {
     open_wide_runs(edit caller, 4, 1h)
     wait(2m)
-    for _ in 0..1 + 4 * 257 { _ = caller.read_line(1 << 20) }
+    read_openings(edit caller, 4)
+    caller.send("{register_car}\n")
+    expect caller.read_line(1 << 20) == registered.bytes
   })
 }
 
@@ -246,11 +252,25 @@ test "a caller may fall silent at any point, for as long as its runs allow" with
     caller.send(replies[..early])
     caller.flush()
     if not reads_first { wait(pause, jumps: 10) }
-    for _ in 0..1 + runs * 257 { _ = caller.read_line(1 << 20) }
-
+    read_openings(edit caller, runs)
     if reads_first { wait(pause, jumps: 10) }
     caller.send(replies[early..])
     expect caller.read_line(1 << 20).starts_with(`{"type":"moment","run":"lap0"`)
+  })
+}
+
+test "a caller that never reads is dropped after an hour, and doesn't hold up a shutdown"
+    with scenarios {
+  with_plain_caller(caller => {
+    open_wide_runs(edit caller, 4, 1h)
+    if each(true, false) {
+      wait(61m, jumps: 10)
+      expect read_openings(edit caller, 4) fails :aborted
+    }
+
+    since = checkpoint()
+    send_sigterm()
+    expect since.exit_codes() == [0] and checkpoint().at - since.at <= 5000
   })
 }
 

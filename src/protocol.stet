@@ -2,13 +2,14 @@
 import json { Json }
 
 pub const max_line_size = 2 << 20  // Enough to register the largest system, with the longest names.
+pub const max_timeout_ms = 3_600_000
 const max_models = 256
 const max_tick = (1 << 53) - 1  // Every JSON reader holds a whole number of this size exactly.
 
 pub type Tick = Int where 0 <= it <= max_tick
 pub type Span = Int where 1 <= it <= max_tick
 pub type Rounds = Int where 1 <= it <= 1000
-pub type Milliseconds = Int where 1 <= it <= 3_600_000
+pub type Milliseconds = Int where 1 <= it <= max_timeout_ms
 pub type Tolerance = F64 where 0.0 <= it < 1.0
 pub type Name = Text where is_name(it), "must be 1 to 64 letters, digits, _ or -"
 

@@ -14,6 +14,8 @@ const never_woken = tasks.Notify.new()  // Connections share nothing, so none wa
 pub const options: listener.Options = listener.Options {
   idle_timeout: 10m,
   read_timeout: forever,  // Half a line mustn't drop runs. wait_for_work ends a silent connection.
+  // A caller may not read while its slowest model works.
+  write_timeout: Duration.from_ms(protocol.max_timeout_ms),
   shutdown_timeout: 5s,
   files_per_connection: 0,
   memory_per_connection: 4 << 20,
