@@ -1,4 +1,5 @@
 // These tests run the real main on a simulated network and clock.
+import json
 import tasks
 import server/scenarios { checkpoint, close, send_sigterm, wait, write_bytes }
 
@@ -271,6 +272,45 @@ test "a caller that never reads is dropped after an hour, and doesn't hold up a 
     since = checkpoint()
     send_sigterm()
     expect since.exit_codes() == [0] and checkpoint().at - since.at <= 5000
+  })
+}
+
+// Returns the types of the messages that arrive until the server closes the connection.
+fn read_to_end(edit caller: listener.Connection) -> List<Text> {
+  var types = List<Text>()
+  loop {
+    line = caller.read_line(1 << 20) catch :closed { return types }
+    types.push(json.parse(line).at("type").as_text() else panic("every message has a type"))
+  }
+}
+
+// Once a callback's deadline has passed, even an answered one's, the server reads ahead once.
+fn let_a_deadline_pass(edit caller: listener.Connection) {
+  caller.send("{register_car}\n{open_lap}\n" + `{"type":"cancel","run":"lap"}` + "\n")
+  caller.send(`{"type":"saved","call":1}` + "\n" + `{"type":"saved","call":2}` + "\n")
+  while not caller.read_line(1 << 20).contains(`"ended"`) {}
+
+  wait(11s)
+}
+
+test "a caller that closes its sending side gets the answers to all that it sent" with scenarios {
+  with_plain_caller(caller => {
+    let_a_deadline_pass(edit caller)
+    caller.send("{register_car}\n".repeat(100))
+    caller.flush()
+    Net.shutdown(caller.socket)
+    expect read_to_end(edit caller).size == 100
+  })
+}
+
+// Both lines are read during a blocked send, so they're handled together.
+test "a line before one that's too long is answered" with scenarios {
+  with_plain_caller(caller => {
+    open_wide_runs(edit caller, 4, 1h)
+    wait(1s)
+    caller.send("{register_car}\n" + "x".repeat(3 << 20))
+    read_openings(edit caller, 4)
+    expect read_to_end(edit caller) == ["registered", "error"]
   })
 }
 
