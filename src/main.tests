@@ -314,6 +314,35 @@ test "a line before one that's too long is answered" with scenarios {
   })
 }
 
+type Prelude = nothing | passed_deadline | blocked_send
+
+test "every line is answered, however the input ends after it" with scenarios {
+  prelude = each(Prelude.all)
+  lines = each(1, 300)
+  (ending, goodbye) = each(
+    ("", 0),
+    (`{"type":`, 0),
+    ("HELO\n", 1),
+    ("x".repeat((2 << 20) + 1) + "\n", 1),
+    ("x".repeat((2 << 20) + 2), 1),
+  )
+  with_plain_caller(caller => {
+    match prelude {
+      :nothing => {}
+      :passed_deadline => let_a_deadline_pass(edit caller)
+      :blocked_send => open_wide_runs(edit caller, 4, 1h)
+    }
+
+    wait(1s)
+    caller.send("{register_car}\n".repeat(lines) + ending)
+    caller.flush()
+    Net.shutdown(caller.socket)
+    if prelude is :blocked_send { read_openings(edit caller, 4) }
+    expect read_to_end(edit caller)
+      == List<Text>.filled(lines, "registered") + List<Text>.filled(goodbye, "error")
+  })
+}
+
 fn serve_two_callers() -> u8 {
   Options { listen: address } = cli.read<Options>("lockstep") catch _ { return 2 }
   serve(address, listener.Options { ..talk.options, max_connections: 2 })
