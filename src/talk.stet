@@ -22,16 +22,26 @@ pub const options: listener.Options = listener.Options {
   limits: tasks.Limits { cpu: :per_slice(10s), memory: 512 << 20 },
 }
 
+// A line that closes its connection.
+type BadLine = foreign | too_long
+
+fn BadLine.goodbye(self) -> Text {
+  error_line(:bad_line, match self {
+    :foreign => "expected JSON with a known type"
+    :too_long => "a line may have at most {protocol.max_line_size} bytes"
+  })
+}
+
 pub fn handle_connection(edit connection: listener.Connection) {
   var session = Session(Clock.monotonic())
   loop {
     wait_for_work(edit connection, session)
     heard_until = Clock.monotonic()
     if heard_until >= session.next_check { read_backlog(edit connection) }
-    if not handle_lines(edit connection, edit session) {
-      // The caller may be speaking some other protocol, so nothing more is read.
-      goodbye = error_line(:bad_line, "expected JSON with a known type")
-      return connection.send(session.take_outbox() + goodbye)
+    handle_lines(edit connection, edit session) catch BadLine(line) {
+      // The caller may be speaking some other protocol, so nothing more is handled.
+      send_outbox(edit connection, edit session)
+      return connection.send_while_reading(line.goodbye(), max_unhandled_input)
     }
 
     if listener.is_draining() { session.shut_down(Clock.monotonic(), shutdown_grace) }
@@ -54,7 +64,11 @@ fn wait_for_work(edit connection: listener.Connection, session: Session) {
 
 // Buffers all that has arrived, since a reply that came in time may be queued behind other runs'.
 fn read_backlog(edit connection: listener.Connection) {
-  while connection.buffered_size() < max_unhandled_input and wait_for_input(edit connection, 0s) {}
+  while connection.buffered_size() < max_unhandled_input {
+    // If the input has ended, the next wait says so, after its lines have been answered.
+    has_read = wait_for_input(edit connection, 0s) catch :closed { false }
+    if not has_read { return }
+  }
 }
 
 fn wait_for_input(edit connection: listener.Connection, timeout: Duration) -> Bool {
@@ -62,22 +76,22 @@ fn wait_for_input(edit connection: listener.Connection, timeout: Duration) -> Bo
 }
 
 // Handles the whole lines that have arrived so far, and no later ones, so that busy runs can't put
-// off another's timeout. Returns false at a line that isn't in this protocol.
-fn handle_lines(edit connection: listener.Connection, edit session: Session) -> Bool {
+// off another's timeout.
+fn handle_lines(edit connection: listener.Connection, edit session: Session) {
   var unread = connection.buffered_size()
   while connection.buffered()[..unread].find('\n') is some(end) {
     unread -= end + 1
-    match protocol.parse(connection.read_line(protocol.max_line_size)) {
+    line = connection.read_line(protocol.max_line_size) catch :too_long { fail BadLine.too_long }
+    match protocol.parse(line) {
       :request(request) => session.handle(request, Clock.monotonic())
       :malformed(refusal) => session.handle_malformed(refusal, Clock.monotonic())
-      :foreign => return false
+      :foreign => fail BadLine.foreign
     }
 
     if session.outbox.size >= batch_size { send_outbox(edit connection, edit session) }
   }
 
-  if unread > protocol.max_line_size + "\r".size { fail listener.EndReason.too_long }
-  true
+  if unread > protocol.max_line_size + "\r".size { fail BadLine.too_long }
 }
 
 // A caller may be stuck writing replies and not reading, so this reads on while it waits.
@@ -93,7 +107,7 @@ pub fn send_goodbye(socket: net.Conn, reason: listener.EndReason) {
     :full => error_line(:full, "the server is full")
     :idle => error_line(:idle, "the connection was silent for too long")
     :draining => error_line(:shutdown, "the server is shutting down")
-    :too_long => error_line(:bad_line, "a line may have at most {protocol.max_line_size} bytes")
+    :too_long => BadLine.too_long.goodbye()
     :stopped(_) | :closed | :aborted => return
   }
 
