@@ -7,6 +7,8 @@ import signal
 import socket
 import subprocess
 import time
+from concurrent.futures import ThreadPoolExecutor
+from itertools import product
 
 TIMEOUT_MS = 2000
 
@@ -22,12 +24,14 @@ REPLY = line(type="saved", call=1)
 SLOW_LINE = line(type="stepped", call=99, outputs={str(i): 1 for i in range(190_000)})
 
 
-def check(port, before_pause, during_pause):
-    """Runs one model, whose only reply is in these bytes. Each of `before_pause` is sent by itself."""
-    command = [os.environ["PROGRAM"], "--listen", f"127.0.0.1:{port}"]
+def outcome(is_busy, lines_ahead, cut):
+    """Runs one model. Its only reply follows other lines, and the pause comes `cut` bytes into them."""
+    traffic = REGISTER * lines_ahead + REPLY
+    before_pause = [SLOW_LINE[:-1], b"\n" + traffic[:cut]] if is_busy else [traffic[:cut]]
+    command = [os.environ["PROGRAM"], "--listen", "127.0.0.1:0"]
     server = subprocess.Popen(command, stdout=subprocess.PIPE)
     try:
-        server.stdout.readline()
+        port = int(server.stdout.readline().split(b":")[-1])
         connection = socket.create_connection(("127.0.0.1", port), timeout=30)
         connection.setsockopt(socket.IPPROTO_TCP, socket.TCP_NODELAY, 1)
         messages = map(json.loads, connection.makefile())
@@ -44,17 +48,18 @@ def check(port, before_pause, during_pause):
 
         time.sleep(0.005)
         server.send_signal(signal.SIGSTOP)
-        connection.sendall(during_pause)
+        connection.sendall(traffic[cut:])
         time.sleep(TIMEOUT_MS / 1000 + 0.2)
         server.send_signal(signal.SIGCONT)
 
-        ended = wait_for("ended")
-        assert ended["outcome"] == "finished", ended
+        return wait_for("ended")["outcome"]
     finally:
         server.kill()
         server.wait()
 
 
-port = int(os.environ["PORT"])
-check(port, [], REGISTER * 1500 + REPLY)
-check(port, [SLOW_LINE[:-1], b"\n" + REPLY[:5]], REPLY[5:])
+cases = list(product([False, True], [0, 1, 1500], [0, 5, -1]))
+with ThreadPoolExecutor(6) as pool:
+    outcomes = pool.map(lambda case: outcome(*case), cases)
+    wrong = [(case, found) for case, found in zip(cases, outcomes) if found != "finished"]
+assert not wrong, wrong
