@@ -65,9 +65,10 @@ fn wait_for_work(edit connection: listener.Connection, session: Session) {
 // Buffers all that has arrived, since a reply that came in time may be queued behind other runs'.
 fn read_backlog(edit connection: listener.Connection) {
   while connection.buffered_size() < max_unhandled_input {
+    if net.read_would_block(connection.socket) { return }  // A wait of 0s may not look.
+
     // If the input has ended, the next wait says so, after its lines have been answered.
-    has_read = wait_for_input(edit connection, 0s) catch :closed { false }
-    if not has_read { return }
+    connection.fill_buffer() catch :closed { return }
   }
 }
 
