@@ -271,6 +271,17 @@ test "each run times out by its own limit, counted from each callback" {
   }
 }
 
+test "the time that the server holds a callback back doesn't count against its model" {
+  var session = with_stepping_run()
+  session.handle(
+    :stepped(protocol.Stepped { call: 2, outputs: Map.of_pairs([("x", 1.0)]) }),
+    session.now,
+  )
+  session.now += 9s  // It's handling the lines that came after that one.
+  expect session.take_outbox().contains(`"save"`)
+  expect session.wait(2s) == []
+}
+
 test "a malformed reply that's late gets an error, and doesn't stop its run" {
   var session = Session(Clock.monotonic())
   _ = session.say(`{"type":"register","system":"car","models":[{"name":"m"},{"name":"n"}]}`)
