@@ -18,6 +18,7 @@ pub type Session {
   // reply can't be taken for that of a later step, or of a later run of the same name.
   calls: Map<Int, Call> = Map(),
   last_call: Int = 0,
+  last_sent: Int = 0,  // The callbacks with later numbers are still in the outbox.
   now: MonotonicTime,
   closes_at: MonotonicTime? = none,  // Set once the server is shutting down.
   // No call is due sooner.
@@ -111,7 +112,24 @@ pub fn Session.new(now: MonotonicTime) -> Session {
 
 pub fn Session.has_runs(self) -> Bool { not @runs.is_empty() }
 
-pub fn Session.take_outbox(edit self) -> Text { replace(edit @outbox, "") }
+// Returns the messages to send, which has to be done at once.
+pub fn Session.take_outbox(edit self, now: MonotonicTime) -> Text {
+  claim result == old @outbox and @outbox.is_empty() and @last_sent == @last_call
+
+  // **Deadlines.** A model has its run's whole timeout from now, or what's left of a shutdown.
+  claim every number, call in @calls {
+    if number > old @last_sent {
+      call.deadline
+        == min(now + @runs[call.run].timeout, @closes_at else MonotonicTime.distant_future())
+    } else {
+      (old @calls).get(number) == call
+    }
+  }
+
+  _ = now
+  @last_sent = @last_call
+  replace(edit @outbox, "")
+}
 
 fn Session.send(edit self, message: Message) { @outbox.add(message.line()) }
 

@@ -11,7 +11,7 @@ fn Session.say(edit self, line: Str) -> List<Text> {
     :foreign => panic("that isn't a request")
   }
 
-  @take_outbox().lines().map(each => copy each)
+  @take_outbox(@now).lines().map(each => copy each)
 }
 
 fn open_line(run: Str) -> Text {
@@ -209,7 +209,7 @@ test "a loop that agrees on a short step advances, however it diverges on a long
   var session = Session(Clock.monotonic())
   for request in drag.requests() { session.handle(request, session.now) }
 
-  var lines = session.take_outbox().lines().map(line => copy line)
+  var lines = session.take_outbox(session.now).lines().map(line => copy line)
   loop {
     reply = match json.decode<Message>(lines.remove(0)) {
       :step(Step { call, model, to, inputs, .. }) => {
@@ -243,7 +243,7 @@ test "a tolerance must be from 0 to under 1" {
 fn Session.wait(edit self, duration: Duration) -> List<Text> {
   @now = @now + duration
   @expire_calls(@now)
-  @take_outbox().lines().map(each => copy each)
+  @take_outbox(@now).lines().map(each => copy each)
 }
 
 test "a cancel doesn't wait past the timeout, and the late reply can't reach a new run" {
@@ -278,7 +278,7 @@ test "the time that the server holds a callback back doesn't count against its m
     session.now,
   )
   session.now += 9s  // It's handling the lines that came after that one.
-  expect session.take_outbox().contains(`"save"`)
+  expect session.take_outbox(session.now).contains(`"save"`)
   expect session.wait(2s) == []
 }
 
@@ -301,7 +301,7 @@ test "a malformed reply that's late gets an error, and doesn't stop its run" {
 
 // Returns what has been sent, which mustn't include an error.
 fn Session.take_messages(edit self) -> List<Message> {
-  messages = @take_outbox().lines().map(line => json.decode<Message>(line))
+  messages = @take_outbox(@now).lines().map(line => json.decode<Message>(line))
   expect messages.all(message => message is not :error(_))
   messages
 }

@@ -98,7 +98,7 @@ fn handle_lines(edit connection: listener.Connection, edit session: Session) {
 // A caller may be stuck writing replies and not reading, so this reads on while it waits.
 fn send_outbox(edit connection: listener.Connection, edit session: Session) {
   if session.outbox.is_empty() { return }
-  connection.send_while_reading(session.take_outbox(), max_unhandled_input)
+  connection.send_while_reading(session.take_outbox(Clock.monotonic()), max_unhandled_input)
 }
 
 fn error_line(code: Code, message: Str) -> Text { Message.error(Refusal { code, message }).line() }
