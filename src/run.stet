@@ -423,8 +423,16 @@ pub fn Run.receive(edit self, model: Size, answer: Answer) {
   if state is :restoring and answer is not :restored {
     @members[model].state = :lost
   } else if @members[model].is_called() {
-    @members[model].state = :idle
+    @free(model)
   }
+}
+
+// Ends a callback that leaves no result.
+fn Run.free(edit self, model: Size) {
+  proved require model < @members.size
+  proved require @members[model].state is :overtaken | :abandoned | :restoring
+
+  @members[model].state = :idle
 }
 
 pub spec fn Run.has_only_freed(self, was: Run, model: Int) -> Bool {
