@@ -29,7 +29,7 @@
 - The first moment has the outputs that the models report, whether or not they agree.
 - If two models ask to back up in the same step, the first reply wins and the other is late. So the
   ticks that are published can depend on the order of replies.
-- A callback's timeout starts when the server makes it, so it includes time that the caller takes to
+- A callback's timeout starts when the server sends it, so it includes time that the caller takes to
   read it. A step that times out isn't retried, since the model may still be working on it.
 - An unknown field is refused. A malformed reply, such as one with NaN in it, gets an error and also
   stops its run, unless its callback had been abandoned or was a loop's repeated step.

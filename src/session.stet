@@ -18,8 +18,7 @@ pub type Session {
   // reply can't be taken for that of a later step, or of a later run of the same name.
   calls: Map<Int, Call> = Map(),
   last_call: Int = 0,
-  last_sent: Int = 0,  // The callbacks with later numbers are still in the outbox.
-  now: MonotonicTime,
+  last_sent: Int = 0,                // The callbacks with later numbers are still in the outbox.
   closes_at: MonotonicTime? = none,  // Set once the server is shutting down.
   // No call is due sooner.
   pub readonly next_check: MonotonicTime = MonotonicTime.distant_future(),
@@ -56,6 +55,13 @@ pub type Session {
           and was.run == call.run
           and was.model == call.model)
     }
+  }
+
+  // A callback isn't due while it's still in the outbox, unless a shutdown has run out of time.
+  claim @last_sent <= @last_call and every number, call in @calls {
+    number <= @last_sent
+      or @closes_at is not none
+      or call.deadline == MonotonicTime.distant_future()
   }
 
   // No callback is due before the next check.
@@ -96,7 +102,7 @@ spec fn Session.is_late(self, number: Int) -> Bool {
 
 // `latest_calls` has the number of each model's latest callback.
 data OpenRun { run: Run, timeout: Duration, latest_calls: List<Int> }
-data Call { run: Name, model: Size, deadline: MonotonicTime }
+data Call { run: Name, model: Size, deadline: MonotonicTime = MonotonicTime.distant_future() }
 
 spec fn OpenRun.awaits(self, model: Int, number: Int) -> Bool {
   @latest_calls.get(model) == number
@@ -104,10 +110,10 @@ spec fn OpenRun.awaits(self, model: Int, number: Int) -> Bool {
     and member.is_called()
 }
 
-pub fn Session.new(now: MonotonicTime) -> Session {
+pub fn Session.new() -> Session {
   claim result.runs.is_empty()
 
-  Session { now }
+  Session {}
 }
 
 pub fn Session.has_runs(self) -> Bool { not @runs.is_empty() }
@@ -126,8 +132,25 @@ pub fn Session.take_outbox(edit self, now: MonotonicTime) -> Text {
     }
   }
 
-  _ = now
-  @last_sent = @last_call
+  closes_at = @closes_at else MonotonicTime.distant_future()
+  while @last_sent < @last_call {
+    invariant old @last_sent <= @last_sent <= @last_call
+    invariant every number: Int {
+      @calls.get(number)
+        == if old @last_sent < number <= @last_sent {
+          (old @calls).get(number)
+            .map(call => Call { ..call, deadline: min(now + @runs[call.run].timeout, closes_at) })
+        } else {
+          (old @calls).get(number)
+        }
+    }
+
+    @last_sent += 1
+    edit call = @calls.get(@last_sent) else continue  // It may have been answered unseen.
+    call.deadline = min(now + @runs[call.run].timeout, closes_at)
+    @next_check = min(@next_check, call.deadline)
+  }
+
   replace(edit @outbox, "")
 }
 
@@ -135,7 +158,7 @@ fn Session.send(edit self, message: Message) { @outbox.add(message.line()) }
 
 // ## Requests
 
-pub fn Session.handle(edit self, request: Request, now: MonotonicTime) {
+pub fn Session.handle(edit self, request: Request) {
   // A reply only reaches a run through `deliver`, once, and by its own number.
   claim before Session.deliver(_, number, _) { request.call() == number }
   claim Session.deliver.calls.size <= 1
@@ -152,7 +175,6 @@ pub fn Session.handle(edit self, request: Request, now: MonotonicTime) {
     identical(@runs, old @runs) and identical(@calls, old @calls)
   }
 
-  @now = now
   match request {
     :register(registration) => @register(registration)
     :open(opening) => @open(opening)
@@ -169,7 +191,7 @@ pub fn Session.handle(edit self, request: Request, now: MonotonicTime) {
 }
 
 // A malformed reply still answers its callback, or the run would wait for one that won't come.
-pub fn Session.handle_malformed(edit self, refusal: Refusal, now: MonotonicTime) {
+pub fn Session.handle_malformed(edit self, refusal: Refusal) {
   claim before Session.deliver(_, number, _) { refusal.call == number }
   claim if refusal.call is some(number) and (old @calls).has(number) { Session.deliver called }
   claim never uses Run.receive except [Session.deliver]
@@ -178,7 +200,6 @@ pub fn Session.handle_malformed(edit self, refusal: Refusal, now: MonotonicTime)
       or @leaves_alone(old self, name)
   }
 
-  @now = now
   @send(:error(refusal))
   if refusal.call is some(number) and @calls.has(number) {
     @advance(@deliver(number, :malformed(refusal.message.first_bytes(max_message_size))))
@@ -275,7 +296,6 @@ pub fn Session.expire_calls(edit self, heard_until: MonotonicTime) {
   }
 
   if heard_until < @next_check { return }
-  @now = max(@now, heard_until)
   overdue = @calls.keys().filter(number => @calls[number].deadline <= heard_until)
   var affected = Set<Name>()
   for done, number in overdue {
@@ -339,7 +359,6 @@ fn Session.give_up_on(edit self, number: Int) -> Name {
 pub fn Session.shut_down(edit self, now: MonotonicTime, grace: Duration) {
   if @closes_at is not none { return }
   closes_at = now + grace
-  @now = now
   @closes_at = closes_at
   @next_check = min(@next_check, closes_at)
   for _, edit call in @calls { call.deadline = min(call.deadline, closes_at) }
@@ -391,10 +410,8 @@ fn Session.next_message(edit self, name: Name) -> Message? {
   edit open = @runs[name]
   action = try open.run.next()
   if action is :step(model, ..) | :save(model, ..) | :restore(model, _) {
-    deadline = min(@now + open.timeout, @closes_at else MonotonicTime.distant_future())
     @last_call += 1
-    @calls[@last_call] = Call { run: name, model, deadline }
-    @next_check = min(@next_check, deadline)
+    @calls[@last_call] = Call { run: name, model }
     open.latest_calls[model] = @last_call
   }
 

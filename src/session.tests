@@ -1,17 +1,22 @@
 import json
 import random
+import tasks
 import ./fake_caller { FakeRun }
 import ./protocol { Connection, Declaration }
+
+fn Session.take_lines(edit self) -> List<Text> {
+  @take_outbox(Clock.monotonic()).lines().map(line => copy line)
+}
 
 // Sends a line, and returns the lines that it causes.
 fn Session.say(edit self, line: Str) -> List<Text> {
   match protocol.parse(line) {
-    :request(request) => @handle(request, @now)
-    :malformed(refusal) => @handle_malformed(refusal, @now)
+    :request(request) => @handle(request)
+    :malformed(refusal) => @handle_malformed(refusal)
     :foreign => panic("that isn't a request")
   }
 
-  @take_outbox(@now).lines().map(each => copy each)
+  @take_lines()
 }
 
 fn open_line(run: Str) -> Text {
@@ -20,7 +25,7 @@ fn open_line(run: Str) -> Text {
 
 // The run "a" has one model, whose first step is call 2.
 fn with_stepping_run() -> Session {
-  var session = Session(Clock.monotonic())
+  var session = Session()
   _ = session.say(`{"type":"register","system":"car","models":[{"name":"tire","outputs":["x"]}]}`)
   _ = session.say(open_line("a"))
   _ = session.say(`{"type":"saved","call":1,"outputs":{"x":0}}`)
@@ -110,7 +115,7 @@ test "an open run keeps its system when that's replaced" {
 
 // A model feeds itself twice: x within a half, and y exactly. Its first step is call 2.
 fn with_tolerances() -> Session {
-  var session = Session(Clock.monotonic())
+  var session = Session()
   _ = session.say(
     `{"type":"register","system":"car","models":[{"name":"m","inputs":["x","y"],"outputs":["y","x"]}],`
       + `"connections":[{"from":"m.y","to":"m.y","tolerance":0},{"from":"m.x","to":"m.x","tolerance":0.5}]}`
@@ -206,10 +211,10 @@ fn Drag.requests(self) -> List<Request> {
 
 test "a loop that agrees on a short step advances, however it diverges on a long one" (drag: Drag) {
   overflow = each("Infinity", "null")  // As Python and JavaScript write it.
-  var session = Session(Clock.monotonic())
-  for request in drag.requests() { session.handle(request, session.now) }
+  var session = Session()
+  for request in drag.requests() { session.handle(request) }
 
-  var lines = session.take_outbox(session.now).lines().map(line => copy line)
+  var lines = session.take_lines()
   loop {
     reply = match json.decode<Message>(lines.remove(0)) {
       :step(Step { call, model, to, inputs, .. }) => {
@@ -235,15 +240,15 @@ test "a loop that agrees on a short step advances, however it diverges on a long
 test "a tolerance must be from 0 to under 1" {
   line = `{"type":"register","system":"s","models":[{"name":"m","inputs":["x"],"outputs":["x"]}],`
     + `"connections":[{"from":"m.x","to":"m.x","tolerance":T}]}`
-  var session = Session(Clock.monotonic())
+  var session = Session()
   expect session.say(line.replace("T", "0.999"))[0].contains("registered")
   expect session.say(line.replace("T", each("1", "-0.001", "NaN")))[0].contains("bad_request")
 }
 
 fn Session.wait(edit self, duration: Duration) -> List<Text> {
-  @now = @now + duration
-  @expire_calls(@now)
-  @take_outbox(@now).lines().map(each => copy each)
+  _ = tasks.sleep(duration)
+  @expire_calls(Clock.monotonic())
+  @take_lines()
 }
 
 test "a cancel doesn't wait past the timeout, and the late reply can't reach a new run" {
@@ -265,7 +270,7 @@ test "each run times out by its own limit, counted from each callback" {
   _ = session.say(`{"type":"saved","call":3,"outputs":{"x":0}}`)
   for (run, time_left) in [("b", 3s), ("a", 5s)] {
     expect session.wait(time_left - 1ms) == []
-    expect session.next_check == session.now + 1ms
+    expect session.next_check == Clock.monotonic() + 1ms
     [ended] = session.wait(1ms) else panic("expected one line")
     expect ended.contains("\"run\":\"{run}\",\"outcome\":\"timed_out\"")
   }
@@ -273,17 +278,14 @@ test "each run times out by its own limit, counted from each callback" {
 
 test "the time that the server holds a callback back doesn't count against its model" {
   var session = with_stepping_run()
-  session.handle(
-    :stepped(protocol.Stepped { call: 2, outputs: Map.of_pairs([("x", 1.0)]) }),
-    session.now,
-  )
-  session.now += 9s  // It's handling the lines that came after that one.
-  expect session.take_outbox(session.now).contains(`"save"`)
+  session.handle(:stepped(protocol.Stepped { call: 2, outputs: Map.of_pairs([("x", 1.0)]) }))
+  _ = tasks.sleep(9s)  // It's handling the lines that came after that one.
+  expect session.take_lines()[0].contains(`"save"`)
   expect session.wait(2s) == []
 }
 
 test "a malformed reply that's late gets an error, and doesn't stop its run" {
-  var session = Session(Clock.monotonic())
+  var session = Session()
   _ = session.say(`{"type":"register","system":"car","models":[{"name":"m"},{"name":"n"}]}`)
   for line in [open_line("a"), `{"type":"saved","call":1}`, `{"type":"saved","call":2}`] {
     _ = session.say(line)
@@ -301,7 +303,7 @@ test "a malformed reply that's late gets an error, and doesn't stop its run" {
 
 // Returns what has been sent, which mustn't include an error.
 fn Session.take_messages(edit self) -> List<Message> {
-  messages = @take_outbox(@now).lines().map(line => json.decode<Message>(line))
+  messages = @take_lines().map(line => json.decode<Message>(line))
   expect messages.all(message => message is not :error(_))
   messages
 }
@@ -309,10 +311,10 @@ fn Session.take_messages(edit self) -> List<Message> {
 // Three runs of random systems share a session, and their replies arrive in a random order. Two may
 // fail, fall silent or be canceled. The other has to finish without waiting for their timeouts.
 test "runs keep the rules, whatever the order of their replies" (seed: u64) {
-  var rng = random.new(seed), session = Session(Clock.monotonic())
+  var rng = random.new(seed), session = Session()
   var runs = List.filled_by(3, i => FakeRun("run{i}", i > 0, edit rng))
   for fake in runs {
-    for request in fake.first_requests(edit rng) { session.handle(request, session.now) }
+    for request in fake.first_requests(edit rng) { session.handle(request) }
   }
 
   var waits = 0
@@ -325,14 +327,15 @@ test "runs keep the rules, whatever the order of their replies" (seed: u64) {
     called = List.filled_by(3, i => runs[i].called_models().map(model => (i, model))).join([])
     if rng.choice(called) is some((i, model)) {
       if runs[i].has_faults and rng.chance(0.01) {
-        session.handle(:cancel(RunName { run: runs[i].name }), session.now)
+        session.handle(:cancel(RunName { run: runs[i].name }))
       } else if runs[i].answer(model, edit rng) is some(reply) {
-        session.handle(reply, session.now)
+        session.handle(reply)
       }
     } else {
       waits += 1
       expect runs[0].ended is not none and waits <= 10
-      session.expire_calls(session.now + 10s)
+      _ = tasks.sleep(10s)
+      session.expire_calls(Clock.monotonic())
     }
   }
 
@@ -345,15 +348,15 @@ test "a run carries on from its last moment after its connection breaks" (seed: 
   var rng = random.new(seed)
   var fake = FakeRun("run", false, edit rng)
   for replies in [rng.below(10), rng.below(100), rng.below(100), 1_000_000] {
-    var session = Session(Clock.monotonic())
+    var session = Session()
     fake.recover()
-    for request in fake.first_requests(edit rng) { session.handle(request, session.now) }
+    for request in fake.first_requests(edit rng) { session.handle(request) }
 
     for _ in 0..replies {
       for message in session.take_messages() { fake.hear(message) }
 
       model = rng.choice(fake.called_models()) else break
-      session.handle(fake.answer(model, edit rng) else panic("it has no faults"), session.now)
+      session.handle(fake.answer(model, edit rng) else panic("it has no faults"))
     }
   }
 

@@ -33,7 +33,7 @@ fn BadLine.goodbye(self) -> Text {
 }
 
 pub fn handle_connection(edit connection: listener.Connection) {
-  var session = Session(Clock.monotonic())
+  var session = Session()
   loop {
     wait_for_work(edit connection, session)
     heard_until = Clock.monotonic()
@@ -84,8 +84,8 @@ fn handle_lines(edit connection: listener.Connection, edit session: Session) {
     unread -= end + 1
     line = connection.read_line(protocol.max_line_size) catch :too_long { fail BadLine.too_long }
     match protocol.parse(line) {
-      :request(request) => session.handle(request, Clock.monotonic())
-      :malformed(refusal) => session.handle_malformed(refusal, Clock.monotonic())
+      :request(request) => session.handle(request)
+      :malformed(refusal) => session.handle_malformed(refusal)
       :foreign => fail BadLine.foreign
     }
 
