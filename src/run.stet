@@ -47,7 +47,7 @@ pub type Run {
   step_size: Span,
   has_shrunk: Bool = false,  // Whether step_size was cut since the accepted tick.
   is_starting: Bool = true,  // Nothing has been published yet.
-  stop: Stop? = none,
+  pub readonly stop: Stop? = none,
 }
   claim @accepted <= @target <= @settings.end
   claim if @is_starting { @accepted == @target } else { @accepted < @target or @stop is not none }

@@ -165,6 +165,14 @@ pub fn Session.handle(edit self, request: Request) {
   claim if request.call() is some(number) and (old @calls).has(number) { Session.deliver called }
   claim never uses Run.receive except [Session.deliver]
 
+  // The run is told what the reply said.
+  claim before Session.deliver(_, _, answer) { is_answer_in(request, answer) }
+
+  // **Canceling.** A canceled run has ended, or is stopping.
+  claim if request is :cancel(RunName { run }) and @runs.get(run) is some(open) {
+    open.run.stop is not none
+  }
+
   // **Other runs.** A request changes no run but its own.
   claim every name: Name {
     (old self).subject(request) == name or @leaves_alone(old self, name)
@@ -190,9 +198,22 @@ pub fn Session.handle(edit self, request: Request) {
   }
 }
 
+// Whether an answer has a reply's kind and event. It leaves out the signals' values.
+spec fn is_answer_in(request: Request, answer: Answer) -> Bool {
+  match (request, answer) {
+    (:stepped(reply), :stepped(_, event)) => event == reply.event
+    (:saved(_), :saved(_)) | (:restored(_), :restored) | (:rejected(_), :rejected) => true
+    (:failed(_), :failed(_)) => true
+    else => false
+  }
+}
+
 // A malformed reply still answers its callback, or the run would wait for one that won't come.
 pub fn Session.handle_malformed(edit self, refusal: Refusal) {
-  claim before Session.deliver(_, number, _) { refusal.call == number }
+  claim before Session.deliver(_, number, answer) {
+    refusal.call == number and answer is :malformed(_)
+  }
+
   claim if refusal.call is some(number) and (old @calls).has(number) { Session.deliver called }
   claim never uses Run.receive except [Session.deliver]
   claim every name: Name {
@@ -374,6 +395,10 @@ pub fn Session.shut_down(edit self, now: MonotonicTime, grace: Duration) {
 // Sends all that a run has to say, until it waits or ends.
 fn Session.advance(edit self, name: Name) {
   claim not @is_stalled(name)
+  claim if @runs.get(name) is some(open) and (old @runs)[name].run.stop is not none {
+    open.run.stop is not none
+  }
+
   claim every other: Name { other == name or @leaves_alone(old self, other) }
 
   while @next_message(name) is some(message) {
