@@ -310,8 +310,9 @@ fn Session.deliver(edit self, number: Int, answer: Answer) -> Name {
 // Gives up on the callbacks that were due by `heard_until`. Every reply that had arrived by then
 // must have been handled.
 pub fn Session.expire_calls(edit self, heard_until: MonotonicTime) {
-  // **Timeouts.** No overdue callback is left waiting, and a run that has none isn't touched.
-  claim every number, call in old @calls { call.deadline > heard_until or not @calls.has(number) }
+  // **Timeouts.** Exactly the overdue callbacks are given up, and a run that has none isn't
+  // touched.
+  claim every number, call in old @calls { @calls.has(number) == (call.deadline > heard_until) }
   claim every name: Name {
     (old self).is_overdue(name, heard_until) or @leaves_alone(old self, name)
   }
@@ -335,7 +336,7 @@ pub fn Session.expire_calls(edit self, heard_until: MonotonicTime) {
   for name in affected {
     invariant @last_call >= old @last_call
     invariant every number, call in old @calls {
-      call.deadline > heard_until or not @calls.has(number)
+      @calls.has(number) == (call.deadline > heard_until)
     }
 
     invariant every other: Name { affected.has(other) or @leaves_alone(old self, other) }
@@ -395,6 +396,11 @@ pub fn Session.shut_down(edit self, now: MonotonicTime, grace: Duration) {
 // Sends all that a run has to say, until it waits or ends.
 fn Session.advance(edit self, name: Name) {
   claim not @is_stalled(name)
+  claim every number, _ in old @calls { @calls.has(number) }
+  claim after Session.next_message(_, _) returned some(message) {
+    Session.send(message: message) called
+  }
+
   claim if @runs.get(name) is some(open) and (old @runs)[name].run.stop is not none {
     open.run.stop is not none
   }
@@ -423,6 +429,7 @@ fn Session.next_message(edit self, name: Name) -> Message? {
   }
 
   claim if result is none | some(:ended(_)) { not @is_stalled(name) }
+  claim @runs.has(name) == (result is not some(:ended(_)))
   claim every other: Name { other == name or @leaves_alone(old self, other) }
 
   // The message reports what the run has just asked for.
