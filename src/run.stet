@@ -50,6 +50,7 @@ pub type Run {
   pub readonly stop: Stop? = none,
 }
   claim @accepted <= @target <= @settings.end
+  claim @target - @accepted <= @settings.max_step and @step_size <= @settings.max_step
   claim if @is_starting { @accepted == @target } else { @accepted < @target or @stop is not none }
 
   // A run never starts over, changes its mind about stopping, or changes its end or its system.
@@ -77,6 +78,12 @@ pub type Run {
   // Each model has a value for each of its outputs, from when it first reports them.
   claim @members.size == @system.models.size and every i, member in @members {
     member.has_values(@system.models[i].outputs.size, @is_starting)
+  }
+
+  // Each new target starts from a first round, so no guess comes from a step that was given up.
+  claim every method {
+    (@target == old @target and @accepted == old @accepted)
+      or every member in @members { member.rounds == 0 }
   }
 
   // A loop's first round guesses the last moment's values.
@@ -381,6 +388,11 @@ pub fn Run.receive(edit self, model: Size, answer: Answer) {
     stop.outcome is :no_agreement or not does_as_asked(old @members[model], answer, @is_starting)
   }
 
+  // **Shrinking.** A run only gives up on a step once it's one tick long.
+  claim if old @stop is none and @stop?.outcome is some(:no_agreement | :step_rejected) {
+    old @target == @accepted + 1
+  }
+
   // **Late replies.** The answer to an abandoned callback frees its model, and changes nothing
   // else.
   claim if old @members[model].state is :overtaken | :abandoned { @has_only_freed(old self, model) }
@@ -388,7 +400,12 @@ pub fn Run.receive(edit self, model: Size, answer: Answer) {
   // **Backing up.** After a rejection, or an event partway, no work on that step counts any longer.
   claim if old @members[model].state is :stepping {
     match answer {
-      :rejected => @has_no_work() and (@target < old @target or @stop is not none)
+      :rejected => @has_no_work()
+        and if old @target == @accepted + 1 {
+          @stop?.outcome == :step_rejected
+        } else {
+          @stop is none and @target < old @target
+        }
       :stepped(_, some(event)) if @accepted < event < old @target =>
         @has_no_work() and @target == event
       else => true
