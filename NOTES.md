@@ -9,6 +9,19 @@
 - **Which models are "responding"?** Here, those that answer each callback within the run's timeout
   and don't fail a restore. The others are named when the run ends, and aren't called again.
 - **Should a run outlive its connection?** Here it doesn't, since its models are reached through it.
+- **Should tiny values have to agree as closely as large ones?** Here a tolerance is absolute below
+  1, so by default a loop never repeats for a signal that stays under 0.0000005. A purely relative
+  one would keep a value that settles at 0 from agreeing. A caller can set a smaller tolerance.
+- **May the order in which models are listed decide whether a loop agrees?** Here it can, since it
+  picks which values are guessed, and each guess along a path costs a round. One loop of 30 models
+  agrees in 2 rounds as listed one way, and ends with `no_agreement` the other way. The server could
+  search for an order with fewer guesses. A caller can raise `max_rounds`.
+- **Should `failed` on a loop's guess shrink the step?** Here it stops the run, even if a diverging
+  loop gave the model impossible inputs. Only `rejected`, or an overflow in a repeated round, shrinks.
+- **Should one unreadable line end every run on its connection?** Here it does, since its callback
+  can't be told for sure. The server could skip it, and let that callback time out.
+- **Are callers trusted with memory?** Here they are. The server admits callers as if each took 4 MB,
+  but one can take over 200 MB within its quotas. Budgeting for that would admit 50 times fewer.
 
 ## Rules that must always hold
 1. A moment is published only after every model has stepped to exactly that tick and saved it.
@@ -36,3 +49,5 @@
 - Only the first 1,000 bytes of a failed model's message are passed on.
 - A connection with an open run is never closed as idle, even while half a line is waiting.
 - A caller may leave output unread for an hour, the longest timeout. Then its connection is reset.
+  In a shutdown that happens within 5 seconds, and its runs get no `ended`.
+- Every whole line is answered before a bad line or the end of the input closes the connection.
