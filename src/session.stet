@@ -134,7 +134,6 @@ pub fn Session.take_outbox(edit self, now: MonotonicTime) -> Text {
 
   closes_at = @closes_at else MonotonicTime.distant_future()
   while @last_sent < @last_call {
-    invariant old @last_sent <= @last_sent <= @last_call
     invariant every number: Int {
       @calls.get(number)
         == if old @last_sent < number <= @last_sent {
@@ -321,7 +320,6 @@ pub fn Session.expire_calls(edit self, heard_until: MonotonicTime) {
   overdue = @calls.keys().filter(number => @calls[number].deadline <= heard_until)
   var affected = Set<Name>()
   for done, number in overdue {
-    invariant @last_call == old @last_call
     invariant every other: Int {
       @calls.get(other) == if overdue[..done].has(other) { none } else { (old @calls).get(other) }
     }
