@@ -17,11 +17,12 @@
   agrees in 2 rounds as listed one way, and ends with `no_agreement` the other way. The server could
   search for an order with fewer guesses. A caller can raise `max_rounds`.
 - **Should `failed` on a loop's guess shrink the step?** Here it stops the run, even if a diverging
-  loop gave the model impossible inputs. Only `rejected`, or an overflow in a repeated round, shrinks.
+  loop gave the model impossible inputs. Only `rejected`, or an overflow in a repeated round,
+  shrinks.
 - **Should one unreadable line end every run on its connection?** Here it does, since its callback
   can't be told for sure. The server could skip it, and let that callback time out.
-- **Are callers trusted with memory?** Here they are. The server admits callers as if each took 4 MB,
-  but one can take over 200 MB within its quotas. Budgeting for that would admit 50 times fewer.
+- **Are callers trusted with memory?** Here they are. The server admits callers as if each took 4
+  MB, but one can take over 200 MB within its quotas. Budgeting for that would admit 50 times fewer.
 
 ## Rules that must always hold
 1. A moment is published only after every model has stepped to exactly that tick and saved it.

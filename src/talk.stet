@@ -14,7 +14,7 @@ const never_woken = tasks.Notify.new()  // Connections share nothing, so none wa
 pub const options: listener.Options = listener.Options {
   idle_timeout: 10m,
   read_timeout: forever,  // Half a line mustn't drop runs. wait_for_work ends a silent connection.
-  // A caller may not read while its slowest model works.
+  // A caller with one thread reads nothing while its model works.
   write_timeout: Duration.from_ms(protocol.max_timeout_ms),
   shutdown_timeout: 5s,
   files_per_connection: 0,
