@@ -343,6 +343,48 @@ test "every line is answered, however the input ends after it" with scenarios {
   })
 }
 
+const register_single = `{"type":"register","system":"s","models":[{"name":"m","outputs":["x"]}]}`
+
+// Leaves two runs of one model waiting for their first steps. p's is call 3, and q's is call 4.
+fn begin_pair(p_timeout: Duration = 10s) {
+  open = `{"type":"open","run":"R","system":"s","end":10,"max_step":10}`
+  lines = [
+    register_single,
+    open.replace("R", "p").replace("}", ",\"timeout_ms\":{p_timeout.ms()}\}"),
+    open.replace("R", "q"),
+    `{"type":"saved","call":1,"outputs":{"x":0}}`,
+    `{"type":"saved","call":2,"outputs":{"x":0}}`,
+  ]
+  expect send("a", lines.join("\n")).last()
+    == `{"type":"step","call":4,"run":"q","model":"m","from":0,"to":10,"inputs":{}}`
+}
+
+// Answers the step of one of the pair, and then the save that follows.
+fn expect_to_finish(run: Str, step: Int) {
+  [save] = send("a", `{"type":"stepped","call":C,"outputs":{"x":1}}`.replace("C", "{step}"))
+    else panic("expected a save")
+  expect send("a", `{"type":"saved","call":C}`.replace("C", "{json.parse(save).at("call").int()}"))
+    == [
+      `{"type":"moment","run":"R","tick":10,"values":{"m":{"x":1}},"events":[]}`.replace("R", run),
+      `{"type":"ended","run":"R","outcome":"finished","tick":10,"unrestored":[]}`.replace("R", run),
+    ]
+}
+
+const restore_p = `{"type":"restore","call":5,"run":"p","model":"m","tick":0}`
+
+test "a number that overflowed in C ends only its own run" with scenarios {
+  number = each("-nan", "nan", "NAN", "inf", "+Inf", "-nan(ind)")
+  with_server(() => {
+    begin_pair()
+    lines = send("a", `{"type":"stepped","call":3,"outputs":{"x":N}}`.replace("N", number))
+    expect lines[0].contains(`"code":"bad_request"`) and lines[0].ends_with(`"call":3}`)
+    expect lines[1..] == [restore_p]
+    expect send("a", `{"type":"restored","call":5}`)[0]
+      .starts_with(`{"type":"ended","run":"p","outcome":"bad_reply","tick":0,"unrestored":[],`)
+    expect_to_finish("q", 4)
+  })
+}
+
 fn serve_two_callers() -> u8 {
   Options { listen: address } = cli.read<Options>("lockstep") catch _ { return 2 }
   serve(address, listener.Options { ..talk.options, max_connections: 2 })

@@ -237,6 +237,74 @@ test "a loop that agrees on a short step advances, however it diverges on a long
   }
 }
 
+// What a caller hears of a run that finishes, and how many of its steps overflowed.
+data Heard { moments: List<Published> = [], errors: Size = 0, overflows: Size = 0 }
+
+// Slows a body from 30 m/s, by a drag that's the square of its speed. When that overflows, the drag
+// model sends `overflow_reply`, with its call in place of C.
+fn slow_by_drag(overflow_reply: Str) -> Heard {
+  var session = Session(), heard = Heard {}
+  _ = session.say(
+    `{"type":"register","system":"s","models":[{"name":"body","inputs":["f"],"outputs":["v"]},`
+      + `{"name":"drag","inputs":["v"],"outputs":["f"]}],`
+      + `"connections":[{"from":"body.v","to":"drag.v"},{"from":"drag.f","to":"body.f"}]}`
+  )
+  var lines = session.say(`{"type":"open","run":"a","system":"s","end":200,"max_step":100}`)
+  var speed = 30.0, overflowed_call = 0
+  loop {
+    request: Request = match json.decode<Message>(lines.remove(0)) {
+      :step(Step { call, model, from, to, inputs, .. }) => {
+        outputs: protocol.Values = if model == "body" {
+          Map.of_pairs([("v", speed + inputs["f"] * F64(to - from) / 1000.0)])
+        } else {
+          Map.of_pairs([("f", -inputs["v"] * inputs["v"])])
+        }
+
+        if outputs.any((_, value) => not value.is_finite()) {
+          heard.overflows += 1
+          overflowed_call = call
+          lines.append(session.say(overflow_reply.replace("C", "{call}")))
+          continue
+        }
+
+        :stepped(protocol.Stepped { call, outputs })
+      }
+      :save(Save { call, model, .. }) => :saved(protocol.Saved {
+        call,
+        outputs: Map.of_pairs([if model == "body" { ("v", 30.0) } else { ("f", -900.0) }]),
+      })
+      :restore(Restore { call, .. }) => :restored(CallNumber { call })
+      :moment(moment) => {
+        speed = moment.values["body"]["v"]
+        heard.moments.push(moment)
+        continue
+      }
+      :error(refusal) => {
+        expect refusal.code is :bad_request and refusal.call == overflowed_call
+        heard.errors += 1
+        continue
+      }
+      :ended(ended) => {
+        expect ended.outcome == :finished
+        return heard
+      }
+      else => continue
+    }
+
+    lines.append(session.say(json.encode(request)))
+  }
+}
+
+const infinite_drag = `{"type":"stepped","call":C,"outputs":{"f":-Infinity}}`
+
+test "a drag that overflows to C's -inf is tried with shorter steps, and reaches the end" {
+  heard = slow_by_drag(infinite_drag.replace("Infinity", "inf"))
+  expect heard.moments.map(moment => moment.tick)
+    == [0, 6, 12, 24, 36, 48, 60, 72, 96, 120, 144, 168, 192, 200]
+  expect heard.errors == heard.overflows > 0
+  expect heard == slow_by_drag(infinite_drag)
+}
+
 test "a tolerance must be from 0 to under 1" {
   line = `{"type":"register","system":"s","models":[{"name":"m","inputs":["x"],"outputs":["x"]}],`
     + `"connections":[{"from":"m.x","to":"m.x","tolerance":T}]}`
