@@ -1,0 +1,47 @@
+import random
+
+// Returns one of the ways to write a number that isn't finite, with each letter in either case.
+fn draw_non_finite(seed: u64) -> Text {
+  var rng = random.new(seed), written = ""
+  word = ["", "+", "-"][rng.below(3)] + ["nan", "inf", "infinity"][rng.below(3)]
+  for c in (if rng.chance(0.1) { "-nan(ind)" } else { word }).chars {
+    written.push_char(if rng.chance(0.5) { c.upper_ascii() } else { c })
+  }
+
+  written
+}
+
+// The number goes in place of each #. Some of these can't be read even with NaN there.
+test "any number that isn't finite is read as NaN is" (seed: u64, note: Text) {
+  line = each(
+    `{"type":"stepped","call":2,"outputs":{"x":#}}`,
+    `{"outputs":{"x": # ,"y":#,"inf":1},"call":2,"type":"saved"}`,
+    `{"type":"stepped","call":2,"outputs":{"x":1},"event":` + "\t#\r}",
+    `{"type":"stepped","call":#}`,
+    `{"type":"stepped","call":2,"outputs":{"x":[#,#],}}`,
+    `{"type":"stepped","call":2,/* 2" */"outputs":{"x":#/**/}}`,
+    `{"type":"failed","call":2,"message":#}`,
+    `{"type":"failed","message":$,"call":2,"speed":#}`,
+    `{"type":"open","run":"inf","system":"nan","end":#,"max_step":1}`,
+    `{"type":"stepped","call":2,"outputs":{"x":#}`,
+    `{"type":"stepped","call":2,"outputs":{"x":1#}}`,
+    `{"type":"stepped","call":2,"outputs":{"x":#x}}`,
+    `{"type":#}`,
+    "#",
+  )
+  quoted = json.quote(note)
+  expect parse(line.replace("#", draw_non_finite(seed)).replace("$", quoted))
+    == parse(line.replace("#", "NaN").replace("$", quoted))
+}
+
+test "in a string, such a number is plain text" (seed: u64, before: Text, after: Text) {
+  message = "{before}{each("", `"`, `\`, `\"`)} {draw_non_finite(seed)} {after}"
+  request = Request.failed(Failed { call: 2, message })
+  expect parse(json.encode(request)) == :request(request)
+}
+
+test "a refusal repeats a name that looks like such a number" {
+  :malformed(refusal) =
+    parse(`{"type":"open","run":"inf","system":"nan","end":NaN}`) else panic("expected a refusal")
+  expect refusal.run == "inf" and refusal.system == "nan"
+}
