@@ -47,6 +47,8 @@
   read it. A step that times out isn't retried, since the model may still be working on it.
 - An unknown field is refused. A malformed reply, such as one with NaN in it, gets an error and also
   stops its run, unless its callback had been abandoned or was a loop's repeated step.
+- `-nan(ind)` is read as NaN in any letter case too, since Microsoft's `%G` prints it in capitals.
+  Other spellings, such as `nan(snan)` and `1.#INF`, make a line unreadable.
 - Only the first 1,000 bytes of a failed model's message are passed on.
 - A connection with an open run is never closed as idle, even while half a line is waiting.
 - A caller may leave output unread for an hour, the longest timeout. Then its connection is reset.

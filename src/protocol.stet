@@ -156,8 +156,56 @@ const reply_types: List<Text> = ["stepped", "saved", "restored", "rejected", "fa
 
 pub fn parse(line: [u8]) -> Line {
   :request(json.decode_strict<Request>(line, accepts_non_finite: false) catch problem {
-    return diagnose(line, "{problem}")
+    respelled = respell_non_finite(line)
+    return if respelled == line { diagnose(line, "{problem}") } else { parse(respelled) }
   })
+}
+
+// The JSON library only knows Python's words for a number that isn't finite, so this writes them
+// all as NaN. It pads with spaces, so that an error's position is the same as in the caller's line.
+fn respell_non_finite(line: [u8]) -> List<u8> {
+  claim never panics
+  claim result.size == line.size
+
+  var respelled = List<u8>()
+  while respelled.size < line.size {
+    token = first_token(line[respelled.size..])
+    respelled.extend(if is_non_finite(token) { "NaN".pad_end(token.size).bytes } else { token })
+  }
+
+  respelled
+}
+
+fn is_non_finite(word: [u8]) -> Bool {
+  unsigned = word.strip_prefix("-") else word.strip_prefix("+") else word
+  ["nan", "inf", "infinity"].any(name => unsigned.equals_no_case_ascii(name))
+    or word.equals_no_case_ascii("-nan(ind)")
+}
+
+const separators = ascii_set(" \t\r\"/,:[]\{\}")
+
+// Returns the string, comment, word or separator that the text begins with. `diagnose` skips
+// comments, so a quote in one doesn't begin a string.
+fn first_token(text: [u8]) -> [u8] {
+  proved require not text.is_empty()
+
+  if text[0] == '"' {
+    var at = 1
+    while at < text.size {
+      if text[at] == '"' { return text[..at + 1] }
+      at += if text[at] == '\\' { 2 } else { 1 }
+    }
+
+    return text
+  }
+
+  if text.starts_with("/*") {
+    return text[..(text[2..].find_bytes("*/") else return text) + 4]
+  }
+
+  if text.starts_with("//") { return text.cut('\r').0 }
+  if separators.has(text[0]) { return text[..1] }
+  text[..text.find_in(separators) else text.size]
 }
 
 // Reads leniently, since a model whose numbers have blown up may write NaN or Infinity. That isn't
