@@ -14,11 +14,11 @@ fn with_server(scenario: fn()) {
 }
 
 // Sends text on the named connection, and returns the lines that arrive soon after.
-fn exchange(connection: Str, text: Str) -> List<Text> {
+fn exchange(connection: Str, text: [u8]) -> List<Text> {
   write_bytes(connection, text, 200ms).bytes().utf8_lossy().lines().map(line => copy line)
 }
 
-fn send(connection: Str, line: Str) -> List<Text> { exchange(connection, "{line}\n") }
+fn send(connection: Str, line: [u8]) -> List<Text> { exchange(connection, concat([line, "\n"])) }
 
 fn receive(connection: Str) -> List<Text> { exchange(connection, "") }
 
@@ -381,6 +381,19 @@ test "a number that overflowed in C ends only its own run" with scenarios {
     expect lines[1..] == [restore_p]
     expect send("a", `{"type":"restored","call":5}`)[0]
       .starts_with(`{"type":"ended","run":"p","outcome":"bad_reply","tick":0,"unrestored":[],`)
+    expect_to_finish("q", 4)
+  })
+}
+
+test "a failure whose message is in Latin-1 ends only its own run" with scenarios {
+  with_server(() => {
+    begin_pair()
+    expect send("a", concat([`{"type":"failed","call":3,"message":"nan ung`, [0xFC], `ltig"}`]))
+      == [restore_p]
+    expect send("a", `{"type":"restored","call":5}`) == [
+      `{"type":"ended","run":"p","outcome":"model_failed","tick":0,"unrestored":[],`
+        + "\"model\":\"m\",\"message\":\"nan ung\u{FFFD}ltig\"\}",
+    ]
     expect_to_finish("q", 4)
   })
 }
