@@ -45,3 +45,38 @@ test "a refusal repeats a name that looks like such a number" {
     parse(`{"type":"open","run":"inf","system":"nan","end":NaN}`) else panic("expected a refusal")
   expect refusal.run == "inf" and refusal.system == "nan"
 }
+
+// Writes bytes as a caller in C might, escaping only what JSON needs it to.
+fn quote_bytes(bytes: [u8]) -> List<u8> {
+  escaped = bytes.flat_map(byte => if byte < ' ' or byte is '"' | '\\' {
+    "\\u{Int(byte).hex(4)}".into_bytes()
+  } else {
+    [byte]
+  })
+
+  concat([`"`, escaped, `"`])
+}
+
+test "a failure's message may be any bytes" (before: Text, middle: [u8], after: Text) {
+  // The last of these is a character that a fixed buffer has cut short.
+  ending: List<u8> = each([], [0xFC], [0xED, 0xA0, 0x80], [0xF0, 0x9F, 0x98])
+  message = concat([before, middle, after, ending])
+  line = concat([`{"type":"failed","message":`, quote_bytes(message), `,"call":2}`])
+  expect parse(line) == :request(:failed(Failed { call: 2, message: message.utf8_lossy() }))
+}
+
+// Such a byte goes in place of the #.
+test "bytes that aren't UTF-8 are only forgiven as the one flaw of a failure's message" {
+  (before, after) = each(
+    `{"type":"failed","call":2,"message":"#","extra":1}`,
+    `{"type":"failed","call":2,"message":"#","message":""}`,
+    `{"type":"failed","call":2,"message":"#",}`,
+    `{"type":"failed","call":2,"message":"\#"}`,
+    `{"type":"failed","call":nan,"message":"#"}`,
+    `{"type":"failed","call":2,"message#":""}`,
+    `{"type":"failed","call":2}#`,
+    `{"type":"stepped","call":2,"outputs":{"#":1}}`,
+    `{"type":"register","system":"s","models":[{"name":"m"}],"connections":[{"from":"#","to":""}]}`,
+  ).cut('#')
+  expect parse(concat([before, [0xFC], after else panic("each line has a #")])) is :foreign
+}

@@ -9,7 +9,7 @@ fn Session.take_lines(edit self) -> List<Text> {
 }
 
 // Sends a line, and returns the lines that it causes.
-fn Session.say(edit self, line: Str) -> List<Text> {
+fn Session.say(edit self, line: [u8]) -> List<Text> {
   match protocol.parse(line) {
     :request(request) => @handle(request)
     :malformed(refusal) => @handle_malformed(refusal)
@@ -84,6 +84,12 @@ test "only the first 1,000 bytes of a failure are passed on" {
   var session = with_stepping_run()
   _ = session.say(`{"type":"failed","call":2,"message":"M"}`.replace("M", "x".repeat(1001)))
   expect session.say(`{"type":"restored","call":3}`)[0].contains("\"{"x".repeat(1000)}\"")
+}
+
+test "a failure's 1,000 bytes are counted after U+FFFD has stood in for what isn't UTF-8" {
+  var session = with_stepping_run()
+  _ = session.say(concat([`{"type":"failed","call":2,"message":"`, [u8(0xFC); 500], `"}`]))
+  expect session.say(`{"type":"restored","call":3}`)[0].contains("\"{"\u{FFFD}".repeat(333)}\"")
 }
 
 test "a run that can't be opened is refused by name" {
