@@ -155,10 +155,20 @@ const command_types: List<Text> = ["register", "open", "cancel"]
 const reply_types: List<Text> = ["stepped", "saved", "restored", "rejected", "failed"]
 
 pub fn parse(line: [u8]) -> Line {
-  :request(json.decode_strict<Request>(line, accepts_non_finite: false) catch problem {
+  :request(decode(line) catch problem {
+    if failure_in_other_encoding(line) is some(failure) { return :request(:failed(failure)) }
     respelled = respell_non_finite(line)
     return if respelled == line { diagnose(line, "{problem}") } else { parse(respelled) }
   })
+}
+
+fn decode(line: [u8]) -> Request { json.decode_strict<Request>(line, accepts_non_finite: false) }
+
+// Reads a `failed` whose message isn't UTF-8. Anywhere else in one, U+FFFD doesn't decode.
+fn failure_in_other_encoding(line: [u8]) -> Failed? {
+  if line.utf8() is not none { return none }
+  request = decode(line.utf8_lossy()) catch _ { return none }
+  if request is :failed(failure) { failure } else { none }
 }
 
 // The JSON library only knows Python's words for a number that isn't finite, so this writes them
