@@ -398,6 +398,42 @@ test "a failure whose message is in Latin-1 ends only its own run" with scenario
   })
 }
 
+const skipped = `{"type":"error","code":"bad_request","message":"expected JSON with a known type"}`
+
+test "a line that can't be read is skipped, once a system is registered" with scenarios {
+  with_server(() => {
+    begin_pair()
+    for line in ["", `{"type":"stepped","call":`, `{"type":"ping"}`] {
+      expect send("a", line) == [skipped]
+    }
+
+    expect_to_finish("p", 3)
+    expect_to_finish("q", 4)
+  })
+}
+
+test "a callback times out if its only reply can't be read" with scenarios {
+  with_server(() => {
+    begin_pair(p_timeout: 300ms)
+    expect send("a", `{"type":"stepped","call":3,"outputs":{"x":1}`) == [skipped]
+    wait(300ms)
+    expect receive("a") == [
+      `{"type":"ended","run":"p","outcome":"timed_out","tick":0,"unrestored":["m"],`
+        + `"model":"m","message":"the model didn't answer in time"}`,
+    ]
+    expect_to_finish("q", 4)
+  })
+}
+
+test "a line that's too long closes even a connection with runs" with scenarios {
+  with_server(() => {
+    begin_pair()
+    reply = write_bytes("a", "x".repeat(3 << 20) + "\n", 1s)
+    expect reply.bytes().starts_with(`{"type":"error","code":"bad_line"`)
+    expect reply.bytes().utf8_lossy().lines().size == 1 and reply.is_closed()
+  })
+}
+
 fn serve_two_callers() -> u8 {
   Options { listen: address } = cli.read<Options>("lockstep") catch _ { return 2 }
   serve(address, listener.Options { ..talk.options, max_connections: 2 })
