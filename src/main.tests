@@ -425,6 +425,36 @@ test "a callback times out if its only reply can't be read" with scenarios {
   })
 }
 
+// The stray bytes follow part of a real line, as they would if two threads wrote at once. They end
+// in a byte that JSON can't end in, and begin no comment that could hide it.
+test "stray lines each get one refusal, and change no run" (strays: [(u8, List<u8>)])
+    with scenarios {
+  real = each(`{"type":"stepped","call":3,"outputs":{"x":1}}`, `{"type":"cancel","run":"q"}`)
+  with_server(() => {
+    begin_pair()
+    lines = strays.map(((cut, bytes)) => concat([
+      real[..Int(cut) % real.size],
+      bytes.filter(byte => byte is not '\n' | '/'),
+      "?\n",
+    ]))
+    expect exchange("a", lines.join([])) == List<Text>.filled(strays.size, skipped)
+    expect_to_finish("q", 4)
+    expect_to_finish("p", 3)
+  })
+}
+
+test "a system that was refused, or is another caller's, doesn't excuse a stray line"
+    with scenarios {
+  refused = each(register_car.replace("brake.torque", "brake.heat"), `{"type":"register"}`)
+  with_server(() => {
+    expect send("b", register_car) == [registered]
+    expect send("a", refused)[0].contains(`"error"`)
+    reply = write_bytes("a", "\n", 1s)
+    expect reply.bytes().starts_with(`{"type":"error","code":"bad_line"`) and reply.is_closed()
+    expect send("b", "") == [skipped]
+  })
+}
+
 test "a line that's too long closes even a connection with runs" with scenarios {
   with_server(() => {
     begin_pair()

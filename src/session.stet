@@ -24,6 +24,10 @@ pub type Session {
   pub readonly next_check: MonotonicTime = MonotonicTime.distant_future(),
   pub readonly outbox: Text = "",
 }
+  // A run needs a system, and a connection that has had one always will.
+  claim @runs.is_empty() or not @systems.is_empty()
+  claim every method { (old @systems).is_empty() or not @systems.is_empty() }
+
   // A waiting number is the latest callback of a model in an open run, which is waiting for it too.
   claim every number, call in @calls {
     number <= @last_call and @runs.get(call.run) is some(open) and open.awaits(call.model, number)
@@ -115,6 +119,8 @@ pub fn Session.new() -> Session {
 
   Session {}
 }
+
+pub fn Session.has_systems(self) -> Bool { not @systems.is_empty() }
 
 pub fn Session.has_runs(self) -> Bool { not @runs.is_empty() }
 

@@ -79,6 +79,9 @@ fn wait_for_input(edit connection: listener.Connection, timeout: Duration) -> Bo
 // Handles the whole lines that have arrived so far, and no later ones, so that busy runs can't put
 // off another's timeout.
 fn handle_lines(edit connection: listener.Connection, edit session: Session) {
+  // A line that can't be read only closes a connection that has no system, and so no run to lose.
+  claim if fails BadLine.foreign { not session.has_systems() and not session.has_runs() }
+
   var unread = connection.buffered_size()
   while connection.buffered()[..unread].find('\n') is some(end) {
     unread -= end + 1
