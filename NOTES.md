@@ -19,8 +19,6 @@
 - **Should `failed` on a loop's guess shrink the step?** Here it stops the run, even if a diverging
   loop gave the model impossible inputs. Only `rejected`, or an overflow in a repeated round,
   shrinks.
-- **Should one unreadable line end every run on its connection?** Here it does, since its callback
-  can't be told for sure. The server could skip it, and let that callback time out.
 - **Are callers trusted with memory?** Here they are. The server admits callers as if each took 4
   MB, but one can take over 200 MB within its quotas. Budgeting for that would admit 50 times fewer.
 
@@ -34,6 +32,8 @@
 5. Every step starts from the last published moment, and a model has one callback at a time.
 6. No step is published that a model rejected, or in the middle of which it reported an event.
 7. A slow, failed or canceled run doesn't hold up or change the others on its connection.
+8. Once a connection has registered a system, a line within the size limit that can't be read never
+   ends or changes any run but the one that it answers.
 
 ## Other rules
 - Registering a name again replaces its system. Runs that are open keep the old one.
@@ -45,8 +45,9 @@
   ticks that are published can depend on the order of replies.
 - A callback's timeout starts when the server sends it, so it includes time that the caller takes to
   read it. A step that times out isn't retried, since the model may still be working on it.
-- An unknown field is refused. A malformed reply, such as one with NaN in it, gets an error and also
-  stops its run, unless its callback had been abandoned or was a loop's repeated step.
+- An unknown field is refused. A malformed reply whose type and call can be read, such as one with
+  NaN in it, gets an error and also stops its run, unless its callback had been abandoned or was a
+  loop's repeated step.
 - `-nan(ind)` is read as NaN in any letter case too, since Microsoft's `%G` prints it in capitals.
   Other spellings, such as `nan(snan)` and `1.#INF`, make a line unreadable.
 - Only the first 1,000 bytes of a failed model's message are passed on, counted after U+FFFD has

@@ -149,7 +149,7 @@ pub type Code =
 pub type Line =
   | request(Request)
   | malformed(Refusal)  // It has a known type, but its fields are wrong.
-  | foreign             // It isn't in this protocol at all.
+  | foreign             // It isn't JSON with a known type.
 
 const command_types: List<Text> = ["register", "open", "cancel"]
 const reply_types: List<Text> = ["stepped", "saved", "restored", "rejected", "failed"]
@@ -219,7 +219,7 @@ fn first_token(text: [u8]) -> [u8] {
 }
 
 // Reads leniently, since a model whose numbers have blown up may write NaN or Infinity. That isn't
-// JSON, but it should only end that model's run, and not the connection.
+// JSON, but it should still answer its callback.
 fn diagnose(line: [u8], problem: Str) -> Line {
   doc = json.parse_with(json.make_strict(line, :null), json.Options {
     allow_duplicates: true,

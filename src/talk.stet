@@ -22,12 +22,14 @@ pub const options: listener.Options = listener.Options {
   limits: tasks.Limits { cpu: :per_slice(10s), memory: 512 << 20 },
 }
 
+const foreign_message = "expected JSON with a known type"
+
 // A line that closes its connection.
 type BadLine = foreign | too_long
 
 fn BadLine.goodbye(self) -> Text {
   error_line(:bad_line, match self {
-    :foreign => "expected JSON with a known type"
+    :foreign => foreign_message
     :too_long => "a line may have at most {protocol.max_line_size} bytes"
   })
 }
@@ -89,6 +91,9 @@ fn handle_lines(edit connection: listener.Connection, edit session: Session) {
     match protocol.parse(line) {
       :request(request) => session.handle(request)
       :malformed(refusal) => session.handle_malformed(refusal)
+      // Nobody can tell which callback it was meant for, so it answers none.
+      :foreign if session.has_systems() =>
+        session.handle_malformed(Refusal { code: :bad_request, message: foreign_message })
       :foreign => fail BadLine.foreign
     }
 
