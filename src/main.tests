@@ -36,7 +36,14 @@ test "a refused request leaves the connection open" with scenarios {
 
 test "a line of another protocol closes the connection" with scenarios {
   with_server(() => {
-    line = each("HELO", "[1]", `{"type":"eat"}`, "x".repeat((2 << 20) + 1))
+    line = each(
+      "HELO",
+      "[1]",
+      `{"type":"eat"}`,
+      "x".repeat((2 << 20) + 1),
+      "GET / HTTP/1.1",
+      "POST / HTTP/1.1\r\nHost: localhost\r\n\r",  // A web page could send this, with any body.
+    )
     reply = write_bytes("a", "{line}\n{register_car}\n", 1s)
     expect reply.bytes().starts_with(`{"type":"error","code":"bad_line"`)
     expect reply.bytes().utf8_lossy().lines().size == 1 and reply.is_closed()
