@@ -17,6 +17,8 @@ pub const options: listener.Options = listener.Options {
   // A caller with one thread reads nothing while its model works.
   write_timeout: Duration.from_ms(protocol.max_timeout_ms),
   shutdown_timeout: 5s,
+  // So that HTTP gets its bad_line. That closes the connection, so a web page's body is never read.
+  http: true,
   files_per_connection: 0,
   memory_per_connection: 4 << 20,
   limits: tasks.Limits { cpu: :per_slice(10s), memory: 512 << 20 },
