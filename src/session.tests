@@ -311,6 +311,48 @@ test "a drag that overflows to C's -inf is tried with shorter steps, and reaches
   expect heard == slow_by_drag(infinite_drag)
 }
 
+test "a drag that fails on a wild guess is tried with shorter steps, and reaches the end" {
+  heard = slow_by_drag(`{"type":"failed","call":C,"message":"OverflowError"}`)
+  expect heard.moments == slow_by_drag(infinite_drag).moments
+  expect heard.errors == 0 and heard.overflows > 0
+}
+
+// A loop of a (y = u + 1) and b (u = y), in one step of `ticks`. The first step of a is call 3.
+fn with_endless_loop(ticks: Int) -> Session {
+  var session = Session()
+  _ = session.say(
+    `{"type":"register","system":"car","models":[{"name":"a","inputs":["u"],"outputs":["y"]},`
+      + `{"name":"b","inputs":["y"],"outputs":["u"]}],`
+      + `"connections":[{"from":"a.y","to":"b.y"},{"from":"b.u","to":"a.u"}]}`
+  )
+  _ = session.say(open_line("r").replace("10", "{ticks}"))
+  _ = session.say(`{"type":"saved","call":1,"outputs":{"y":0}}`)
+  _ = session.say(`{"type":"saved","call":2,"outputs":{"u":0}}`)
+  session
+}
+
+const ended_by_a = `{"type":"ended","run":"r","outcome":"model_failed","tick":0,"unrestored":[],`
+  + `"model":"a","message":"boom"}`
+
+test "a failure in a repeated round of one tick is the model's own" {
+  var session = with_endless_loop(1)
+  _ = session.say(`{"type":"stepped","call":3,"outputs":{"y":1}}`)
+  _ = session.say(`{"type":"stepped","call":4,"outputs":{"u":1}}`)
+  _ = session.say(`{"type":"restored","call":6}`)
+  expect session.say(`{"type":"restored","call":5}`)
+    == [`{"type":"step","call":7,"run":"r","model":"a","from":0,"to":1,"inputs":{"u":1}}`]
+  expect session.say(`{"type":"failed","call":7,"message":"boom"}`)
+    == [`{"type":"restore","call":8,"run":"r","model":"a","tick":0}`]
+  expect session.say(`{"type":"restored","call":8}`) == [ended_by_a]
+}
+
+test "a failure in a loop's first round stops the run, and no shorter step is tried" {
+  var session = with_endless_loop(8)
+  expect session.say(`{"type":"failed","call":3,"message":"boom"}`)
+    == [`{"type":"restore","call":4,"run":"r","model":"a","tick":0}`]
+  expect session.say(`{"type":"restored","call":4}`) == [ended_by_a]
+}
+
 test "a tolerance must be from 0 to under 1" {
   line = `{"type":"register","system":"s","models":[{"name":"m","inputs":["x"],"outputs":["x"]}],`
     + `"connections":[{"from":"m.x","to":"m.x","tolerance":T}]}`
