@@ -22,11 +22,14 @@ data FakeModel {
   wires: Map<Text, Wire> = Map(),
   offsets: Map<Text, F64>,  // Each output is `value` plus its offset, so no two are alike.
   longest_step: Int,
+  longest_repeat: Int,  // If a longer step is repeated, it can't cope with the guess, and fails.
   events: List<Int>,
   tick: Int,
   value: F64 = 0.0,
   inputs: Values = Map(),
   saves: Map<Int, F64> = Map(),
+  latest_step: (Int, Int)? = none,  // Its `from` and `to`.
+  failed_steps: Set<(Int, Int)> = Set(),
   callback: Message? = none,
   call: Int = 0,
   is_abandoned: Bool = false,
@@ -53,7 +56,8 @@ pub fn FakeRun.new(name: Str, has_faults: Bool, edit rng: Rng) -> FakeRun {
     outputs = rng.sample(output_names, 1 + rng.below(3))
     offsets = Map.of(outputs, output => (output, rng.float()))
     events = List.filled_by(rng.below(3), _ => start + 1 + rng.below(length))
-    models[model] = FakeModel { offsets, longest_step: 1 + rng.below(40), events, tick: start }
+    (longest_step, longest_repeat) = (1 + rng.below(40), 1 + rng.below(40))
+    models[model] = FakeModel { offsets, longest_step, longest_repeat, events, tick: start }
   }
 
   for model in names {
@@ -98,6 +102,8 @@ pub fn FakeRun.recover(edit self) {
     if @published is not none { model.value = model.saves[@start] }
     model.tick = @start
     model.inputs = Map()
+    model.latest_step = none
+    model.failed_steps = Set()
     model.callback = none
     model.call = 0
   }
@@ -182,6 +188,7 @@ fn FakeRun.check_moment(edit self, moment: Published) {
     expect model.tick == moment.tick and model.saves.get(moment.tick) == model.value
     expect moment.values[name] == model.outputs() and model.value != poison
     expect moment.tick - from <= model.longest_step
+    expect not model.failed_steps.has((from, moment.tick))
     expect not model.events.any(event => from < event < moment.tick)
     expect moment.events.has(name) == (model.events.has(moment.tick) and not @is_starting)
     expect model.inputs.size == if @is_starting { 0 } else { model.wires.size }
@@ -224,7 +231,7 @@ pub fn FakeRun.answer(edit self, name: Str, edit rng: Rng) -> Request? {
   if @has_faults and rng.chance(0.01) {
     is_silent = rng.chance(0.5)
     model.is_gone = is_silent or callback is :restore(_)
-    if callback is :step(_) { model.value = poison }
+    if callback is :step(step) { model.spoil(step) }
     return if is_silent { none } else { :failed(Failed { call: model.call }) }
   }
 
@@ -254,6 +261,11 @@ fn shuffled(values: Values, edit rng: Rng) -> Values {
   Map.of(names, name => (name, values[name]))
 }
 
+fn FakeModel.spoil(edit self, step: Step) {
+  @value = poison
+  @failed_steps.add((step.from, step.to))
+}
+
 // The pull of the inputs grows with the step, so a loop only agrees on a short one.
 fn FakeModel.step(edit self, step: Step, edit rng: Rng) -> Request {
   call = step.call
@@ -264,7 +276,13 @@ fn FakeModel.step(edit self, step: Step, edit rng: Rng) -> Request {
   @inputs = step.inputs
   event = @events.filter(tick => step.from < tick <= step.to).min().map(tick => Tick(tick))
   if @is_abandoned or span > @longest_step or (event else step.to) < step.to { @value = poison }
-  if @is_abandoned and rng.chance(0.3) { return :failed(Failed { call }) }
+  is_repeated = @latest_step == (step.from, step.to)
+  @latest_step = (step.from, step.to)
+  if (is_repeated and span > @longest_repeat) or (@is_abandoned and rng.chance(0.3)) {
+    @spoil(step)
+    return :failed(Failed { call })
+  }
+
   if span > @longest_step { return :rejected(CallNumber { call }) }
   :stepped(Stepped { call, outputs: shuffled(@outputs(), edit rng), event })
 }

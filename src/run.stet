@@ -61,6 +61,11 @@ pub type Run {
       and identical(@system, old @system)
   }
 
+  // Until the next moment, steps only get shorter. So one that was given up is never published.
+  claim every method {
+    @accepted > old @accepted or old @is_starting or @target <= old @target
+  }
+
   // Work only counts if it's for the current target, and none does once the run is stopping.
   claim every member in @members {
     if member.is_working() { member.tick == @target and @stop is none }
@@ -410,6 +415,19 @@ pub fn Run.receive(edit self, model: Size, answer: Answer) {
         @has_no_work() and @target == event
       else => true
     }
+  }
+
+  // **Failures.** No work counts after a model has failed. If it was given a repeated round's guess
+  // the step is halved, and otherwise, or on one tick, the run stops with that model's message.
+  spec called = old @members[model]
+  spec span = old @target - old @accepted
+  claim if answer is :failed(message) and called.state is not :overtaken | :abandoned {
+    @has_no_work()
+      and if called.state is :stepping and called.rounds > 0 and span > 1 {
+        @stop is none and @target == @accepted + span / 2
+      } else {
+        @stop == (old @stop else Stop { outcome: :model_failed, model, message })
+      }
   }
 
   // A model only counts as having stepped, saved or been restored on its own word.

@@ -217,3 +217,49 @@ test "a loop that won't agree is tried with shorter steps from fresh guesses, an
     expect run.answer(0, :restored) == next
   }
 }
+
+// The loop of m0 and m1 feeds m2, and m3 stands alone. The loop is being restored for a second
+// round, and m3 is still on its first step.
+fn repeating() -> Run {
+  var run = started(4, [(0, 1), (1, 0), (0, 2)])
+  _ = run.answer(0, stepped(1.0))
+  expect run.answer(1, stepped(2.0)) == "restore m0 0; restore m1 0"
+  _ = run.answer(1, :restored)
+  run
+}
+
+test "a failure in a repeated round takes every model back, and a late one changes nothing" {
+  var run = repeating()
+  _ = run.answer(0, :restored)
+  _ = run.answer(0, stepped(3.0))
+  expect run.answer(1, :failed("overflow")) == "abandon m3; restore m0 0; restore m1 0"
+  expect run.answer(3, :failed("late")) == "restore m3 0"
+  expect run.answer(0, :restored) == "step m0 0-5 [0]"
+  expect run.answer(3, :restored) == "step m3 0-5 []"
+}
+
+type Bystander = restore | unrelated_step | consumer_step | save
+
+test "any other failure stops the run, even though a loop has had to repeat" {
+  failing = each(Bystander.all)
+  var run = repeating()
+  if failing is not :restore { _ = run.answer(0, :restored) }
+  if failing is :consumer_step | :save {
+    _ = run.answer(0, stepped(3.0))
+    _ = run.answer(1, stepped(2.0))
+  }
+
+  if failing is :save {
+    _ = run.answer(2, stepped(1.0))
+    expect run.answer(3, stepped(1.0)).starts_with("save m0 10")
+  }
+
+  model: Size = match failing {
+    :restore | :save => 0
+    :consumer_step => 2
+    :unrelated_step => 3
+  }
+
+  _ = run.answer(model, :failed("oops"))
+  expect run.stop == Stop { outcome: :model_failed, model, message: "oops" }
+}
