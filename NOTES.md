@@ -16,9 +16,6 @@
   picks which values are guessed, and each guess along a path costs a round. One loop of 30 models
   agrees in 2 rounds as listed one way, and ends with `no_agreement` the other way. The server could
   search for an order with fewer guesses. A caller can raise `max_rounds`.
-- **Should `failed` on a loop's guess shrink the step?** Here it stops the run, even if a diverging
-  loop gave the model impossible inputs. Only `rejected`, or an overflow in a repeated round,
-  shrinks.
 - **Are callers trusted with memory?** Here they are. The server admits callers as if each took 4
   MB, but one can take over 200 MB within its quotas. Budgeting for that would admit 50 times fewer.
 
@@ -30,7 +27,8 @@
 3. A late reply from an abandoned step is never used.
 4. However a run ends, every model that still responds is at the last published moment.
 5. Every step starts from the last published moment, and a model has one callback at a time.
-6. No step is published that a model rejected, or in the middle of which it reported an event.
+6. No step is published that a model rejected or failed, or in the middle of which it reported an
+   event.
 7. A slow, failed or canceled run doesn't hold up or change the others on its connection.
 8. Once a connection has registered a system, a line within the size limit that can't be read never
    ends or changes any run but the one that it answers.

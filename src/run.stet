@@ -441,16 +441,18 @@ pub fn Run.receive(edit self, model: Size, answer: Answer) {
   }
 
   state = @members[model].state
+
+  // A loop that diverges feeds its models ever wilder guesses, until they overflow or fail.
+  is_repeating = state is :stepping and @members[model].rounds > 0
   match answer {
     _ if state is :overtaken | :abandoned => {}
     :stepped(outputs, event) if state is :stepping => @finish_step(model, outputs, event)
     :rejected if state is :stepping => @shrink(model, :step_rejected)
     :saved(outputs) if state is :saving => @finish_save(model, outputs)
     :restored if state is :restoring => {}
+    :failed(message) if is_repeating => @shrink(model, :model_failed, message)
     :failed(message) => @blame(model, :model_failed, message)
-    // A loop that diverges feeds its models ever wilder guesses, until their numbers overflow.
-    :malformed(_) if state is :stepping and @members[model].rounds > 0 =>
-      @shrink(model, :no_agreement)
+    :malformed(_) if is_repeating => @shrink(model, :no_agreement)
     :malformed(problem) => @blame(model, :bad_reply, problem)
     else => @blame(model, :bad_reply, "that reply doesn't answer the callback")
   }
@@ -628,14 +630,15 @@ fn repeat_step(edit members: [Member], group: [Size], rounds: Size) {
   }
 }
 
-// Tries again with half the step, or stops with `outcome` if it can't be any shorter.
-fn Run.shrink(edit self, model: Size, outcome: Outcome) {
+const too_short = "a step of one tick can't be shrunk"
+
+// Tries again with half the step, or stops with `outcome` and `message` if it can't be any shorter.
+fn Run.shrink(edit self, model: Size, outcome: Outcome, message: Str = too_short) {
   claim if old @stop is none and @stop is some(stop) {
     stop.outcome == outcome and @target <= @accepted + 1
   }
 
-  half = Span.of((@target - @accepted) / 2)
-    else return @blame(model, outcome, "a step of one tick can't be shrunk")
+  half = Span.of((@target - @accepted) / 2) else return @blame(model, outcome, message)
   @step_size = half
   @has_shrunk = true
   @retry(@accepted + half)
