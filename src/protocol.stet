@@ -155,11 +155,13 @@ const command_types: List<Text> = ["register", "open", "cancel"]
 const reply_types: List<Text> = ["stepped", "saved", "restored", "rejected", "failed"]
 
 pub fn parse(line: [u8]) -> Line {
-  :request(decode(line) catch problem {
-    if failure_in_other_encoding(line) is some(failure) { return :request(:failed(failure)) }
-    respelled = respell_non_finite(line)
-    return if respelled == line { diagnose(line, "{problem}") } else { parse(respelled) }
-  })
+  :request(decode(line) catch _ { return parse_flawed(line) })
+}
+
+fn parse_flawed(line: [u8]) -> Line {
+  if failure_in_other_encoding(line) is some(failure) { return :request(:failed(failure)) }
+  respelled = respell_non_finite(line)
+  :request(decode(respelled) catch problem { return diagnose(respelled, "{problem}") })
 }
 
 fn decode(line: [u8]) -> Request { json.decode_strict<Request>(line, accepts_non_finite: false) }
