@@ -81,6 +81,48 @@ fn drive(port: net.Port, shape: Shape, runs: Size, steps: Size) {
   if moments != runs * (steps + 1) { panic("a moment is missing") }
 }
 
+const max_line_size = 2 << 20
+
+fn longest_line(start: Str, filler: [u8], end: Str) -> List<u8> {
+  count = (max_line_size - start.size - end.size) / filler.size
+  concat([start, List.filled(count, copy filler).join([]), end, "\n"])
+}
+
+// Sends the longest flawed line of each kind, and a flood of blank ones, while two runs wait.
+fn send_flawed_lines(port: net.Port) {
+  socket = net.connect("127.0.0.1", port)
+  var connection = listener.wrap_outgoing(socket.id(), 60s)
+  connection.send(register_line("s", Shape { models: 1, signals: 0 }))
+  for run in ["p", "q"] {
+    open = json.object().put("type", "open").put("run", run).put("system", "s")
+    connection.send(open.put("end", 0).put("max_step", 1).put("timeout_ms", 60_000).finish() + "\n")
+  }
+
+  for _ in 0..5 { _ = connection.read_line(1 << 20) }
+
+  connection.send("\n".repeat(100_000))
+  for filler in ["x", "[", `"`, `\`, "/*", "inf "] {
+    connection.send(longest_line(`{"type":"saved","call":1,"outputs":`, filler, ""))
+  }
+
+  for _ in 0..100_006 {
+    expect_line(edit connection, `"bad_request","message":"expected JSON with a known type"}`)
+  }
+
+  connection.send(longest_line(`{"type":"saved","call":9,"outputs":[`, "-nan,", "1]}"))
+  expect_line(edit connection, `"call":9}`)
+  connection.send(longest_line(`{"type":"failed","call":1,"message":"`, [0xFC], `"}`))
+  expect_line(edit connection, `"run":"p","outcome":"model_failed"`)
+  connection.send(reply_line("saved", 2, [], 0))
+  expect_line(edit connection, `"moment"`)
+  expect_line(edit connection, `"run":"q","outcome":"finished"`)
+}
+
+fn expect_line(edit connection: listener.Connection, part: Str) {
+  line = connection.read_line(1 << 20)
+  if not line.contains(part) { panic("unexpected: {line.utf8_lossy()}") }
+}
+
 fn timed<E>(title: Str, work: fn() fails E) {
   began = Clock.monotonic()
   work()
@@ -99,6 +141,7 @@ fn main() {
   timed("64 runs of 256 models", () => drive(port, Shape { models: 256, signals: 16 }, 64, 1))
   timed("64 runs of 4,096 signals", () => drive(port, Shape { models: 1, signals: 4096 }, 64, 1))
   timed("5,000 steps", () => drive(port, small, 1, 5000))
+  timed("flawed lines", () => send_flawed_lines(port))
   timed("100 callers", () => _ = tasks.map_index(100, _ => drive(port, small, 4, 20)))
 
   // On Windows, :term is a kill.
