@@ -1,23 +1,7 @@
 # Notes
 
 ## Open questions
-- **What does it mean for a model to accept a moment?** SPEC.md doesn't say. Here it has stepped to
-  exactly that tick and then confirmed a save of it, so that any published moment can be restored.
-- **When do exchanged values agree?** Here a model is given its sources' values for the *end* of the
-  step, and they agree if those are within the connection's tolerance of what the sources produced.
-  Only a feedback loop can disagree. A model that finds a step too coarse can reject it.
-- **Which models are "responding"?** Here, those that answer each callback within the run's timeout
-  and don't fail a restore. The others are named when the run ends, and aren't called again.
-- **Should a run outlive its connection?** Here it doesn't, since its models are reached through it.
-- **Should tiny values have to agree as closely as large ones?** Here a tolerance is absolute below
-  1, so by default a loop never repeats for a signal that stays under 0.0000005. A purely relative
-  one would keep a value that settles at 0 from agreeing. A caller can set a smaller tolerance.
-- **May the order in which models are listed decide whether a loop agrees?** Here it can, since it
-  picks which values are guessed, and each guess along a path costs a round. One loop of 30 models
-  agrees in 2 rounds as listed one way, and ends with `no_agreement` the other way. The server could
-  search for an order with fewer guesses. A caller can raise `max_rounds`.
-- **Are callers trusted with memory?** Here they are. The server admits callers as if each took 4
-  MB, but one can take over 200 MB within its quotas. Budgeting for that would admit 50 times fewer.
+None.
 
 ## Rules that must always hold
 1. A moment is published only after every model has stepped to exactly that tick and saved it.
@@ -34,6 +18,19 @@
    ends or changes any run but the one that it answers.
 
 ## Other rules
+- A model accepts a moment by stepping to exactly that tick and then confirming a save of it, so
+  that any published moment can be restored.
+- A model is given its sources' values for the *end* of the step, and they agree if those are within
+  the connection's tolerance of what the sources produced. Only a feedback loop can disagree. A
+  model that finds a step too coarse can reject it.
+- A model is responding if it answers each callback within the run's timeout and doesn't fail a
+  restore. The others are named when the run ends, and aren't called again.
+- A run doesn't outlive its connection, since its models are reached through it.
+- A tolerance is absolute below 1, since a purely relative one would keep a value that settles at 0
+  from agreeing.
+- A loop's order follows from its connections and the order in which its models are listed. The
+  server doesn't search for a better one, since the wiring can't say which suits a loop best.
+- Callers are trusted with memory. The server doesn't budget for all that their quotas allow.
 - Registering a name again replaces its system. Runs that are open keep the old one.
 - A run's name can be used again once it has ended. A call's number never is, on that connection.
 - A model that hasn't left the last moment gets no restore.
@@ -46,8 +43,9 @@
 - An unknown field is refused. A malformed reply whose type and call can be read, such as one with
   NaN in it, gets an error and also stops its run, unless its callback had been abandoned or was a
   loop's repeated step.
+- A reply that gives `call` twice is malformed, and answers the last one that it names.
 - `-nan(ind)` is read as NaN in any letter case too, since Microsoft's `%G` prints it in capitals.
-  Other spellings, such as `nan(snan)` and `1.#INF`, make a line unreadable.
+  Other spellings, such as `nan(ind)`, `nan(snan)` and `1.#INF`, make a line unreadable.
 - Only the first 1,000 bytes of a failed model's message are passed on, counted after U+FFFD has
   stood in for any that aren't UTF-8.
 - A connection with an open run is never closed as idle, even while half a line is waiting.
