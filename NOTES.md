@@ -16,13 +16,22 @@ None.
 7. A slow, failed or canceled run doesn't hold up or change the others on its connection.
 8. Once a connection has registered a system, a line within the size limit that can't be read never
    ends or changes any run but the one that it answers.
+9. From one moment to the next, a limited signal changes by no more than its `max_change`, unless
+   the step was at most `min_step` long and the moment names it in `over`.
+10. A step that was taken back for being over is never saved or published.
+11. A limit never ends a run.
 
 ## Other rules
 - A model accepts a moment by stepping to exactly that tick and then confirming a save of it, so
   that any published moment can be restored.
 - A model is given its sources' values for the *end* of the step, and they agree if those are within
   the connection's tolerance of what the sources produced. Only a feedback loop can disagree. A
-  model that finds a step too coarse can reject it.
+  model that finds a step too coarse can reject it, and a caller can give a connection a
+  `max_change`.
+- A change is worked out in 64-bit floats, with no allowance for rounding. So 0.1 to 0.4 is over a
+  `max_change` of 0.3, and a change that's too large for a float is over any limit.
+- After a moment at the tick before an event, the next step is an ordinary one. The event isn't
+  remembered, so its model has to report it again, as it does after any other retry.
 - A model is responding if it answers each callback within the run's timeout and doesn't fail a
   restore. The others are named when the run ends, and aren't called again.
 - A run doesn't outlive its connection, since its models are reached through it.
