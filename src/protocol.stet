@@ -11,6 +11,7 @@ pub type Span = Int where 1 <= it <= max_tick
 pub type Rounds = Int where 1 <= it <= 1000
 pub type Milliseconds = Int where 1 <= it <= max_timeout_ms
 pub type Tolerance = F64 where 0.0 <= it < 1.0
+pub type MaxChange = F64 where it > 0.0 and it.is_finite(), "must be a finite number above 0"
 pub type Name = Text where is_name(it), "must be 1 to 64 letters, digits, _ or -"
 
 pub fn is_name(text: Str) -> Bool {
@@ -54,7 +55,15 @@ pub type Declarations = List<Declaration>
 pub data Declaration { name: Name, inputs: List<Name> = [], outputs: List<Name> = [] }
 
 // Both ends are written as "model.signal".
-pub data Connection { from: Text, to: Text, tolerance: Tolerance = 0.000001 }
+pub data Connection {
+  from: Text,
+  to: Text,
+  tolerance: Tolerance = 0.000001,
+  max_change: MaxChange? = none,
+}
+
+// JavaScript writes NaN and Infinity as null, which mustn't pass for having no limit.
+pub Connection is Json { null_is_none = false }
 
 pub data Opening {
   run: Name,
@@ -62,9 +71,12 @@ pub data Opening {
   start: Tick = 0,
   end: Tick,
   max_step: Span,
+  min_step: Span = 1,
   max_rounds: Rounds = 20,
   timeout_ms: Milliseconds = 10_000,
-} where start <= end, "the end can't be before the start"
+}
+  where start <= end, "the end can't be before the start",
+    min_step <= max_step, "min_step can't be more than max_step"
 
 pub data Stepped { call: Int, outputs: Values = Map(), event: Tick? = none }
 pub data Saved { call: Int, outputs: Values = Map() }

@@ -8,7 +8,8 @@ import ./member { Member }
 import ./protocol { Outcome, Rounds, Span, Tick }
 import ./wiring { Input, Model, System }
 
-pub data Settings { start: Tick, end: Tick, max_step: Span, max_rounds: Rounds } where start <= end
+pub data Settings { start: Tick, end: Tick, max_step: Span, min_step: Span = 1, max_rounds: Rounds }
+  where start <= end and min_step <= max_step
 
 // `outputs` is none unless the model gave exactly the outputs that it declared.
 pub type Answer =

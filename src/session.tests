@@ -361,6 +361,26 @@ test "a tolerance must be from 0 to under 1" {
   expect session.say(line.replace("T", each("1", "-0.001", "NaN")))[0].contains("bad_request")
 }
 
+test "a max_change must be a finite number above 0" {
+  line = `{"type":"register","system":"car","models":[{"name":"m","inputs":["x"],"outputs":["x"]}],`
+    + `"connections":[{"from":"m.x","to":"m.x","max_change":M}]}`
+  wrong = each("0", "-0.0", "-1", `"5"`, "null", "true", "1e999", "1e-999", "inf", `"Infinity"`)
+  var session = Session()
+  [refusal] = session.say(line.replace("M", wrong)) else panic("expected one line")
+  expect refusal.contains("bad_request") and refusal.contains(`"system":"car"`)
+  expect session.say(open_line("a"))[0].contains("unknown_system")
+  expect session.say(line.replace("M", each("5", "5e-324", "1.7e308")))[0].contains("registered")
+}
+
+test "a min_step must be a whole number from 1 to max_step" {
+  line = open_line("b").replace("}", `,"min_step":M}`)
+  var session = with_stepping_run()
+  [refusal] = session.say(line.replace("M", each("0", "11", "-1", "1.5", `"5"`, "null")))
+    else panic("expected one line")
+  expect refusal.contains("bad_request") and refusal.contains(`"run":"b"`)
+  expect session.say(line.replace("M", each("1", "10")))[0] == `{"type":"opened","run":"b"}`
+}
+
 fn Session.wait(edit self, duration: Duration) -> List<Text> {
   _ = tasks.sleep(duration)
   @expire_calls(Clock.monotonic())

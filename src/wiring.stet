@@ -1,10 +1,11 @@
 // A registered system: its models, the output that feeds each input, and the order of stepping.
 import graph
-import ./protocol { Connection, Declaration, Name, Tolerance, Values }
+import ./protocol { Connection, Declaration, MaxChange, Name, Tolerance, Values }
 
 const max_signals = 4096  // A system may have this many inputs, and as many outputs.
 
-pub type System { pub readonly models: List<Model> }
+// `limits` are in the order that their connections were listed.
+pub type System { pub readonly models: List<Model>, pub readonly limits: List<Limit> }
   // Every input has a source, and only one that's inside a loop is ever guessed.
   claim every model in @models {
     every input in model.inputs {
@@ -42,6 +43,9 @@ pub type System { pub readonly models: List<Model> }
       }
     }
   }
+
+  // Every limit is on an output that exists.
+  claim every limit in @limits { has_output(@models, limit.from) }
 
 // When a model steps. The models of a feedback loop share a stage, and go in order of rank. Any
 // other model has a stage to itself.
@@ -102,7 +106,10 @@ pub spec fn is_within(tolerance: F64, input: F64, output: F64) -> Bool {
 pub data BadSystem { reason: Text }
 
 // A model's position, and the position of one of its inputs or outputs.
-data Place { model: Size, signal: Size }
+pub data Place { model: Size, signal: Size }
+
+// How far the signal of one connection may move in a step.
+pub data Limit { from: Place, to: Place, max_change: MaxChange }
 
 pub fn System.new(declared: [Declaration], connections: [Connection]) -> System fails BadSystem {
   var names = Set<Text>(), inputs = Map<Text, Place>(), outputs = Map<Text, Place>()
@@ -115,8 +122,8 @@ pub fn System.new(declared: [Declaration], connections: [Connection]) -> System 
     add_signals(edit outputs, "output", position, model.name, model.outputs)
   }
 
-  var feeds = Map<Place, Input>()
-  for Connection { from, to, tolerance } in connections {
+  var feeds = Map<Place, Input>(), limits = List<Limit>()
+  for Connection { from, to, tolerance, max_change } in connections {
     source = outputs.get(from) else fail BadSystem { reason: "there's no output {from}" }
     sink = inputs.get(to) else fail BadSystem { reason: "there's no input {to}" }
     if feeds.has(sink) {
@@ -125,6 +132,9 @@ pub fn System.new(declared: [Declaration], connections: [Connection]) -> System 
 
     name = declared[sink.model].inputs[sink.signal]
     feeds[sink] = Input { name, source: source.model, output: source.signal, tolerance }
+    if max_change is some(most) {
+      limits.push(Limit { from: source, to: sink, max_change: most })
+    }
   }
 
   var models = declared.map(model => Model { name: model.name, inputs: [], outputs: model.outputs })
@@ -133,11 +143,12 @@ pub fn System.new(declared: [Declaration], connections: [Connection]) -> System 
     models[sink.model].inputs.push(input)
   }
 
-  System.in_order(models, find_turns(models))
+  System.in_order(models, find_turns(models), limits)
 }
 
-fn System.in_order(models: [Model], turns: [Turn]) -> System {
+fn System.in_order(models: [Model], turns: [Turn], take limits: List<Limit>) -> System {
   require can_take_turns(models, turns)
+  require limits.all(limit => has_output(models, limit.from))
 
   ordered = List.filled_by(models.size, i => put_in_order(models[i], turns[i], turns))
   prove every i in 0..models.size {
@@ -154,7 +165,7 @@ fn System.in_order(models: [Model], turns: [Turn]) -> System {
     }
   }
 
-  System { models: ordered }
+  System { models: ordered, limits }
 }
 
 fn add_signals(edit places: Map<Text, Place>, kind: Str, model: Size, name: Str, signals: [Name]) {
@@ -192,6 +203,10 @@ fn find_turns(models: [Model]) -> List<Turn> {
 
 pub fn has_source(models: [Model], input: Input) -> Bool {
   input.source < models.size and input.output < models[input.source].outputs.size
+}
+
+pub fn has_output(models: [Model], place: Place) -> Bool {
+  place.model < models.size and place.signal < models[place.model].outputs.size
 }
 
 // Whether no value flows to an earlier stage. It's all that the proofs need of the graph library.

@@ -17,6 +17,23 @@ test "each input is tied to its source" {
   expect system.models[1].inputs == [Input { name: "slip", source: 0, output: 1, tolerance: 0.01 }]
 }
 
+test "limits are kept in the order of their connections" {
+  limited = [Connection { ..slip, max_change: 0.5 }, Connection { ..torque, max_change: 9.0 }]
+  expect System([tire, brake], limited).limits == [
+    Limit {
+      from: Place { model: 0, signal: 1 },
+      to: Place { model: 1, signal: 0 },
+      max_change: 0.5,
+    },
+    Limit {
+      from: Place { model: 1, signal: 0 },
+      to: Place { model: 0, signal: 0 },
+      max_change: 9.0,
+    },
+  ]
+  expect System([tire, brake], [slip, torque]).limits == []
+}
+
 test "a mistake in the wiring is named" {
   expect problem_with([tire, tire], []) == "two models are named tire"
   expect problem_with([tire, brake], [slip]) == "the input tire.torque isn't connected"
