@@ -112,7 +112,16 @@ pub data Registered { system: Name, loops: List<List<Name>> }
 pub data Step { call: Int, run: Name, model: Name, from: Tick, to: Tick, inputs: Values }
 pub data Save { call: Int, run: Name, model: Name, tick: Tick, initial: Bool }
 pub data Restore { call: Int, run: Name, model: Name, tick: Tick }
-pub data Published { run: Name, tick: Tick, values: Map<Name, Values>, events: List<Name> }
+
+pub data Published {
+  run: Name,
+  tick: Tick,
+  values: Map<Name, Values>,
+  events: List<Name>,
+  over: List<Text> = [],
+}
+
+pub Published is Json { omits_defaults = true }
 
 pub data Ended {
   run: Name,

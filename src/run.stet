@@ -1,12 +1,12 @@
 // One run of a system, as a state machine that never waits. `next` says what to send, and `receive`
-// takes the models' answers. Models and their signals go by their positions in the System.
+// takes the models' answers. Models, signals and limits go by their positions in the System.
 //
 // A run goes from its accepted tick to a target. Every model steps there, then every model saves,
 // and then the target is published and becomes the accepted tick. To back up, a run abandons that
 // work, and each model that has moved is restored.
 import ./member { Member }
 import ./protocol { Outcome, Rounds, Span, Tick }
-import ./wiring { Input, Model, System }
+import ./wiring { Input, Limit, Model, System }
 
 pub data Settings { start: Tick, end: Tick, max_step: Span, min_step: Span = 1, max_rounds: Rounds }
   where start <= end and min_step <= max_step
@@ -33,7 +33,7 @@ pub type Action =
   | save(model: Size, tick: Tick, is_initial: Bool)
   | restore(model: Size, tick: Tick)
   | abandon(model: Size)
-  | publish(tick: Tick, outputs: List<List<F64>>, events: List<Size>)
+  | publish(tick: Tick, outputs: List<List<F64>>, events: List<Size>, over: List<Size>)
   | end(stop: Stop, tick: Tick, unrestored: List<Size>)
 
 // Why a run is ending, and the model that caused it.
@@ -153,7 +153,7 @@ pub fn Run.next(edit self) -> Action? {
 
   // **Publishing.** A moment is published only when every model has saved exactly that tick. Ticks
   // only go forward, and nothing is published once a run is stopping.
-  claim if result is some(:publish(tick, outputs, events)) {
+  claim if result is some(:publish(tick, outputs, events, _)) {
     (every member in old @members { member.state is :saved and member.tick == tick })
       and (old @is_starting or old @accepted < tick)
       and tick == @accepted <= @settings.end
@@ -172,7 +172,7 @@ pub fn Run.next(edit self) -> Action? {
 
   // **Finishing.** A run only stops by itself once it has published its end.
   claim if old @stop is none {
-    if result is some(:publish(tick, _, _)) and tick == @settings.end {
+    if result is some(:publish(tick, ..)) and tick == @settings.end {
       @stop?.outcome == :finished
     } else {
       @stop is none
@@ -363,6 +363,7 @@ fn Run.begin_restore(edit self, model: Size) -> Action {
 fn Run.publish(edit self) -> Action {
   proved require @stop is none and every member in @members { member.state is :saved }
 
+  over = if @is_starting { [] } else { @limits_over() }
   for edit member in @members {
     member.published = member.outputs
     member.reset()
@@ -376,7 +377,7 @@ fn Run.publish(edit self) -> Action {
   @target = min(@accepted + @step_size, @settings.end)
   if @accepted == @settings.end { @stop = Stop { outcome: :finished } }
   events = @positions_where(member => member.has_event)
-  :publish(@accepted, @members.map(member => member.outputs), events)
+  :publish(@accepted, @members.map(member => member.outputs), events, over)
 }
 
 // ## What comes back
@@ -589,6 +590,7 @@ fn Run.agrees(self, model: Size) -> Bool {
 
 // Counts a model's step, unless it's the last of its loop and the loop disagrees. Then the loop
 // steps again. No other model has seen its values, so the rest of the system keeps its work.
+// The last step of all doesn't count either if a limit calls for a shorter one.
 fn Run.settle(edit self, model: Size) {
   proved require not @is_starting and model < @members.size and @members[model].state is :stepping
 
@@ -605,15 +607,18 @@ fn Run.settle(edit self, model: Size) {
   group = @system.models[model].group
   is_last = group.all(other => other == model or @members[other].state is :stepped)
   disagreeing = if is_last { group.first_where(other => not @agrees(other)) } else { none }
-  culprit = disagreeing else {
-    @members[model].state = :stepped
-    return
+  if disagreeing is some(culprit) {
+    rounds = @members[culprit].rounds + 1
+    if rounds >= @settings.max_rounds { return @shrink(culprit, :no_agreement) }
+    return repeat_step(edit @members, group, rounds)
   }
 
-  rounds = @members[culprit].rounds + 1
-  if rounds >= @settings.max_rounds { return @shrink(culprit, :no_agreement) }
+  if @only_waits_for(model) and @back_up_for_limits() { return }
+  @members[model].state = :stepped
+}
 
-  repeat_step(edit @members, group, rounds)
+fn Run.only_waits_for(self, model: Size) -> Bool {
+  every other, member in @members { other == model or member.state is :stepped }
 }
 
 fn repeat_step(edit members: [Member], group: [Size], rounds: Size) {
@@ -640,9 +645,15 @@ fn Run.shrink(edit self, model: Size, outcome: Outcome, message: Str = too_short
   }
 
   half = Span.of((@target - @accepted) / 2) else return @blame(model, outcome, message)
-  @step_size = half
+  @cut_step(half)
+}
+
+fn Run.cut_step(edit self, size: Span) {
+  proved require @accepted + size < @target
+
+  @step_size = size
   @has_shrunk = true
-  @retry(@accepted + half)
+  @retry(@accepted + size)
 }
 
 fn Run.retry(edit self, target: Tick) {
@@ -656,6 +667,37 @@ fn Run.retry(edit self, target: Tick) {
 
   @target = target
   for edit member in @members { member.reset() }
+}
+
+// ## Limits
+
+// How far a limited signal has moved since the last moment.
+fn Run.change(self, limit: Limit) -> F64 {
+  proved require not @is_starting and wiring.has_output(@system.models, limit.from)
+
+  source = @members[limit.from.model]
+  (source.outputs[limit.from.signal] - source.published[limit.from.signal]).abs()
+}
+
+fn Run.limits_over(self) -> List<Size> {
+  proved require not @is_starting
+
+  var over = List<Size>()
+  for position, limit in @system.limits {
+    if @change(limit) > limit.max_change { over.push(position) }
+  }
+
+  over
+}
+
+// Judges a step that every model has made, and returns whether it was taken back.
+fn Run.back_up_for_limits(edit self) -> Bool {
+  proved require not @is_starting
+
+  span = @target - @accepted
+  if @limits_over().is_empty() or span <= @settings.min_step { return false }
+  @cut_step(max(span / 2, @settings.min_step))
+  true
 }
 
 // ## Stopping

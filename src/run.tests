@@ -9,8 +9,8 @@ fn Run.sent(edit self) -> Text {
       :save(model, tick, _) => "save m{model} {tick}"
       :restore(model, tick) => "restore m{model} {tick}"
       :abandon(model) => "abandon m{model}"
-      :publish(tick, outputs, []) => "publish {tick} {outputs}"
-      :publish(tick, outputs, events) => "publish {tick} {outputs} with events {events}"
+      :publish(tick, outputs, [], _) => "publish {tick} {outputs}"
+      :publish(tick, outputs, events, _) => "publish {tick} {outputs} with events {events}"
       :end(stop, tick, unrestored) => "end {stop.outcome.name} {tick} {unrestored}"
     })
 

@@ -451,14 +451,15 @@ fn Session.next_message(edit self, name: Name) -> Message? {
     open.latest_calls[model] = @last_call
   }
 
-  message = message_for(name, open.run.system.models, open.latest_calls, action)
+  message = message_for(name, open.run.system, open.latest_calls, action)
   if action is :end(..) { @runs.swap_remove(name) }
   message
 }
 
-fn message_for(run: Name, models: [Model], calls: [Int], action: Action) -> Message {
-  claim reports(result, action, run, models)
+fn message_for(run: Name, system: System, calls: [Int], action: Action) -> Message {
+  claim reports(result, action, run, system.models)
 
+  models = system.models
   match action {
     :step(model, from, to, values) => {
       inputs = models[model].name_inputs(values)
@@ -469,11 +470,17 @@ fn message_for(run: Name, models: [Model], calls: [Int], action: Action) -> Mess
     :restore(model, tick) =>
       :restore(Restore { call: calls[model], run, model: models[model].name, tick })
     :abandon(model) => :abandon(CallNumber { call: calls[model] })
-    :publish(tick, outputs, events) => {
+    :publish(tick, outputs, events, over) => {
       var values = Map<Name, protocol.Values>()
       for i, model in models { values[model.name] = model.name_outputs(outputs[i]) }
 
-      :moment(Published { run, tick, values, events: events.map(model => models[model].name) })
+      :moment(Published {
+        run,
+        tick,
+        values,
+        events: events.map(model => models[model].name),
+        over: over.map(limit => system.name_limit(limit)),
+      })
     }
     :end(stop, tick, unrestored) => :ended(Ended {
       run,
@@ -500,7 +507,7 @@ spec fn reports(message: Message, action: Action, run: Name, models: [Model]) ->
     (:restore(model, tick), :restore(restore)) =>
       restore.run == run and models.get(model)?.name == restore.model and restore.tick == tick
     (:abandon(_), :abandon(_)) => true
-    (:publish(tick, _, events), :moment(moment)) =>
+    (:publish(tick, _, events, _), :moment(moment)) =>
       moment.run == run and moment.tick == tick and are_names_of(moment.events, events, models)
     (:end(stop, tick, unrestored), :ended(ended)) => ended.run == run
       and ended.outcome == stop.outcome

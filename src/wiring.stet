@@ -111,6 +111,12 @@ pub data Place { model: Size, signal: Size }
 // How far the signal of one connection may move in a step.
 pub data Limit { from: Place, to: Place, max_change: MaxChange }
 
+// The input that a limited connection feeds, as "model.signal".
+pub fn System.name_limit(self, limit: Size) -> Text {
+  Place { model, signal } = @limits[limit].to
+  "{@models[model].name}.{@models[model].inputs[signal].name}"
+}
+
 pub fn System.new(declared: [Declaration], connections: [Connection]) -> System fails BadSystem {
   var names = Set<Text>(), inputs = Map<Text, Place>(), outputs = Map<Text, Place>()
   for position, model in declared {

@@ -1,0 +1,163 @@
+// Runs of small systems whose connections have a max_change, as their caller sees them.
+import json
+import ./protocol
+import ./protocol { CallNumber, Message, Published, Request, Saved, Step, Stepped, Tick, Values }
+import ./session { Session }
+
+// A model's whole state is its one output, if it has one, which is first 0.
+type Caller { session: Session, outputs: Map<Text, Text> }
+
+// All that one run was sent, as it was written and as it was read.
+data Heard { lines: List<Text> = [], messages: List<Message> = [] }
+
+fn Caller.say(edit self, line: Str) -> List<Text> {
+  :request(request) = protocol.parse(line) else panic("that isn't a request")
+  @session.handle(request)
+  @session.take_outbox(Clock.monotonic()).lines().map(sent => copy sent)
+}
+
+fn Caller.new(models: Str, connections: Str, outputs: [(Text, Text)]) -> Caller {
+  var caller = Caller { session: Session(), outputs: Map.of_pairs(outputs) }
+  line = `{"type":"register","system":"s","models":[` + models + `],"connections":[` + connections
+  expect caller.say(line + "]}")[0].contains("registered")
+  caller
+}
+
+// What a model does in a step.
+type Move = to(F64) | event(F64, Tick) | reject
+
+// Opens a run with these numbers, and answers its callbacks in order until it has finished. `step`
+// is given the model's output at the last moment.
+fn Caller.run(edit self, numbers: Str, step: fn(Step, F64) -> Move) -> Heard {
+  var heard = Heard {}, states = Map<Text, F64>(), saves = Map<(Text, Int), F64>()
+  heard.lines = @say(`{"type":"open","run":"r","system":"s",` + numbers + "}")
+  while heard.lines.get(heard.messages.size) is some(line) {
+    message = json.decode<Message>(line)
+    heard.messages.push(message)
+    reply: Request = match message {
+      :step(asked) => {
+        Step { call, model, .. } = asked
+        move = step(asked, states[model])
+        if move is :to(value) | :event(value, _) { states[model] = value }
+        outputs = @name_output(model, states[model])
+        match move {
+          :to(_) => :stepped(Stepped { call, outputs })
+          :event(_, event) => :stepped(Stepped { call, outputs, event })
+          :reject => :rejected(CallNumber { call })
+        }
+      }
+      :save(save) => {
+        if save.initial { states[save.model] = 0.0 }
+        saves[(save.model, save.tick)] = states[save.model]
+        :saved(Saved { call: save.call, outputs: @name_output(save.model, states[save.model]) })
+      }
+      :restore(restore) => {
+        states[restore.model] = saves[(restore.model, restore.tick)]
+        :restored(CallNumber { call: restore.call })
+      }
+      else => continue
+    }
+
+    heard.lines.append(@say(json.encode(reply)))
+  }
+
+  expect heard.messages.last() is some(:ended(ended)) and ended.outcome is :finished
+  heard
+}
+
+fn Caller.name_output(self, model: Str, value: F64) -> Values {
+  name = @outputs.get(model) else return Map()
+  Map.of_pairs([(protocol.Name(name), value)])
+}
+
+fn Heard.moments(self) -> List<Published> {
+  @messages.filter_map(message => if message is :moment(moment) { moment } else { none })
+}
+
+// The ticks of the moments, with a ! on each that names sum.x as over.
+fn Heard.ticks(self) -> Text {
+  @moments()
+    .map(moment => match moment.over {
+      [] => "{moment.tick}"
+      ["sum.x"] => "{moment.tick}!"
+      else => panic("only sum.x has a limit")
+    })
+    .join(" ")
+}
+
+// ## Feed: the model `sum` adds up the output of `src` over time
+
+fn feed(max_change: F64?) -> Caller {
+  limit = if max_change is some(most) { ",\"max_change\":{most}" } else { "" }
+  Caller(
+    `{"name":"src","outputs":["x"]},{"name":"sum","inputs":["x"],"outputs":["q"]}`,
+    `{"from":"src.x","to":"sum.x"` + limit + "}",
+    [("src", "x"), ("sum", "q")],
+  )
+}
+
+fn step_feed(step: Step, q: F64, source: Move) -> Move {
+  if step.model == "src" { source } else { :to(q + step.inputs["x"] * F64(step.to - step.from)) }
+}
+
+fn Heard.last_sum(self) -> F64? { @moments().last().map(moment => moment.values["sum"]["q"]) }
+
+fn climb(step: Step, q: F64) -> Move { step_feed(step, q, :to(F64(step.to))) }
+
+fn silent_jump(step: Step, q: F64) -> Move {
+  step_feed(step, q, :to(if step.to < 130 { 0.0 } else { 1.0 }))
+}
+
+test "a jump with no event is found by halving" {
+  var caller = feed(0.5)
+  heard = caller.run(`"end":200,"max_step":100`, silent_jump)
+  expect heard.ticks().starts_with("0 100 125 128 129 130! ")
+  expect heard.last_sum() == 71.0
+}
+
+test "a step that's over is halved to no less than min_step, and then published" {
+  var caller = feed(1.0)
+  heard = caller.run(`"end":20,"max_step":16,"min_step":6`, climb)
+  expect heard.ticks() == "0 6! 12! 18! 20!"
+}
+
+test "a change that's too large for a float is over the largest limit" {
+  var caller = Caller(
+    `{"name":"src","outputs":["x"]},{"name":"sum","inputs":["x"]}`,
+    `{"from":"src.x","to":"sum.x","max_change":1.7976931348623157e308}`,
+    [("src", "x")],
+  )
+  heard = caller.run(`"end":2,"max_step":1`, (step, _) => {
+    :to(if step.to == 1 { F64.max_value() } else { -F64.max_value() })
+  })
+
+  expect heard.ticks() == "0 1 2!"
+}
+
+// ## Other systems
+
+test "a loop is judged on the values that it agrees on, and not on its first round" {
+  var caller = Caller(
+    `{"name":"a","inputs":["u"],"outputs":["y"]},{"name":"b","inputs":["y"],"outputs":["u"]}`,
+    `{"from":"a.y","to":"b.y","max_change":9},{"from":"b.u","to":"a.u"}`,
+    [("a", "y"), ("b", "u")],
+  )
+  heard = caller.run(`"end":20,"max_step":10`, (step, _) => {
+    :to(if step.model == "a" { F64(step.to) - step.inputs["u"] / 4.0 } else { step.inputs["y"] })
+  })
+
+  expect heard.ticks() == "0 10 20"
+  expect not heard.lines.any(line => line.contains("over") or line.contains("limits"))
+}
+
+test "connections that are over are named in the order that they were listed" {
+  var caller = Caller(
+    `{"name":"src","outputs":["x"]},{"name":"a","inputs":["x"]},{"name":"b","inputs":["x"]},`
+      + `{"name":"c","inputs":["x"]}`,
+    `{"from":"src.x","to":"b.x","max_change":0.5},{"from":"src.x","to":"c.x","max_change":1},`
+      + `{"from":"src.x","to":"a.x","max_change":0.25}`,
+    [("src", "x")],
+  )
+  heard = caller.run(`"end":1,"max_step":1`, (_, _) => :to(-1.0))
+  expect heard.lines[heard.lines.size - 2].ends_with(`"events":[],"over":["b.x","a.x"]}`)
+}
