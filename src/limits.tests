@@ -108,10 +108,28 @@ fn silent_jump(step: Step, q: F64) -> Move {
   step_feed(step, q, :to(if step.to < 130 { 0.0 } else { 1.0 }))
 }
 
+fn ramp(step: Step, q: F64) -> Move { step_feed(step, q, :to(F64(min(step.to, 40)))) }
+
+test "steps stay short while a signal moves fast, and grow once it has settled" {
+  var caller = feed(10.0)
+  heard = caller.run(`"end":200,"max_step":40`, ramp)
+  expect heard.ticks() == "0 10 20 30 40 50 70 110 150 190 200"
+}
+
+test "a step grows after a change of exactly half the limit, and not after more" {
+  (max_change, ticks) = each((8.0, "0 4 8 16 24"), (7.999, "0 4 8 12 16 20 24"))
+  var caller = feed(max_change)
+  heard = caller.run(`"end":24,"max_step":8`, (step, q) => {
+    if step.from == 0 and step.to > 4 { :reject } else { climb(step, q) }
+  })
+
+  expect heard.ticks() == ticks
+}
+
 test "a jump with no event is found by halving" {
   var caller = feed(0.5)
   heard = caller.run(`"end":200,"max_step":100`, silent_jump)
-  expect heard.ticks().starts_with("0 100 125 128 129 130! ")
+  expect heard.ticks() == "0 100 125 128 129 130! 131 133 137 145 161 193 200"
   expect heard.last_sum() == 71.0
 }
 
@@ -119,6 +137,15 @@ test "a step that's over is halved to no less than min_step, and then published"
   var caller = feed(1.0)
   heard = caller.run(`"end":20,"max_step":16,"min_step":6`, climb)
   expect heard.ticks() == "0 6! 12! 18! 20!"
+}
+
+test "a step that rejections took below min_step grows back, though it's over" {
+  var caller = feed(1.0)
+  heard = caller.run(`"end":20,"max_step":16,"min_step":6`, (step, q) => {
+    if step.model == "src" and step.from == 0 and step.to > 1 { :reject } else { climb(step, q) }
+  })
+
+  expect heard.ticks() == "0 1 2 4! 8! 14! 20!"
 }
 
 test "a change that's too large for a float is over the largest limit" {

@@ -364,13 +364,12 @@ fn Run.publish(edit self) -> Action {
   proved require @stop is none and every member in @members { member.state is :saved }
 
   over = if @is_starting { [] } else { @limits_over() }
+  if not @is_starting and @may_grow() { @step_size = min(2 * @step_size, @settings.max_step) }
   for edit member in @members {
     member.published = member.outputs
     member.reset()
   }
 
-  // A step that has only just been cut would probably fail again if it grew at once.
-  if not @has_shrunk { @step_size = min(2 * @step_size, @settings.max_step) }
   @has_shrunk = false
   @is_starting = false
   @accepted = @target
@@ -378,6 +377,16 @@ fn Run.publish(edit self) -> Action {
   if @accepted == @settings.end { @stop = Stop { outcome: :finished } }
   events = @positions_where(member => member.has_event)
   :publish(@accepted, @members.map(member => member.outputs), events, over)
+}
+
+// A step would probably be taken back if it grew just after it was cut, or while a signal moves by
+// more than half of its limit. No limit holds it below min_step.
+fn Run.may_grow(self) -> Bool {
+  proved require not @is_starting
+
+  if @has_shrunk { return false }
+  @step_size < @settings.min_step
+    or not @system.limits.any(limit => 2.0 * @change(limit) > limit.max_change)
 }
 
 // ## What comes back
