@@ -74,6 +74,13 @@ fn Heard.moments(self) -> List<Published> {
   @messages.filter_map(message => if message is :moment(moment) { moment } else { none })
 }
 
+// Where each of a model's steps went, whether or not it was kept.
+fn Heard.tries(self, model: Str) -> List<Tick> {
+  @messages.filter_map(message => {
+    if message is :step(step) and step.model == model { step.to } else { none }
+  })
+}
+
 // The ticks of the moments, with a ! on each that names sum.x as over.
 fn Heard.ticks(self) -> Text {
   @moments()
@@ -131,6 +138,54 @@ test "a jump with no event is found by halving" {
   heard = caller.run(`"end":200,"max_step":100`, silent_jump)
   expect heard.ticks() == "0 100 125 128 129 130! 131 133 137 145 161 193 200"
   expect heard.last_sum() == 71.0
+}
+
+fn reported_jump(step: Step, q: F64) -> Move {
+  if step.from < 130 <= step.to {
+    step_feed(step, q, :event(1.0, 130))
+  } else {
+    silent_jump(step, q)
+  }
+}
+
+test "a jump at an event gets a tick of its own, whatever min_step is" {
+  var caller = feed(0.5)
+  heard = caller.run(`"end":200,"max_step":100` + each("", `,"min_step":50`), reported_jump)
+  expect heard.ticks() == "0 100 129 130! 200"
+  expect heard.moments().map(moment => moment.events) == [[], [], [], ["src"], []]
+  expect heard.last_sum() == 71.0
+}
+
+test "with no limit, a jump is felt from the start of its step" {
+  var caller = feed(none)
+  heard = caller.run(`"end":200,"max_step":100` + each("", `,"min_step":50`), reported_jump)
+  expect heard.ticks() == "0 100 130 200"
+  expect heard.last_sum() == 100.0
+  expect not heard.lines.any(line => line.contains("over") or line.contains("limits"))
+}
+
+test "the event may be any model's, and not just the source's" {
+  var caller = feed(0.5)
+  heard = caller.run(`"end":200,"max_step":100`, (step, q) => {
+    move = silent_jump(step, q)
+    if step.model == "sum" and step.from < 130 <= step.to and move is :to(sum) {
+      :event(sum, 130)
+    } else {
+      move
+    }
+  })
+
+  expect heard.ticks() == "0 100 129 130! 200"
+}
+
+test "a step only goes back to the tick before an event once between two moments" {
+  var caller = feed(30.0)
+  heard = caller.run(`"end":100,"max_step":100`, (step, q) => {
+    step_feed(step, q, :event(F64(step.to), step.to))
+  })
+
+  expect heard.tries("src")[..4] == [100, 99, 49, 24]
+  expect heard.ticks() == "0 24 48 72 96 100"
 }
 
 test "a step that's over is halved to no less than min_step, and then published" {

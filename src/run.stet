@@ -47,6 +47,7 @@ pub type Run {
   target: Tick,
   step_size: Span,
   has_shrunk: Bool = false,  // Whether step_size was cut since the accepted tick.
+  has_split: Bool = false,   // Whether a step was cut short of its event since the accepted tick.
   is_starting: Bool = true,  // Nothing has been published yet.
   pub readonly stop: Stop? = none,
 }
@@ -371,6 +372,7 @@ fn Run.publish(edit self) -> Action {
   }
 
   @has_shrunk = false
+  @has_split = false
   @is_starting = false
   @accepted = @target
   @target = min(@accepted + @step_size, @settings.end)
@@ -704,8 +706,18 @@ fn Run.back_up_for_limits(edit self) -> Bool {
   proved require not @is_starting
 
   span = @target - @accepted
-  if @limits_over().is_empty() or span <= @settings.min_step { return false }
-  @cut_step(max(span / 2, @settings.min_step))
+  if @limits_over().is_empty() { return false }
+  if span > 1 and not @has_split and @members.any(member => member.has_event) {
+    // The event is probably a jump, which halving would take many tries to find. If it isn't, going
+    // back a tick at a time would take far more, so this is only tried once.
+    @has_split = true
+    @retry(@target - 1)
+  } else if span > @settings.min_step {
+    @cut_step(max(span / 2, @settings.min_step))
+  } else {
+    return false
+  }
+
   true
 }
 
