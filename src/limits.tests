@@ -1,7 +1,9 @@
 // Runs of small systems whose connections have a max_change, as their caller sees them.
 import json
 import ./protocol
-import ./protocol { CallNumber, Message, Published, Request, Saved, Step, Stepped, Tick, Values }
+import ./protocol {
+  CallNumber, Ended, LimitCost, Message, Published, Request, Saved, Step, Stepped, Tick, Values,
+}
 import ./session { Session }
 
 // A model's whole state is its one output, if it has one, which is first 0.
@@ -26,17 +28,30 @@ fn Caller.new(models: Str, connections: Str, outputs: [(Text, Text)]) -> Caller 
 // What a model does in a step.
 type Move = to(F64) | event(F64, Tick) | reject
 
-// Opens a run with these numbers, and answers its callbacks in order until it has finished. `step`
-// is given the model's output at the last moment.
-fn Caller.run(edit self, numbers: Str, step: fn(Step, F64) -> Move) -> Heard {
+// Opens a run with these numbers, and answers its callbacks in order until it has ended. `step` is
+// given the model's output at the last moment. If `cancels_at` picks a callback, the run is
+// canceled while that one is out.
+fn Caller.run(
+  edit self,
+  numbers: Str,
+  step: fn(Step, F64) -> Move,
+  cancels_at: fn(Message) -> Bool = never_cancel,
+) -> Heard {
   var heard = Heard {}, states = Map<Text, F64>(), saves = Map<(Text, Int), F64>()
+  var ticks = Map<Text, Int>(), outcome = protocol.Outcome.finished
   heard.lines = @say(`{"type":"open","run":"r","system":"s",` + numbers + "}")
   while heard.lines.get(heard.messages.size) is some(line) {
     message = json.decode<Message>(line)
     heard.messages.push(message)
+    if outcome is :finished and cancels_at(message) {
+      outcome = :canceled
+      heard.lines.append(@say(`{"type":"cancel","run":"r"}`))
+    }
+
     reply: Request = match message {
       :step(asked) => {
         Step { call, model, .. } = asked
+        ticks[model] = asked.to
         move = step(asked, states[model])
         if move is :to(value) | :event(value, _) { states[model] = value }
         outputs = @name_output(model, states[model])
@@ -53,6 +68,7 @@ fn Caller.run(edit self, numbers: Str, step: fn(Step, F64) -> Move) -> Heard {
       }
       :restore(restore) => {
         states[restore.model] = saves[(restore.model, restore.tick)]
+        ticks[restore.model] = restore.tick
         :restored(CallNumber { call: restore.call })
       }
       else => continue
@@ -61,14 +77,25 @@ fn Caller.run(edit self, numbers: Str, step: fn(Step, F64) -> Move) -> Heard {
     heard.lines.append(@say(json.encode(reply)))
   }
 
-  expect heard.messages.last() is some(:ended(ended)) and ended.outcome is :finished
+  ended = heard.ended()
+  expect ended.outcome == outcome and ended.unrestored == []
+  expect ended.tick == heard.moments().last()?.tick and ticks.all((_, tick) => tick == ended.tick)
   heard
 }
+
+fn never_cancel(_message: Message) -> Bool { false }
 
 fn Caller.name_output(self, model: Str, value: F64) -> Values {
   name = @outputs.get(model) else return Map()
   Map.of_pairs([(protocol.Name(name), value)])
 }
+
+fn Heard.ended(self) -> Ended {
+  some(:ended(ended)) = @messages.last() else panic("the run didn't end")
+  ended
+}
+
+fn Heard.costs(self) -> List<LimitCost> { @ended().limits }
 
 fn Heard.moments(self) -> List<Published> {
   @messages.filter_map(message => if message is :moment(moment) { moment } else { none })
@@ -109,6 +136,10 @@ fn step_feed(step: Step, q: F64, source: Move) -> Move {
 
 fn Heard.last_sum(self) -> F64? { @moments().last().map(moment => moment.values["sum"]["q"]) }
 
+fn sum_cost(retries: Int, over: Int) -> List<LimitCost> {
+  [LimitCost { to: "sum.x", retries, over }]
+}
+
 fn climb(step: Step, q: F64) -> Move { step_feed(step, q, :to(F64(step.to))) }
 
 fn silent_jump(step: Step, q: F64) -> Move {
@@ -121,6 +152,29 @@ test "steps stay short while a signal moves fast, and grow once it has settled" 
   var caller = feed(10.0)
   heard = caller.run(`"end":200,"max_step":40`, ramp)
   expect heard.ticks() == "0 10 20 30 40 50 70 110 150 190 200"
+  expect heard.costs() == sum_cost(retries: 2, over: 0)
+}
+
+test "a canceled run says what its limits cost, and each run has its own counts" {
+  var caller = feed(10.0)
+  _ = caller.run(`"end":200,"max_step":40`, ramp)
+  heard = caller.run(`"end":200,"max_step":40`, ramp, message => {
+    message is :step(step) and step.to == 20
+  })
+
+  expect heard.messages.all(message => message is not :save(save) or save.initial)
+  expect heard.ended().tick == 0
+  expect heard.costs() == sum_cost(retries: 1, over: 0)
+}
+
+test "a step that's canceled while it's being saved doesn't count as over" {
+  var caller = feed(1.0)
+  heard = caller.run(`"end":20,"max_step":6,"min_step":6`, climb, message => {
+    message is :save(save) and save.tick == 12
+  })
+
+  expect heard.ticks() == "0 6!"
+  expect heard.costs() == sum_cost(retries: 0, over: 1)
 }
 
 test "a step grows after a change of exactly half the limit, and not after more" {
@@ -137,6 +191,7 @@ test "a jump with no event is found by halving" {
   var caller = feed(0.5)
   heard = caller.run(`"end":200,"max_step":100`, silent_jump)
   expect heard.ticks() == "0 100 125 128 129 130! 131 133 137 145 161 193 200"
+  expect heard.costs() == sum_cost(retries: 6, over: 1)
   expect heard.last_sum() == 71.0
 }
 
@@ -153,6 +208,7 @@ test "a jump at an event gets a tick of its own, whatever min_step is" {
   heard = caller.run(`"end":200,"max_step":100` + each("", `,"min_step":50`), reported_jump)
   expect heard.ticks() == "0 100 129 130! 200"
   expect heard.moments().map(moment => moment.events) == [[], [], [], ["src"], []]
+  expect heard.costs() == sum_cost(retries: 1, over: 1)
   expect heard.last_sum() == 71.0
 }
 
@@ -186,12 +242,14 @@ test "a step only goes back to the tick before an event once between two moments
 
   expect heard.tries("src")[..4] == [100, 99, 49, 24]
   expect heard.ticks() == "0 24 48 72 96 100"
+  expect heard.costs() == sum_cost(retries: 3, over: 0)
 }
 
 test "a step that's over is halved to no less than min_step, and then published" {
   var caller = feed(1.0)
   heard = caller.run(`"end":20,"max_step":16,"min_step":6`, climb)
   expect heard.ticks() == "0 6! 12! 18! 20!"
+  expect heard.costs() == sum_cost(retries: 2, over: 4)
 }
 
 test "a step that rejections took below min_step grows back, though it's over" {
@@ -201,6 +259,7 @@ test "a step that rejections took below min_step grows back, though it's over" {
   })
 
   expect heard.ticks() == "0 1 2 4! 8! 14! 20!"
+  expect heard.costs() == sum_cost(retries: 1, over: 4)
 }
 
 test "a change that's too large for a float is over the largest limit" {
@@ -242,4 +301,7 @@ test "connections that are over are named in the order that they were listed" {
   )
   heard = caller.run(`"end":1,"max_step":1`, (_, _) => :to(-1.0))
   expect heard.lines[heard.lines.size - 2].ends_with(`"events":[],"over":["b.x","a.x"]}`)
+  expect heard.lines.last()
+    == `{"type":"ended","run":"r","outcome":"finished","tick":1,"unrestored":[],`
+      + `"limits":[{"to":"b.x","retries":0,"over":1},{"to":"a.x","retries":0,"over":1}]}`
 }

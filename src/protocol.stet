@@ -130,7 +130,12 @@ pub data Ended {
   unrestored: List<Name>,
   model: Text? = none,
   message: Text? = none,
+  limits: List<LimitCost> = [],
 }
+
+pub Ended is Json { omits_defaults = true }
+
+pub data LimitCost { to: Text, retries: Int, over: Int }
 
 pub type Outcome =
   | finished

@@ -34,16 +34,20 @@ pub type Action =
   | restore(model: Size, tick: Tick)
   | abandon(model: Size)
   | publish(tick: Tick, outputs: List<List<F64>>, events: List<Size>, over: List<Size>)
-  | end(stop: Stop, tick: Tick, unrestored: List<Size>)
+  | end(stop: Stop, tick: Tick, unrestored: List<Size>, costs: List<Cost>)
 
 // Why a run is ending, and the model that caused it.
 pub data Stop { outcome: Outcome, model: Size? = none, message: Text? = none }
+
+// How many steps were taken back while a limit was over, and how many moments named it.
+pub data Cost { retries: Int = 0, over: Int = 0 }
 
 pub type Run {
   pub readonly system: Frozen<System>,
   settings: Settings,
   pub readonly members: List<Member>,
-  accepted: Tick,  // The last tick that was published, or the start if none has been.
+  costs: List<Cost>,  // One for each of the system's limits.
+  accepted: Tick,     // The last tick that was published, or the start if none has been.
   target: Tick,
   step_size: Span,
   has_shrunk: Bool = false,  // Whether step_size was cut since the accepted tick.
@@ -142,8 +146,9 @@ pub fn Run.new(take system: Frozen<System>, settings: Settings) -> Run {
   claim every member in result.members { not member.is_called() }
 
   members = List.filled(system.models.size, Member { state: :stepped, tick: settings.start })
+  costs = List.filled(system.limits.size, Cost {})
   Settings { start, max_step, .. } = settings
-  Run { system, settings, members, accepted: start, target: start, step_size: max_step }
+  Run { system, settings, members, costs, accepted: start, target: start, step_size: max_step }
 }
 
 // ## What to send
@@ -182,7 +187,7 @@ pub fn Run.next(edit self) -> Action? {
 
   // **Ending.** When a run ends, each model is at the accepted tick with no callback, or it's
   // named.
-  claim if result is some(:end(_, tick, unrestored)) {
+  claim if result is some(:end(_, tick, unrestored, _)) {
     tick == @accepted and every i, member in @members {
       if member.state is :lost {
         unrestored.has(i)
@@ -227,7 +232,7 @@ pub fn Run.next(edit self) -> Action? {
 
   if @stop is some(stop) {
     if @members.any(member => member.is_called()) { return none }
-    return :end(stop, @accepted, @positions_where(member => member.state is :lost))
+    return :end(stop, @accepted, @positions_where(member => member.state is :lost), @costs)
   }
 
   if @members.all(member => member.state is :saved) { return @publish() }
@@ -366,6 +371,8 @@ fn Run.publish(edit self) -> Action {
 
   over = if @is_starting { [] } else { @limits_over() }
   if not @is_starting and @may_grow() { @step_size = min(2 * @step_size, @settings.max_step) }
+  for limit in over { @costs[limit].over += 1 }
+
   for edit member in @members {
     member.published = member.outputs
     member.reset()
@@ -706,7 +713,8 @@ fn Run.back_up_for_limits(edit self) -> Bool {
   proved require not @is_starting
 
   span = @target - @accepted
-  if @limits_over().is_empty() { return false }
+  over = @limits_over()
+  if over.is_empty() { return false }
   if span > 1 and not @has_split and @members.any(member => member.has_event) {
     // The event is probably a jump, which halving would take many tries to find. If it isn't, going
     // back a tick at a time would take far more, so this is only tried once.
@@ -717,6 +725,8 @@ fn Run.back_up_for_limits(edit self) -> Bool {
   } else {
     return false
   }
+
+  for limit in over { @costs[limit].retries += 1 }
 
   true
 }

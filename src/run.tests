@@ -11,7 +11,7 @@ fn Run.sent(edit self) -> Text {
       :abandon(model) => "abandon m{model}"
       :publish(tick, outputs, [], _) => "publish {tick} {outputs}"
       :publish(tick, outputs, events, _) => "publish {tick} {outputs} with events {events}"
-      :end(stop, tick, unrestored) => "end {stop.outcome.name} {tick} {unrestored}"
+      :end(stop, tick, unrestored, _) => "end {stop.outcome.name} {tick} {unrestored}"
     })
 
     if action is :end(..) { break }

@@ -1,10 +1,10 @@
 // All that the server knows about one connection. Nothing here waits: requests come in, and the
 // messages that they cause collect in `outbox`.
 import ./protocol {
-  CallNumber, Ended, Message, Name, Opening, Published, Refusal, Registered, Registration, Request,
-  Restore, RunName, Save, Step,
+  CallNumber, Ended, LimitCost, Message, Name, Opening, Published, Refusal, Registered,
+  Registration, Request, Restore, RunName, Save, Step,
 }
-import ./run { Action, Answer, Run, Settings, Stop }
+import ./run { Action, Answer, Cost, Run, Settings, Stop }
 import ./wiring { Model, System }
 
 const max_systems = 64
@@ -482,15 +482,28 @@ fn message_for(run: Name, system: System, calls: [Int], action: Action) -> Messa
         over: over.map(limit => system.name_limit(limit)),
       })
     }
-    :end(stop, tick, unrestored) => :ended(Ended {
+    :end(stop, tick, unrestored, costs) => :ended(Ended {
       run,
       outcome: stop.outcome,
       tick,
       unrestored: unrestored.map(model => models[model].name),
       model: stop.model.map(model => models[model].name),
       message: stop.message,
+      limits: name_costs(system, costs),
     })
   }
+}
+
+// Leaves out the limits that cost nothing.
+fn name_costs(system: System, costs: [Cost]) -> List<LimitCost> {
+  var named = List<LimitCost>()
+  for limit, Cost { retries, over } in costs {
+    if retries > 0 or over > 0 {
+      named.push(LimitCost { to: system.name_limit(limit), retries, over })
+    }
+  }
+
+  named
 }
 
 // Whether a message has an action's ticks, models and outcome. It leaves out the signals' values.
@@ -509,7 +522,7 @@ spec fn reports(message: Message, action: Action, run: Name, models: [Model]) ->
     (:abandon(_), :abandon(_)) => true
     (:publish(tick, _, events, _), :moment(moment)) =>
       moment.run == run and moment.tick == tick and are_names_of(moment.events, events, models)
-    (:end(stop, tick, unrestored), :ended(ended)) => ended.run == run
+    (:end(stop, tick, unrestored, _), :ended(ended)) => ended.run == run
       and ended.outcome == stop.outcome
       and ended.tick == tick
       and ended.model == if stop.model is some(model) { models.get(model)?.name } else { none }
