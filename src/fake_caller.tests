@@ -3,8 +3,8 @@
 import random { Rng }
 import ./protocol
 import ./protocol {
-  CallNumber, Connection, Declaration, Ended, Failed, Message, Opening, Published, Registration,
-  Request, Saved, Step, Stepped, Tick, Tolerance, Values,
+  CallNumber, Connection, Declaration, Ended, Failed, MaxChange, Message, Opening, Published,
+  Registration, Request, Saved, Span, Step, Stepped, Tick, Tolerance, Values,
 }
 
 const length = 40
@@ -14,9 +14,10 @@ const max_step = 16
 const poison = 1.0e300
 const output_names: List<Text> = ["x", "y", "z"]
 const tolerances: List<Tolerance> = [1.0e-9, 0.000001, 0.001, 0.1]
+const max_changes: List<MaxChange> = [0.01, 0.3, 1.0, 3.0]
 
 // What feeds one of a model's inputs.
-data Wire { source: Text, output: Text, tolerance: Tolerance }
+data Wire { source: Text, output: Text, tolerance: Tolerance, max_change: MaxChange? }
 
 data FakeModel {
   wires: Map<Text, Wire> = Map(),
@@ -43,7 +44,11 @@ pub type FakeRun {
   pub readonly ended: Ended? = none,
   start: Tick,
   end: Tick,
+  min_step: Span,
   models: Map<Text, FakeModel>,
+  connections: List<Connection> = [],  // As they were last registered.
+  // How many moments have named each input, since it was opened.
+  times_over: Map<Text, Int> = Map(),
   published: Published? = none,  // The last moment, even if that was on an earlier connection.
   is_starting: Bool = true,      // It has had no moment since it was opened.
 }
@@ -60,27 +65,41 @@ pub fn FakeRun.new(name: Str, has_faults: Bool, edit rng: Rng) -> FakeRun {
     models[model] = FakeModel { offsets, longest_step, longest_repeat, events, tick: start }
   }
 
+  share_limited = [0.0, 0.3, 1.0][rng.below(3)]
   for model in names {
     for source in names.filter(_ => rng.chance(0.3)) {
       for output in rng.sample(models[source].offsets.keys(), 1 + rng.below(2)) {
         tolerance = tolerances[rng.below(tolerances.size)]
-        models[model].wires["{source}_{output}"] = Wire { source, output, tolerance }
+        max_change: MaxChange? = if rng.chance(share_limited) {
+          max_changes[rng.below(max_changes.size)]
+        } else {
+          none
+        }
+
+        models[model].wires["{source}_{output}"] = Wire { source, output, tolerance, max_change }
       }
     }
   }
 
-  FakeRun { name, has_faults, start, end: start + length, models }
+  min_step = Span(if rng.chance(0.5) { 1 } else { 1 + rng.below(max_step) })
+  FakeRun { name, has_faults, start, end: start + length, min_step, models }
 }
 
-pub fn FakeRun.first_requests(self, edit rng: Rng) -> List<Request> {
+pub fn FakeRun.first_requests(edit self, edit rng: Rng) -> List<Request> {
   var connections = List<Connection>()
   for name, model in @models {
-    for input, Wire { source, output, tolerance } in model.wires {
-      connections.push(Connection { from: "{source}.{output}", to: "{name}.{input}", tolerance })
+    for input, Wire { source, output, tolerance, max_change } in model.wires {
+      connections.push(Connection {
+        from: "{source}.{output}",
+        to: "{name}.{input}",
+        tolerance,
+        max_change,
+      })
     }
   }
 
   rng.shuffle(edit connections)
+  @connections = connections
   models = @models.map((name, model) => Declaration {
     name,
     inputs: model.wires.map((input, _) => input),
@@ -89,7 +108,14 @@ pub fn FakeRun.first_requests(self, edit rng: Rng) -> List<Request> {
 
   [
     :register(Registration { system: @name, models, connections }),
-    :open(Opening { run: @name, system: @name, start: @start, end: @end, max_step }),
+    :open(Opening {
+      run: @name,
+      system: @name,
+      start: @start,
+      end: @end,
+      max_step,
+      min_step: @min_step,
+    }),
   ]
 }
 
@@ -98,6 +124,7 @@ pub fn FakeRun.recover(edit self) {
   @start = @last_tick()
   @is_starting = true
   @ended = none
+  @times_over = Map()
   for _, edit model in @models {
     if @published is not none { model.value = model.saves[@start] }
     model.tick = @start
@@ -131,6 +158,7 @@ pub fn FakeRun.hear(edit self, message: Message) {
     }
     :save(save) if save.run == @name => {
       expect @models[save.model].tick == save.tick and save.initial == @is_starting
+      expect save.tick - @last_tick() <= @min_step or @inputs_over().is_empty()
       @take_call(save.model, save.call, message)
     }
     :restore(restore) if restore.run == @name => {
@@ -172,6 +200,18 @@ fn FakeRun.check_inputs(self, step: Step) {
   }
 }
 
+// The inputs whose sources have moved too far since the last moment.
+fn FakeRun.inputs_over(self) -> List<Text> {
+  if @is_starting { return [] }
+  moment = @published else panic("the run has started")
+  @connections.filter_map(connection => {
+    (source, rest) = connection.from.cut('.')
+    output = rest else panic("each end has a dot")
+    change = (@models[source].outputs()[output] - moment.values[source][output]).abs()
+    if change > (try connection.max_change) { connection.to } else { none }
+  })
+}
+
 fn FakeRun.take_call(edit self, name: Str, call: Int, message: Message) {
   edit model = @models[name]
   expect @ended is none and model.callback is none and not model.is_gone
@@ -183,6 +223,10 @@ fn FakeRun.take_call(edit self, name: Str, call: Int, message: Message) {
 fn FakeRun.check_moment(edit self, moment: Published) {
   from = @last_tick()
   expect if @is_starting { moment.tick == @start } else { from < moment.tick <= @end }
+  expect moment.over == @inputs_over()
+  expect moment.over.is_empty() or moment.tick - from <= @min_step
+  for input in moment.over { @times_over.increment(input) }
+
   for name, edit model in @models {
     expect model.callback is none and not model.is_gone and not model.is_abandoned
     expect model.tick == moment.tick and model.saves.get(moment.tick) == model.value
@@ -193,7 +237,7 @@ fn FakeRun.check_moment(edit self, moment: Published) {
     expect moment.events.has(name) == (model.events.has(moment.tick) and not @is_starting)
     expect model.inputs.size == if @is_starting { 0 } else { model.wires.size }
     for input, given in model.inputs {
-      Wire { source, output, tolerance } = model.wires[input]
+      Wire { source, output, tolerance, .. } = model.wires[input]
       produced = moment.values[source][output]
       expect [1.0, given, produced].any(
         scale => (given - produced).abs() <= tolerance * scale.abs()
@@ -213,6 +257,15 @@ fn FakeRun.check_end(edit self, ended: Ended) {
   for name, model in @models {
     expect model.callback is none and ended.unrestored.has(name) == model.is_gone
     expect model.is_gone or @is_at_last_moment(name)
+  }
+
+  limited = @connections
+    .filter(connection => connection.max_change is not none)
+    .map(connection => connection.to)
+  named = ended.limits.map(cost => cost.to)
+  expect named == limited.filter(input => named.has(input) or @times_over.has(input))
+  for cost in ended.limits {
+    expect cost.over == (@times_over.get(cost.to) else 0) and cost.retries + cost.over > 0
   }
 
   @ended = ended

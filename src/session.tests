@@ -449,7 +449,7 @@ fn Session.take_messages(edit self) -> List<Message> {
 test "runs keep the rules, whatever the order of their replies" (seed: u64) {
   var rng = random.new(seed), session = Session()
   var runs = List.filled_by(3, i => FakeRun("run{i}", i > 0, edit rng))
-  for fake in runs {
+  for edit fake in runs {
     for request in fake.first_requests(edit rng) { session.handle(request) }
   }
 
