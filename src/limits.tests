@@ -1,5 +1,6 @@
 // Runs of small systems whose connections have a max_change, as their caller sees them.
 import json
+import random
 import ./protocol
 import ./protocol {
   CallNumber, Ended, LimitCost, Message, Published, Request, Saved, Step, Stepped, Tick, Values,
@@ -304,4 +305,117 @@ test "connections that are over are named in the order that they were listed" {
   expect heard.lines.last()
     == `{"type":"ended","run":"r","outcome":"finished","tick":1,"unrestored":[],`
       + `"limits":[{"to":"b.x","retries":0,"over":1},{"to":"a.x","retries":0,"over":1}]}`
+}
+
+// ## A plain version of the rules
+
+// Two sources, `a` and `b`, each with a value for every tick and a limit. Only `a` has events and
+// rejects steps, so the order of replies doesn't matter.
+data Course {
+  values: List<List<F64>>,
+  max_changes: List<F64>,
+  events: List<Tick>,
+  longest_steps: List<Int>,  // From each tick.
+  end: Int,
+  max_step: Int,
+  min_step: Int,
+}
+
+// Values and limits are whole numbers, so that a change is often exactly a limit or half of one.
+fn Course.new(seed: u64) -> Course {
+  var rng = random.new(seed), values = List<List<F64>>()
+  (end, max_step) = (rng.below(80), 1 + rng.below(40))
+  for _ in 0..2 {
+    pace = rng.float().powi(3)
+    var signal: List<F64> = [0.0]
+    for tick in 0..end {
+      signal.push(signal[tick] + if rng.chance(pace) { F64(rng.below(9) - 4) } else { 0.0 })
+    }
+
+    values.push(signal)
+  }
+
+  Course {
+    values,
+    max_changes: List.filled_by(2, _ => F64(1 + rng.below(6))),
+    events: List.filled_by(rng.below(12), _ => Tick(1 + rng.below(80))),
+    longest_steps: List.filled_by(end, _ => if rng.chance(0.1) { 1 + rng.below(8) } else { end }),
+    end,
+    max_step,
+    min_step: if rng.chance(0.3) { 1 } else { 1 + rng.below(max_step) },
+  }
+}
+
+fn Course.first_event(self, from: Int, to: Int) -> Tick? {
+  @events.filter(tick => from < tick <= to).min()
+}
+
+fn Course.step(self, step: Step) -> Move {
+  if step.model != "a" { return :to(@values[1][step.to]) }
+  if step.to - step.from > @longest_steps[step.from] { return :reject }
+  value = @values[0][step.to]
+  if @first_event(step.from, step.to) is some(tick) { :event(value, tick) } else { :to(value) }
+}
+
+data Expected { tries: List<Int>, moments: List<(Int, List<Text>)>, costs: List<LimitCost> }
+
+fn Course.expected(self) -> Expected {
+  var tries = List<Int>(), moments: List<(Int, List<Text>)> = [(0, [])]
+  var costs = ["sink.a", "sink.b"].map(to => LimitCost { to, retries: 0, over: 0 })
+  var from = 0, size = @max_step
+  while from < @end {
+    var to = min(from + size, @end), was_halved = false, was_split = false
+    loop {
+      tries.push(to)
+      event = @first_event(from, to)
+      changes = @values.map(signal => (signal[to] - signal[from]).abs())
+      over = [0, 1].filter(i => changes[i] > @max_changes[i])
+      if to - from > @longest_steps[from] {
+        size = (to - from) / 2
+        was_halved = true
+        to = from + size
+      } else if event is some(tick) and tick < to {
+        to = tick
+      } else if over.size > 0 and event == Tick(to) and to - from > 1 and not was_split {
+        for i in over { costs[i].retries += 1 }
+
+        was_split = true
+        to -= 1
+      } else if over.size > 0 and to - from > @min_step {
+        for i in over { costs[i].retries += 1 }
+
+        size = max((to - from) / 2, @min_step)
+        was_halved = true
+        to = from + size
+      } else {
+        for i in over { costs[i].over += 1 }
+
+        moments.push((to, over.map(i => costs[i].to)))
+        is_calm = [0, 1].all(i => changes[i] <= @max_changes[i] / 2.0)
+        if not was_halved and (is_calm or size < @min_step) { size = min(2 * size, @max_step) }
+        break
+      }
+    }
+
+    from = to
+  }
+
+  Expected { tries, moments, costs: costs.filter(cost => cost.retries + cost.over > 0) }
+}
+
+test "a run tries and publishes the steps that the plain version does" (seed: u64) {
+  course = Course(seed)
+  var caller = Caller(
+    `{"name":"sink","inputs":["b","a"]},{"name":"a","outputs":["x"]},{"name":"b","outputs":["x"]}`,
+    `{"from":"a.x","to":"sink.a","max_change":A},{"from":"b.x","to":"sink.b","max_change":B}`
+      .replace("A", "{course.max_changes[0]}")
+      .replace("B", "{course.max_changes[1]}"),
+    [("a", "x"), ("b", "x")],
+  )
+  numbers = "\"end\":{course.end},\"max_step\":{course.max_step},\"min_step\":{course.min_step}"
+  heard = caller.run(numbers, (step, _) => course.step(step))
+  expected = course.expected()
+  expect heard.tries("a").map(tick => Int(tick)) == expected.tries
+  expect heard.moments().map(moment => (Int(moment.tick), moment.over)) == expected.moments
+  expect heard.costs() == expected.costs
 }
