@@ -8,8 +8,11 @@ import tasks
 import unix
 import server/listener
 
-// The first model's inputs come from the last, so each of these systems is one large loop.
-data Shape { models: Size, signals: Size }
+// The first model's inputs come from the last, so each of these systems is one large loop. If it
+// has limits, every connection is over its own in every step.
+data Shape { models: Size, signals: Size, has_limits: Bool = false }
+
+const long_number = 1.2345678901234567e-100
 
 fn long_name(prefix: Str, number: Int) -> Text { "{prefix}{number}".pad_end(64, '_') }
 
@@ -23,9 +26,12 @@ fn register_line(name: Str, shape: Shape) -> Text {
     )
     for i, signal in signals {
       source = long_name("m", (position - 1 - i).floor_mod(shape.models))
-      connections.push(
-        json.object().put("from", "{source}.{signal}").put("to", "{model}.{signal}").finish()
-      )
+      var connection = json.object().put("from", "{source}.{signal}").put("to", "{model}.{signal}")
+      if shape.has_limits {
+        connection = connection.put("tolerance", long_number).put("max_change", long_number)
+      }
+
+      connections.push(connection.finish())
     }
   }
 
@@ -54,10 +60,11 @@ fn drive(port: net.Port, shape: Shape, runs: Size, steps: Size) {
     if not connection.read_line(1 << 20).contains("registered") { panic("it wasn't registered") }
   }
 
+  max_step = if shape.has_limits { 2 } else { 1 }  // Limits halve the first step.
   for i in 0..runs {
     open = json.object().put("type", "open").put("run", "r{i}").put("system", "s{i}")
     connection.send(
-      open.put("end", steps).put("max_step", 1).put("timeout_ms", 60_000).finish() + "\n"
+      open.put("end", steps).put("max_step", max_step).put("timeout_ms", 60_000).finish() + "\n"
     )
   }
 
@@ -73,7 +80,14 @@ fn drive(port: net.Port, shape: Shape, runs: Size, steps: Size) {
       "save" => connection.send(reply_line("saved", call, signals, message.at("tick").int()))
       "restore" => connection.send(reply_line("restored", call, signals, 0))
       "moment" => moments += 1
-      "ended" if message.at("outcome").text() == "finished" => finished += 1
+      "ended" if message.at("outcome").text() == "finished" => {
+        limits = if shape.has_limits { shape.models * shape.signals } else { 0 }
+        if line.utf8_lossy().count("\"retries\":1,\"over\":{steps}\}") != limits {
+          panic("a limit's cost is wrong")
+        }
+
+        finished += 1
+      }
       else => panic("unexpected: {line.utf8_lossy()}")
     }
   }
@@ -140,6 +154,10 @@ fn main() {
   small = Shape { models: 3, signals: 2 }
   timed("64 runs of 256 models", () => drive(port, Shape { models: 256, signals: 16 }, 64, 1))
   timed("64 runs of 4,096 signals", () => drive(port, Shape { models: 1, signals: 4096 }, 64, 1))
+  for shape in [Shape { models: 256, signals: 16 }, Shape { models: 1, signals: 4096 }] {
+    timed("64 runs of 4,096 limits", () => drive(port, Shape { ..shape, has_limits: true }, 64, 2))
+  }
+
   timed("5,000 steps", () => drive(port, small, 1, 5000))
   timed("flawed lines", () => send_flawed_lines(port))
   timed("100 callers", () => _ = tasks.map_index(100, _ => drive(port, small, 4, 20)))
