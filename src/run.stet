@@ -129,6 +129,34 @@ pub type Run {
     }
   }
 
+  // A step that's over a limit only counts, and so is only saved, if it's at most min_step long.
+  claim if not @is_starting and every member in @members { member.has_stepped() } {
+    @target - @accepted <= @settings.min_step
+      or every limit in @system.limits { not is_over(limit, @members) }
+  }
+
+  // Limits only take back so many steps between two moments, so their counts can't overflow.
+  claim @costs.size == @system.limits.size and every cost in @costs {
+    0 <= cost.over <= @accepted
+      and 0 <= cost.retries
+      and cost.retries + @retries_left() <= 64 * (@accepted + 1)
+      and (cost == Cost {} or not @is_starting)
+  }
+
+// Whether a source's latest output is more than max_change from its output in the last moment.
+spec fn is_over(limit: Limit, members: [Member]) -> Bool {
+  members.get(limit.from.model) is some(source)
+    and source.outputs.get(limit.from.signal) is some(now)
+    and source.published.get(limit.from.signal) is some(before)
+    and (now - before).abs() > limit.max_change
+}
+
+// The most steps that limits can still take back before the next moment.
+spec fn Run.retries_left(self) -> Int {
+  span = @target - @accepted
+  (if @has_split { 0 } else { 1 }) + if span <= @settings.min_step { 0 } else { span.bit_width() }
+}
+
 // Whether each input of a model's latest step is within its tolerance of its source's output.
 spec fn is_agreed(model: Model, member: Member, members: [Member]) -> Bool {
   every i, input in model.inputs {
@@ -144,6 +172,7 @@ pub fn Run.new(take system: Frozen<System>, settings: Settings) -> Run {
   claim result.is_starting and result.accepted == settings.start and result.settings == settings
   claim identical(result.system, old system) and result.stop is none
   claim every member in result.members { not member.is_called() }
+  claim every cost in result.costs { cost == Cost {} }
 
   members = List.filled(system.models.size, Member { state: :stepped, tick: settings.start })
   costs = List.filled(system.limits.size, Cost {})
@@ -175,6 +204,31 @@ pub fn Run.next(edit self) -> Action? {
   claim if result is some(:publish(..)) and not old @is_starting {
     every i, model in @system.models { is_agreed(model, old @members[i], old @members) }
   }
+
+  // **Limits.** A moment names exactly the limits that it's over, in their order. The first is over
+  // none, and nor is one that ends a step longer than min_step.
+  claim if result is some(:publish(tick, _, _, over)) {
+    (over.is_empty() or tick - old @accepted <= @settings.min_step)
+      and (every i in 1..over.size { over[i - 1] < over[i] })
+      and (every position in over { position < @system.limits.size })
+      and every position, limit in @system.limits {
+        over.has(position) == (not old @is_starting and is_over(limit, old @members))
+      }
+  }
+
+  // A step that's over, and longer than min_step, is never saved.
+  claim if result is some(:save(_, tick, _)) and tick - @accepted > @settings.min_step {
+    every limit in @system.limits { not is_over(limit, @members) }
+  }
+
+  // **Costs.** Each moment that names a limit is counted, and a run ends with its counts.
+  claim @costs.size == old @costs.size and every position, cost in @costs {
+    is_named = result is some(:publish(_, _, _, over)) and over.has(position)
+    cost.retries == old @costs[position].retries
+      and cost.over == old @costs[position].over + if is_named { 1 } else { 0 }
+  }
+
+  claim if result is some(:end(_, _, _, costs)) { costs == @costs }
 
   // **Finishing.** A run only stops by itself once it has published its end.
   claim if old @stop is none {
@@ -369,10 +423,26 @@ fn Run.begin_restore(edit self, model: Size) -> Action {
 fn Run.publish(edit self) -> Action {
   proved require @stop is none and every member in @members { member.state is :saved }
 
-  over = if @is_starting { [] } else { @limits_over() }
-  if not @is_starting and @may_grow() { @step_size = min(2 * @step_size, @settings.max_step) }
-  for limit in over { @costs[limit].over += 1 }
+  claim result is :publish(tick, outputs, events, over)
+    and tick == @accepted == old @target
+    and identical(outputs, (old @members).map(member => member.outputs))
+    and (every i, member in old @members { events.has(i) == member.has_event })
+    and over == (if old @is_starting { [] } else { (old self).limits_over() })
+    and (over.is_empty() or tick - old @accepted <= @settings.min_step)
+    and every position, cost in @costs {
+      cost.retries == old @costs[position].retries
+        and cost.over == old @costs[position].over + if over.has(position) { 1 } else { 0 }
+    }
 
+  claim not @is_starting
+    and @stop?.outcome == if @accepted == @settings.end { :finished } else { none }
+  claim @members.size == old @members.size
+    and every i, member in @members { follows(old @members[i], member, i, result, @accepted) }
+
+  over = if @is_starting { [] } else { @limits_over() }
+  prove over.is_empty() or is_over(@system.limits[over[0]], @members)
+  if not @is_starting and @may_grow() { @step_size = min(2 * @step_size, @settings.max_step) }
+  add_cost(edit @costs, over, Cost { over: 1 })
   for edit member in @members {
     member.published = member.outputs
     member.reset()
@@ -489,6 +559,8 @@ fn Run.free(edit self, model: Size) {
   proved require model < @members.size
   proved require @members[model].state is :overtaken | :abandoned | :restoring
 
+  claim @has_only_freed(old self, model)
+
   @members[model].state = :idle
 }
 
@@ -566,6 +638,22 @@ fn Run.finish_step(edit self, model: Size, outputs: List<F64>?, event: Tick?) {
     @stop is none or @stop?.outcome == :no_agreement
   }
 
+  claim @stop is none
+    or @stop?.outcome == :bad_reply
+    or (@stop?.outcome == :no_agreement and old @target == @accepted + 1)
+  claim if event is some(tick) and @accepted < tick < old @target {
+    @has_no_work() and @target == tick
+  }
+
+  claim @members.size == old @members.size and @accepted == old @accepted and not @is_starting
+  claim every i, member in @members { i == model or is_kept_or_abandoned(old @members[i], member) }
+  claim if @members[model].state is :overtaken {
+    is_same_step(old @members[model], @members[model])
+  } else {
+    @members[model].state is :stepped
+      and is_earned(old @members[model], @members[model], :stepped(outputs, event), false)
+  }
+
   if event is some(tick) and tick != @target {
     if @accepted < tick < @target { return @retry(tick) }
     return @blame(
@@ -613,7 +701,7 @@ fn Run.settle(edit self, model: Size) {
   proved require not @is_starting and model < @members.size and @members[model].state is :stepping
 
   claim @members.size == old @members.size and @accepted == old @accepted and not @is_starting
-  claim @stop is none or @stop?.outcome == :no_agreement
+  claim @stop is none or (@stop?.outcome == :no_agreement and old @target == @accepted + 1)
   claim every i, member in @members {
     if i == model and member.state is :stepped {
       identical(member, Member { ..old @members[i], state: :stepped })
@@ -662,12 +750,36 @@ fn Run.shrink(edit self, model: Size, outcome: Outcome, message: Str = too_short
     stop.outcome == outcome and @target <= @accepted + 1
   }
 
+  claim @accepted == old @accepted and @members.size == old @members.size
+  claim every i, member in @members {
+    not member.is_working() and is_kept_or_abandoned(old @members[i], member)
+  }
+
+  claim if old @target > @accepted + 1 {
+    @stop == old @stop and @target == @accepted + (old @target - @accepted) / 2
+  } else {
+    @stop == (old @stop else Stop { outcome, model, message })
+  }
+
   half = Span.of((@target - @accepted) / 2) else return @blame(model, outcome, message)
   @cut_step(half)
 }
 
 fn Run.cut_step(edit self, size: Span) {
   proved require @accepted + size < @target
+
+  claim @members.size == old @members.size and @target == @accepted + size
+  claim identical(self, Run {
+    ..old self,
+    target: @target,
+    step_size: size,
+    has_shrunk: true,
+    members: @members,
+  })
+
+  claim every i, member in @members {
+    not member.is_working() and is_kept_or_abandoned(old @members[i], member)
+  }
 
   @step_size = size
   @has_shrunk = true
@@ -700,6 +812,10 @@ fn Run.change(self, limit: Limit) -> F64 {
 fn Run.limits_over(self) -> List<Size> {
   proved require not @is_starting
 
+  claim every i in 1..result.size { result[i - 1] < result[i] }
+  claim every position in result { position < @system.limits.size }
+  claim every position, limit in @system.limits { result.has(position) == is_over(limit, @members) }
+
   var over = List<Size>()
   for position, limit in @system.limits {
     if @change(limit) > limit.max_change { over.push(position) }
@@ -710,7 +826,38 @@ fn Run.limits_over(self) -> List<Size> {
 
 // Judges a step that every model has made, and returns whether it was taken back.
 fn Run.back_up_for_limits(edit self) -> Bool {
-  proved require not @is_starting
+  proved require not @is_starting and every member in @members { member.is_working() }
+
+  // **Judging.** A step that's over goes back to the tick before its event, once, and otherwise is
+  // halved down to min_step. Any other step is left alone.
+  spec length = old @target - old @accepted
+  spec is_any_over = any limit in (old @system).limits { is_over(limit, old @members) }
+  spec splits = length > 1
+    and not old @has_split
+    and any member in old @members { member.has_event }
+  claim result == (is_any_over and (splits or length > @settings.min_step))
+  claim if not result {
+    identical(self, old self)
+  } else if splits {
+    @target == old @target - 1
+      and @has_split
+      and @step_size == old @step_size
+      and @has_shrunk == old @has_shrunk
+  } else {
+    @target - @accepted == @step_size == max(length / 2, @settings.min_step) and @has_shrunk
+  }
+
+  // A limit never ends a run, and a step that it takes back is given up for a shorter one.
+  claim @stop == old @stop and @accepted == old @accepted and not @is_starting
+  claim if result { @has_no_work() and @target < old @target }
+  claim @members.size == old @members.size
+    and every i, member in @members { is_kept_or_abandoned(old @members[i], member) }
+
+  claim every position, limit in @system.limits {
+    is_to_blame = result and is_over(limit, old @members)
+    @costs[position].over == old @costs[position].over
+      and @costs[position].retries == old @costs[position].retries + if is_to_blame { 1 } else { 0 }
+  }
 
   span = @target - @accepted
   over = @limits_over()
@@ -726,9 +873,31 @@ fn Run.back_up_for_limits(edit self) -> Bool {
     return false
   }
 
-  for limit in over { @costs[limit].retries += 1 }
-
+  add_cost(edit @costs, over, Cost { retries: 1 })
   true
+}
+
+fn add_cost(edit costs: [Cost], limits: [Size], added: Cost) {
+  proved require every limit in limits { limit < costs.size }
+  proved require every i in 1..limits.size { limits[i - 1] < limits[i] }
+
+  claim every limit, cost in costs {
+    cost.retries == old costs[limit].retries + (if limits.has(limit) { added.retries } else { 0 })
+      and cost.over == old costs[limit].over + (if limits.has(limit) { added.over } else { 0 })
+  }
+
+  for done, limit in limits {
+    invariant every other, cost in costs {
+      is_done = limits[..done].has(other)
+      cost.retries == old costs[other].retries + (if is_done { added.retries } else { 0 })
+        and cost.over == old costs[other].over + (if is_done { added.over } else { 0 })
+    }
+
+    prove every i in 0..done { limits[i] < limit }
+
+    costs[limit].retries += added.retries
+    costs[limit].over += added.over
+  }
 }
 
 // ## Stopping
@@ -753,6 +922,8 @@ pub fn Run.halt(edit self, stop: Stop) {
   claim never panics
   claim @stop is not none and @accepted == old @accepted and @members.size == old @members.size
   claim every i, member in @members { is_kept_or_abandoned(old @members[i], member) }
+
+  claim @stop == (old @stop else stop) and @has_no_work()
 
   if @stop is none { @stop = stop }
   for edit member in @members { member.abandon() }
