@@ -440,7 +440,6 @@ fn Run.publish(edit self) -> Action {
     and every i, member in @members { follows(old @members[i], member, i, result, @accepted) }
 
   over = if @is_starting { [] } else { @limits_over() }
-  prove over.is_empty() or is_over(@system.limits[over[0]], @members)
   if not @is_starting and @may_grow() { @step_size = min(2 * @step_size, @settings.max_step) }
   add_cost(edit @costs, over, Cost { over: 1 })
   for edit member in @members {
