@@ -4,33 +4,42 @@
 None.
 
 ## Rules that must always hold
+A step is *accepted* once every model has made it and saved it, and *published* if its `moment` is
+sent. Without `report_every`, every accepted step is published.
+
 1. A moment is published only after every model has stepped to exactly that tick and saved it.
    Published ticks only go forward, and never past the run's end.
-2. The values in a published step agree: what each model was given is, within the connection's
+2. The values in an accepted step agree: what each model was given is, within the connection's
    tolerance, what its source produced.
 3. A late reply from an abandoned step is never used.
 4. However a run ends, every model that still responds is at the last published moment.
-5. Every step starts from the last published moment, and a model has one callback at a time.
-6. No step is published that a model rejected or failed, or in the middle of which it reported an
+5. Every step starts where the last accepted one ended, and a model has one callback at a time.
+6. No step is accepted that a model rejected or failed, or in the middle of which it reported an
    event.
 7. A slow, failed or canceled run doesn't hold up or change the others on its connection.
 8. Once a connection has registered a system, a line within the size limit that can't be read never
    ends or changes any run but the one that it answers.
-9. From one moment to the next, a limited signal changes by no more than its `max_change`, unless
-   the step was at most `min_step` long and the moment names it in `over`.
+9. In an accepted step, a limited signal changes by no more than its `max_change`, unless the step
+   was at most `min_step` long and its moment names it in `over`.
 10. A step that was taken back for being over is never saved or published.
 11. A limit never ends a run.
+12. A run that finishes has sent exactly one moment for each grid tick from `start` to `end`, with
+    the values that its models gave for exactly that tick.
+13. No accepted step's event or `over` goes unreported.
 
 ## Other rules
 - A model accepts a moment by stepping to exactly that tick and then confirming a save of it, so
   that any published moment can be restored.
+- A run with `report_every` that stops early goes back to the last moment that it sent (rule 4), and
+  gives up the steps that it has accepted since. No extra moment is sent for them, and `limits`
+  still counts their retries.
 - A model is given its sources' values for the *end* of the step, and they agree if those are within
   the connection's tolerance of what the sources produced. Only a feedback loop can disagree. A
   model that finds a step too coarse can reject it, and a caller can give a connection a
   `max_change`.
 - A change is worked out in 64-bit floats, with no allowance for rounding. So 0.1 to 0.4 is over a
   `max_change` of 0.3, and a change that's too large for a float is over any limit.
-- After a moment at the tick before an event, the next step is an ordinary one. The event isn't
+- After a step to the tick before an event, the next step is an ordinary one. The event isn't
   remembered, so its model has to report it again, as it does after any other retry.
 - A model is responding if it answers each callback within the run's timeout and doesn't fail a
   restore. The others are named when the run ends, and aren't called again.
@@ -42,7 +51,7 @@ None.
 - Callers are trusted with memory. The server doesn't budget for all that their quotas allow.
 - Registering a name again replaces its system. Runs that are open keep the old one.
 - A run's name can be used again once it has ended. A call's number never is, on that connection.
-- A model that hasn't left the last moment gets no restore.
+- A model that's already where its run is going back to gets no restore.
 - A run that's already stopping keeps its first outcome, through a cancel, a timeout or a shutdown.
 - The first moment has the outputs that the models report, whether or not they agree.
 - If two models ask to back up in the same step, the first reply wins and the other is late. So the
