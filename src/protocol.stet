@@ -72,11 +72,14 @@ pub data Opening {
   end: Tick,
   max_step: Span,
   min_step: Span = 1,
+  report_every: Span? = none,
   max_rounds: Rounds = 20,
   timeout_ms: Milliseconds = 10_000,
 }
   where start <= end, "the end can't be before the start",
     min_step <= max_step, "min_step can't be more than max_step"
+
+pub Opening is Json { null_is_none = false }
 
 pub data Stepped { call: Int, outputs: Values = Map(), event: Tick? = none }
 pub data Saved { call: Int, outputs: Values = Map() }

@@ -8,8 +8,20 @@ import ./member { Member }
 import ./protocol { Outcome, Rounds, Span, Tick }
 import ./wiring { Input, Limit, Model, System }
 
-pub data Settings { start: Tick, end: Tick, max_step: Span, min_step: Span = 1, max_rounds: Rounds }
-  where start <= end and min_step <= max_step
+pub data Settings {
+  start: Tick,
+  end: Tick,
+  max_step: Span,
+  min_step: Span = 1,
+  report_every: Span? = none,  // Its multiples are the grid ticks.
+  max_rounds: Rounds,
+} where start <= end and min_step <= max_step
+
+// The furthest that a step from this tick may go, which is the next grid tick or the end.
+fn Settings.bound_after(self, tick: Tick) -> Tick {
+  spacing = @report_every else return @end
+  min(tick - tick % spacing + spacing, @end)
+}
 
 // `outputs` is none unless the model gave exactly the outputs that it declared.
 pub type Answer =
@@ -451,7 +463,7 @@ fn Run.publish(edit self) -> Action {
   @has_split = false
   @is_starting = false
   @accepted = @target
-  @target = min(@accepted + @step_size, @settings.end)
+  @target = min(@accepted + @step_size, @settings.bound_after(@accepted))
   if @accepted == @settings.end { @stop = Stop { outcome: :finished } }
   events = @positions_where(member => member.has_event)
   :publish(@accepted, @members.map(member => member.outputs), events, over)

@@ -248,7 +248,7 @@ fn Session.register(edit self, registration: Registration) fails Refusal {
 }
 
 fn Session.open(edit self, opening: Opening) fails Refusal {
-  Opening { run: name, start, end, max_step, min_step, max_rounds, .. } = opening
+  Opening { run: name, start, end, max_step, min_step, report_every, max_rounds, .. } = opening
   if @closes_at is not none {
     fail Refusal { code: :shutdown, message: "the server is shutting down", run: name }
   }
@@ -264,7 +264,7 @@ fn Session.open(edit self, opening: Opening) fails Refusal {
 
   system = @systems.get(opening.system)
     else fail Refusal { code: :unknown_system, message: "that system isn't registered", run: name }
-  run = Run(system, Settings { start, end, max_step, min_step, max_rounds })
+  run = Run(system, Settings { start, end, max_step, min_step, report_every, max_rounds })
   timeout = Duration.from_ms(opening.timeout_ms)
   @runs[name] = OpenRun { timeout, latest_calls: List.filled(system.models.size, 0), run }
   @send(:opened(RunName { run: name }))

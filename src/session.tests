@@ -381,6 +381,16 @@ test "a min_step must be a whole number from 1 to max_step" {
   expect session.say(line.replace("M", each("1", "10")))[0] == `{"type":"opened","run":"b"}`
 }
 
+test "a report_every must be a whole number from 1 to 2^53 - 1" {
+  line = open_line("b").replace("}", `,"report_every":N}`)
+  wrong = each("0", "-1", "2.5", `"5"`, "null", "9007199254740992", "true", "inf")
+  var session = with_stepping_run()
+  [refusal] = session.say(line.replace("N", wrong)) else panic("expected one line")
+  expect refusal.contains("bad_request") and refusal.contains(`"run":"b"`)
+  expect session.say(line.replace("N", each("1", "9007199254740991")))[0]
+    == `{"type":"opened","run":"b"}`
+}
+
 fn Session.wait(edit self, duration: Duration) -> List<Text> {
   _ = tasks.sleep(duration)
   @expire_calls(Clock.monotonic())
