@@ -14,13 +14,13 @@ pub type State =
 
 pub data Member {
   state: State,
-  tick: Tick,                 // Where its latest callback takes it.
-  inputs: List<F64> = [],     // What its latest step was given.
-  outputs: List<F64> = [],    // What its latest step that counted gave back.
-  published: List<F64> = [],  // Its outputs at the last published moment.
-  guess: List<F64> = [],      // What its loop assumes that its outputs will be, in this round.
-  rounds: Size = 0,           // How often its loop has disagreed on the current target.
-  has_event: Bool = false,    // Whether that step ended with an event.
+  tick: Tick,                // Where its latest callback takes it.
+  inputs: List<F64> = [],    // What its latest step was given.
+  outputs: List<F64> = [],   // What its latest step that counted gave back.
+  accepted: List<F64> = [],  // Its outputs at the accepted tick.
+  guess: List<F64> = [],     // What its loop assumes that its outputs will be, in this round.
+  rounds: Size = 0,          // How often its loop has disagreed on the current target.
+  has_event: Bool = false,   // Whether that step ended with an event.
 }
 
 pub fn Member.is_called(self) -> Bool {
@@ -36,7 +36,7 @@ pub spec fn Member.has_values(self, outputs: Int, is_starting: Bool) -> Bool {
   if is_starting {
     @state is not :saved or @outputs.size == outputs
   } else {
-    @outputs.size == @published.size == @guess.size == outputs
+    @outputs.size == @accepted.size == @guess.size == outputs
   }
 }
 
@@ -54,9 +54,9 @@ pub spec fn Member.repeated(self, rounds: Size) -> Member {
   Member { ..self, state: state_after_abandoning(@state), guess: @outputs, rounds }
 }
 
-// Starts over from the last published moment, so that nothing of an earlier try carries on.
+// Starts over from the accepted tick, so that nothing of an earlier try carries on.
 pub fn Member.reset(edit self) {
   @abandon()
-  @guess = @published
+  @guess = @accepted
   @rounds = 0
 }

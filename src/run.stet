@@ -79,7 +79,7 @@ pub type Run {
       and identical(@system, old @system)
   }
 
-  // Until the next moment, steps only get shorter. So one that was given up is never published.
+  // Until one is accepted, steps only get shorter. So one that was given up is never accepted.
   claim every method {
     @accepted > old @accepted or old @is_starting or @target <= old @target
   }
@@ -109,9 +109,9 @@ pub type Run {
       or every member in @members { member.rounds == 0 }
   }
 
-  // A loop's first round guesses the last moment's values.
+  // A loop's first round guesses the values at the accepted tick.
   claim every member in @members {
-    member.rounds > 0 or identical(member.guess, member.published)
+    member.rounds > 0 or identical(member.guess, member.accepted)
   }
 
   // Whatever a model's step waited for still counts.
@@ -147,7 +147,7 @@ pub type Run {
       or every limit in @system.limits { not is_over(limit, @members) }
   }
 
-  // Limits only take back so many steps between two moments, so their counts can't overflow.
+  // Limits only take back so many steps from each tick, so their counts can't overflow.
   claim @costs.size == @system.limits.size and every cost in @costs {
     0 <= cost.over <= @accepted
       and 0 <= cost.retries
@@ -155,15 +155,15 @@ pub type Run {
       and (cost == Cost {} or not @is_starting)
   }
 
-// Whether a source's latest output is more than max_change from its output in the last moment.
+// Whether a source's latest output is more than max_change from its output at the accepted tick.
 spec fn is_over(limit: Limit, members: [Member]) -> Bool {
   members.get(limit.from.model) is some(source)
     and source.outputs.get(limit.from.signal) is some(now)
-    and source.published.get(limit.from.signal) is some(before)
+    and source.accepted.get(limit.from.signal) is some(before)
     and (now - before).abs() > limit.max_change
 }
 
-// The most steps that limits can still take back before the next moment.
+// The most steps that limits can still take back before one is accepted.
 spec fn Run.retries_left(self) -> Int {
   span = @target - @accepted
   (if @has_split { 0 } else { 1 }) + if span <= @settings.min_step { 0 } else { span.bit_width() }
@@ -376,7 +376,7 @@ spec fn follows(was: Member, now: Member, model: Int, action: Action?, accepted:
     some(:abandon(called)) if called == model =>
       was.state is :overtaken and identical(now, Member { ..was, state: :abandoned })
     some(:publish(..)) =>
-      now.state is :idle and was.tick == now.tick and identical(now.published, was.outputs)
+      now.state is :idle and was.tick == now.tick and identical(now.accepted, was.outputs)
     else => identical(was, now)
   }
 }
@@ -455,7 +455,7 @@ fn Run.publish(edit self) -> Action {
   if not @is_starting and @may_grow() { @step_size = min(2 * @step_size, @settings.max_step) }
   add_cost(edit @costs, over, Cost { over: 1 })
   for edit member in @members {
-    member.published = member.outputs
+    member.accepted = member.outputs
     member.reset()
   }
 
@@ -629,13 +629,13 @@ spec fn is_kept_or_abandoned(was: Member, now: Member) -> Bool {
     }
 }
 
-// A guess only ever changes to the last moment's values, or to those of a round that disagreed.
+// A guess only ever changes to the accepted values, or to those of a round that disagreed.
 spec fn is_same_step(was: Member, now: Member) -> Bool {
   now.tick == was.tick
     and identical(now.inputs, was.inputs)
-    and identical(now.published, was.published)
+    and identical(now.accepted, was.accepted)
     and (identical(now.guess, was.guess)
-      or identical(now.guess, now.published)
+      or identical(now.guess, now.accepted)
       or identical(now.guess, now.outputs))
 }
 
@@ -812,12 +812,12 @@ fn Run.retry(edit self, target: Tick) {
 
 // ## Limits
 
-// How far a limited signal has moved since the last moment.
+// How far a limited signal has moved since the accepted tick.
 fn Run.change(self, limit: Limit) -> F64 {
   proved require not @is_starting and wiring.has_output(@system.models, limit.from)
 
   source = @members[limit.from.model]
-  (source.outputs[limit.from.signal] - source.published[limit.from.signal]).abs()
+  (source.outputs[limit.from.signal] - source.accepted[limit.from.signal]).abs()
 }
 
 fn Run.limits_over(self) -> List<Size> {
