@@ -29,7 +29,7 @@ pub fn Caller.new(models: Str, connections: Str, outputs: [(Text, Text)]) -> Cal
 pub type Move = to(F64) | event(F64, Tick) | reject
 
 // Opens a run with these numbers, and answers its callbacks in order until it has ended. `step` is
-// given the model's output at the last moment. If `cancels_at` picks a callback, the run is
+// given the model's output before the step. If `cancels_at` picks a callback, the run is
 // canceled while that one is out.
 pub fn Caller.run(
   edit self,
@@ -135,6 +135,8 @@ pub fn step_feed(step: Step, q: F64, source: Move) -> Move {
 }
 
 pub fn Heard.last_sum(self) -> F64? { @moments().last().map(moment => moment.values["sum"]["q"]) }
+
+pub fn Heard.sums(self) -> List<F64> { @moments().map(moment => moment.values["sum"]["q"]) }
 
 pub fn sum_cost(retries: Int, over: Int) -> List<LimitCost> {
   [LimitCost { to: "sum.x", retries, over }]

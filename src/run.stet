@@ -2,8 +2,8 @@
 // takes the models' answers. Models, signals and limits go by their positions in the System.
 //
 // A run goes from its accepted tick to a target. Every model steps there, then every model saves,
-// and then the target is published and becomes the accepted tick. To back up, a run abandons that
-// work, and each model that has moved is restored.
+// and then the target becomes the accepted tick, and is published unless report_every leaves it
+// out. To back up, a run abandons that work, and each model that has moved is restored.
 import ./member { Member }
 import ./protocol { Outcome, Rounds, Span, Tick }
 import ./wiring { Input, Limit, Model, System }
@@ -21,6 +21,12 @@ pub data Settings {
 fn Settings.bound_after(self, tick: Tick) -> Tick {
   spacing = @report_every else return @end
   min(tick - tick % spacing + spacing, @end)
+}
+
+// Whether a tick gets a moment even if its step has no event, and is over no limit.
+fn Settings.wants_moment_at(self, tick: Tick) -> Bool {
+  spacing = @report_every else return true
+  tick % spacing == 0 or tick == @start or tick == @end
 }
 
 // `outputs` is none unless the model gave exactly the outputs that it declared.
@@ -46,6 +52,7 @@ pub type Action =
   | restore(model: Size, tick: Tick)
   | abandon(model: Size)
   | publish(tick: Tick, outputs: List<List<F64>>, events: List<Size>, over: List<Size>)
+  | pass(tick: Tick)  // A step was accepted with no moment, so there's nothing to send.
   | end(stop: Stop, tick: Tick, unrestored: List<Size>, costs: List<Cost>)
 
 // Why a run is ending, and the model that caused it.
@@ -59,7 +66,8 @@ pub type Run {
   settings: Settings,
   pub readonly members: List<Member>,
   costs: List<Cost>,  // One for each of the system's limits.
-  accepted: Tick,     // The last tick that was published, or the start if none has been.
+  published: Tick,    // The tick of the last moment, or the start if there has been none.
+  accepted: Tick,     // The last tick that every model saved, or the start.
   target: Tick,
   step_size: Span,
   has_shrunk: Bool = false,  // Whether step_size was cut since the accepted tick.
@@ -189,7 +197,16 @@ pub fn Run.new(take system: Frozen<System>, settings: Settings) -> Run {
   members = List.filled(system.models.size, Member { state: :stepped, tick: settings.start })
   costs = List.filled(system.limits.size, Cost {})
   Settings { start, max_step, .. } = settings
-  Run { system, settings, members, costs, accepted: start, target: start, step_size: max_step }
+  Run {
+    system,
+    settings,
+    members,
+    costs,
+    published: start,
+    accepted: start,
+    target: start,
+    step_size: max_step,
+  }
 }
 
 // ## What to send
@@ -293,15 +310,15 @@ pub fn Run.next(edit self) -> Action? {
     return :abandon(model)
   }
 
-  moved = @members.find_where(member => member.state is :idle and member.tick != @accepted)
+  moved = @members.find_where(member => member.state is :idle and member.tick != @home())
   if moved is some(model) { return @begin_restore(model) }
 
   if @stop is some(stop) {
     if @members.any(member => member.is_called()) { return none }
-    return :end(stop, @accepted, @positions_where(member => member.state is :lost), @costs)
+    return :end(stop, @published, @positions_where(member => member.state is :lost), @costs)
   }
 
-  if @members.all(member => member.state is :saved) { return @publish() }
+  if @members.all(member => member.state is :saved) { return @accept() }
   if @members.all(member => member.has_stepped()) {
     return @begin_save(try @members.find_where(member => member.state is :stepped))
   }
@@ -319,6 +336,12 @@ pub fn Run.next(edit self) -> Action? {
   }
 
   none
+}
+
+// Where a model belongs when it has no work that counts. A run that's stopping gives up the steps
+// since its last moment, since the caller was never sent their values.
+fn Run.home(self) -> Tick {
+  if @stop is none { @accepted } else { @published }
 }
 
 // Whether the caller owes the run an answer.
@@ -428,11 +451,11 @@ fn Run.begin_restore(edit self, model: Size) -> Action {
   proved require not @is_starting and model < @members.size and @members[model].state is :idle
 
   @members[model].state = :restoring
-  @members[model].tick = @accepted
-  :restore(model, @accepted)
+  @members[model].tick = @home()
+  :restore(model, @home())
 }
 
-fn Run.publish(edit self) -> Action {
+fn Run.accept(edit self) -> Action {
   proved require @stop is none and every member in @members { member.state is :saved }
 
   claim result is :publish(tick, outputs, events, over)
@@ -453,6 +476,8 @@ fn Run.publish(edit self) -> Action {
 
   over = if @is_starting { [] } else { @limits_over() }
   if not @is_starting and @may_grow() { @step_size = min(2 * @step_size, @settings.max_step) }
+  events = @positions_where(member => member.has_event)
+  has_moment = @settings.wants_moment_at(@target) or not events.is_empty() or not over.is_empty()
   add_cost(edit @costs, over, Cost { over: 1 })
   for edit member in @members {
     member.accepted = member.outputs
@@ -465,7 +490,8 @@ fn Run.publish(edit self) -> Action {
   @accepted = @target
   @target = min(@accepted + @step_size, @settings.bound_after(@accepted))
   if @accepted == @settings.end { @stop = Stop { outcome: :finished } }
-  events = @positions_where(member => member.has_event)
+  if not has_moment { return :pass(@accepted) }
+  @published = @accepted
   :publish(@accepted, @members.map(member => member.outputs), events, over)
 }
 
@@ -927,7 +953,7 @@ pub fn Run.give_up_on(edit self, model: Size) {
   @members[model].state = :lost
 }
 
-// Brings the models back to the accepted tick, and then ends the run. If it was stopping already,
+// Brings the models back to the last moment, and then ends the run. If it was stopping already,
 // the first reason stands.
 pub fn Run.halt(edit self, stop: Stop) {
   claim never panics

@@ -11,6 +11,7 @@ fn Run.sent(edit self) -> Text {
       :abandon(model) => "abandon m{model}"
       :publish(tick, outputs, [], _) => "publish {tick} {outputs}"
       :publish(tick, outputs, events, _) => "publish {tick} {outputs} with events {events}"
+      :pass(tick) => "pass {tick}"
       :end(stop, tick, unrestored, _) => "end {stop.outcome.name} {tick} {unrestored}"
     })
 
@@ -262,4 +263,36 @@ test "any other failure stops the run, even though a loop has had to repeat" {
 
   _ = run.answer(model, :failed("oops"))
   expect run.stop == Stop { outcome: :model_failed, model, message: "oops" }
+}
+
+// m0 feeds m1. Both have saved tick 10, which had no moment, and m0 is stepping on to 20.
+fn between_moments() -> Run {
+  var run = Run(Frozen.of(system_of(2, [(0, 1)])), Settings { ..settings, report_every: 20 })
+  _ = run.sent()
+  _ = run.answer_all(:saved([0.0]))
+  for model in 0..2 { _ = run.answer(model, stepped(1.0)) }
+
+  expect run.answer_all(:saved(none)) == "pass 10; step m0 10-20 []"
+  run
+}
+
+test "a retry goes back to the last accepted step, and a stop goes on back to the last moment" {
+  var run = between_moments()
+  expect run.answer(0, :rejected) == "restore m0 10"
+  expect run.cancel() == "restore m1 0"
+  expect run.answer(0, :restored) == "restore m0 0"
+  expect run.answer_all(:restored) == "end canceled 0 []"
+}
+
+test "a failure between two moments restores every model to the last one" {
+  var run = between_moments()
+  expect run.answer(0, :failed("oops")) == "restore m0 0; restore m1 0"
+  expect run.answer_all(:restored) == "end model_failed 0 []"
+}
+
+test "a timeout between two moments restores the other models to the last one" {
+  var run = between_moments()
+  run.give_up_on(0)
+  expect run.sent() == "restore m1 0"
+  expect run.answer(1, :restored) == "end timed_out 0 [0]"
 }

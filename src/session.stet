@@ -444,7 +444,9 @@ fn Session.next_message(edit self, name: Name) -> Message? {
   }
 
   edit open = @runs[name]
-  action = try open.run.next()
+  var action = try open.run.next()
+  while action is :pass(_) { action = try open.run.next() }
+
   if action is :step(model, ..) | :save(model, ..) | :restore(model, _) {
     @last_call += 1
     @calls[@last_call] = Call { run: name, model }
@@ -457,6 +459,8 @@ fn Session.next_message(edit self, name: Name) -> Message? {
 }
 
 fn message_for(run: Name, system: System, calls: [Int], action: Action) -> Message {
+  proved require action is not :pass(_)
+
   claim reports(result, action, run, system.models)
 
   models = system.models
@@ -482,6 +486,7 @@ fn message_for(run: Name, system: System, calls: [Int], action: Action) -> Messa
         over: over.map(limit => system.name_limit(limit)),
       })
     }
+    :pass(_) => panic("that has no message")
     :end(stop, tick, unrestored, costs) => :ended(Ended {
       run,
       outcome: stop.outcome,

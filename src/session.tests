@@ -391,6 +391,40 @@ test "a report_every must be a whole number from 1 to 2^53 - 1" {
     == `{"type":"opened","run":"b"}`
 }
 
+test "runs that share a connection each have their own report_every" {
+  var session = Session(), moments = Map<Text, List<(Int, F64)>>(), sums = Map<Text, F64>()
+  _ = session.say(
+    `{"type":"register","system":"car","models":[{"name":"src","outputs":["x"]},`
+      + `{"name":"sum","inputs":["x"],"outputs":["q"]}],"connections":[{"from":"src.x","to":"sum.x"}]}`
+  )
+  var lines = session.say(open_line("a").replace(`"end":10`, `"end":100,"report_every":50`))
+    + session.say(open_line("b").replace(`"end":10`, `"end":100`))
+  while not lines.is_empty() {
+    reply: Request = match json.decode<Message>(lines.remove(0)) {
+      :step(Step { call, run, model, from, to, inputs }) if model == "sum" => {
+        sums.get_or_insert(run, 0.0) += inputs["x"] * F64(to - from)
+        :stepped(protocol.Stepped { call, outputs: Map.of_pairs([("q", sums[run])]) })
+      }
+      :step(Step { call, to, .. }) =>
+        :stepped(protocol.Stepped { call, outputs: Map.of_pairs([("x", F64(to))]) })
+      :save(Save { call, model, .. }) => :saved(protocol.Saved {
+        call,
+        outputs: Map.of_pairs([if model == "sum" { ("q", 0.0) } else { ("x", 0.0) }]),
+      })
+      :moment(Published { run, tick, values, .. }) => {
+        moments.get_or_insert(run, []).push((tick, values["sum"]["q"]))
+        continue
+      }
+      else => continue
+    }
+
+    lines.append(session.say(json.encode(reply)))
+  }
+
+  expect moments["a"] == [(0, 0.0), (50, 1500.0), (100, 5500.0)]
+  expect moments["b"] == List.filled_by(11, i => (10 * i, F64(50 * i * (i + 1))))
+}
+
 fn Session.wait(edit self, duration: Duration) -> List<Text> {
   _ = tasks.sleep(duration)
   @expire_calls(Clock.monotonic())
