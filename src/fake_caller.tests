@@ -45,12 +45,15 @@ pub type FakeRun {
   start: Tick,
   end: Tick,
   min_step: Span,
+  report_every: Span?,
   models: Map<Text, FakeModel>,
   connections: List<Connection> = [],  // As they were last registered.
   // How many moments have named each input, since it was opened.
   times_over: Map<Text, Int> = Map(),
   published: Published? = none,  // The last moment, even if that was on an earlier connection.
+  accepted: Published? = none,   // The same, or what a later step's moment would have been.
   is_starting: Bool = true,      // It has had no moment since it was opened.
+  is_stopping: Bool = false,     // It has begun to give up the steps since its last moment.
 }
 
 pub fn FakeRun.new(name: Str, has_faults: Bool, edit rng: Rng) -> FakeRun {
@@ -82,7 +85,8 @@ pub fn FakeRun.new(name: Str, has_faults: Bool, edit rng: Rng) -> FakeRun {
   }
 
   min_step = Span(if rng.chance(0.5) { 1 } else { 1 + rng.below(max_step) })
-  FakeRun { name, has_faults, start, end: start + length, min_step, models }
+  report_every: Span? = if rng.chance(0.5) { none } else { Span(1 + rng.below(length)) }
+  FakeRun { name, has_faults, start, end: start + length, min_step, report_every, models }
 }
 
 pub fn FakeRun.first_requests(edit self, edit rng: Rng) -> List<Request> {
@@ -115,6 +119,7 @@ pub fn FakeRun.first_requests(edit self, edit rng: Rng) -> List<Request> {
       end: @end,
       max_step,
       min_step: @min_step,
+      report_every: @report_every,
     }),
   ]
 }
@@ -122,7 +127,9 @@ pub fn FakeRun.first_requests(edit self, edit rng: Rng) -> List<Request> {
 // Does what README.md says to after a connection breaks. Its first requests then open it again.
 pub fn FakeRun.recover(edit self) {
   @start = @last_tick()
+  @accepted = @published
   @is_starting = true
+  @is_stopping = false
   @ended = none
   @times_over = Map()
   for _, edit model in @models {
@@ -140,9 +147,15 @@ pub fn FakeRun.recover(edit self) {
 
 fn FakeRun.last_tick(self) -> Tick { @published?.tick else @start }
 
-fn FakeRun.is_at_last_moment(self, name: Str) -> Bool {
+fn FakeRun.accepted_tick(self) -> Tick { @accepted?.tick else @start }
+
+fn FakeRun.is_on_grid(self, tick: Int) -> Bool {
+  @report_every is some(spacing) and tick % spacing == 0
+}
+
+fn FakeRun.is_at(self, name: Str, place: Published?) -> Bool {
   model = @models[name]
-  model.tick == @last_tick() and match @published {
+  model.tick == (place?.tick else @start) and match place {
     some(moment) => model.outputs() == moment.values[name]
     none => model.value == 0.0
   }
@@ -151,18 +164,24 @@ fn FakeRun.is_at_last_moment(self, name: Str) -> Bool {
 pub fn FakeRun.hear(edit self, message: Message) {
   match message {
     :step(step) if step.run == @name => {
-      expect not @is_starting and @is_at_last_moment(step.model)
-      expect @last_tick() == step.from < step.to <= min(step.from + max_step, @end)
+      expect not @is_starting and not @is_stopping
+      if step.from != @accepted_tick() { @check_left_out(step.from) }
+      expect @is_at(step.model, @accepted)
+      expect step.from < step.to <= min(step.from + max_step, @end)
+      for tick in step.from + 1..step.to { expect not @is_on_grid(tick) }
+
       @check_inputs(step)
       @take_call(step.model, step.call, message)
     }
     :save(save) if save.run == @name => {
       expect @models[save.model].tick == save.tick and save.initial == @is_starting
-      expect save.tick - @last_tick() <= @min_step or @inputs_over().is_empty()
+      expect save.tick - @accepted_tick() <= @min_step or @inputs_over().is_empty()
       @take_call(save.model, save.call, message)
     }
     :restore(restore) if restore.run == @name => {
-      expect not @is_starting and restore.tick == @last_tick()
+      if restore.tick != @accepted_tick() { @is_stopping = true }
+      expect not @is_starting
+      expect restore.tick == if @is_stopping { @last_tick() } else { @accepted_tick() }
       @take_call(restore.model, restore.call, message)
     }
     :abandon(CallNumber { call }) => for _, edit model in @models {
@@ -200,10 +219,10 @@ fn FakeRun.check_inputs(self, step: Step) {
   }
 }
 
-// The inputs whose sources have moved too far since the last moment.
+// The inputs whose sources have moved too far since the last accepted step.
 fn FakeRun.inputs_over(self) -> List<Text> {
   if @is_starting { return [] }
-  moment = @published else panic("the run has started")
+  moment = @accepted else panic("the run has started")
   @connections.filter_map(connection => {
     (source, rest) = connection.from.cut('.')
     output = rest else panic("each end has a dot")
@@ -221,7 +240,24 @@ fn FakeRun.take_call(edit self, name: Str, call: Int, message: Message) {
 }
 
 fn FakeRun.check_moment(edit self, moment: Published) {
-  from = @last_tick()
+  expect @report_every is none
+    or @is_on_grid(moment.tick)
+    or [@start, @end].has(moment.tick)
+    or moment.events.size + moment.over.size > 0
+  @published = moment
+  @check_accepted(moment)
+}
+
+// A step from a new tick shows that the one before it was accepted with no moment.
+fn FakeRun.check_left_out(edit self, tick: Tick) {
+  expect @report_every is not none and not @is_on_grid(tick)
+  values = Map.of_pairs(@models.map((name, model) => (protocol.Name(name), model.outputs())))
+  @check_accepted(Published { run: @name, tick, values, events: [], over: [] })
+}
+
+fn FakeRun.check_accepted(edit self, moment: Published) {
+  (from, last_tick) = (@accepted_tick(), @last_tick())
+  expect not @is_stopping
   expect if @is_starting { moment.tick == @start } else { from < moment.tick <= @end }
   expect moment.over == @inputs_over()
   expect moment.over.is_empty() or moment.tick - from <= @min_step
@@ -244,10 +280,11 @@ fn FakeRun.check_moment(edit self, moment: Published) {
       )
     }
 
-    model.saves.retain((tick, _) => tick == moment.tick)  // A caller only has to keep this one.
+    // A caller only has to keep these.
+    model.saves.retain((tick, _) => tick == moment.tick or tick == last_tick)
   }
 
-  @published = moment
+  @accepted = moment
   @is_starting = false
 }
 
@@ -256,7 +293,7 @@ fn FakeRun.check_end(edit self, ended: Ended) {
   expect (ended.outcome is :finished) == (ended.tick == @end)
   for name, model in @models {
     expect model.callback is none and ended.unrestored.has(name) == model.is_gone
-    expect model.is_gone or @is_at_last_moment(name)
+    expect model.is_gone or @is_at(name, @published)
   }
 
   limited = @connections
