@@ -165,6 +165,7 @@ data Course {
   end: Int,
   max_step: Int,
   min_step: Int,
+  report_every: Int?,
 }
 
 // Values and limits are whole numbers, so that a change is often exactly a limit or half of one.
@@ -189,7 +190,12 @@ fn Course.new(seed: u64) -> Course {
     end,
     max_step,
     min_step: if rng.chance(0.3) { 1 } else { 1 + rng.below(max_step) },
+    report_every: if rng.chance(0.5) { none } else { 1 + rng.below(40) },
   }
+}
+
+fn Course.is_on_grid(self, tick: Int) -> Bool {
+  @report_every is some(spacing) and tick % spacing == 0
 }
 
 fn Course.first_event(self, from: Int, to: Int) -> Tick? {
@@ -210,7 +216,9 @@ fn Course.expected(self) -> Expected {
   var costs = ["sink.a", "sink.b"].map(to => LimitCost { to, retries: 0, over: 0 })
   var from = 0, size = @max_step
   while from < @end {
-    var to = min(from + size, @end), was_halved = false, was_split = false
+    var to = from + 1, was_halved = false, was_split = false
+    while to < min(from + size, @end) and not @is_on_grid(to) { to += 1 }
+
     loop {
       tries.push(to)
       event = @first_event(from, to)
@@ -236,7 +244,11 @@ fn Course.expected(self) -> Expected {
       } else {
         for i in over { costs[i].over += 1 }
 
-        moments.push((to, over.map(i => costs[i].to)))
+        is_wanted = @report_every is none or @is_on_grid(to) or to == @end
+        if is_wanted or event is not none or over.size > 0 {
+          moments.push((to, over.map(i => costs[i].to)))
+        }
+
         is_calm = [0, 1].all(i => changes[i] <= @max_changes[i] / 2.0)
         if not was_halved and (is_calm or size < @min_step) { size = min(2 * size, @max_step) }
         break
@@ -259,7 +271,8 @@ test "a run tries and publishes the steps that the plain version does" (seed: u6
     [("a", "x"), ("b", "x")],
   )
   numbers = "\"end\":{course.end},\"max_step\":{course.max_step},\"min_step\":{course.min_step}"
-  heard = caller.run(numbers, (step, _) => course.step(step))
+  grid = if course.report_every is some(spacing) { ",\"report_every\":{spacing}" } else { "" }
+  heard = caller.run(numbers + grid, (step, _) => course.step(step))
   expected = course.expected()
   expect heard.tries("a").map(tick => Int(tick)) == expected.tries
   expect heard.moments().map(moment => (Int(moment.tick), moment.over)) == expected.moments
