@@ -52,7 +52,7 @@ fn reply_line(kind: Str, call: Int, signals: [Text], tick: Int) -> Text {
 }
 
 // Registers `runs` systems, and takes a run of each through `steps` steps on one connection.
-fn drive(port: net.Port, shape: Shape, runs: Size, steps: Size) {
+fn drive(port: net.Port, shape: Shape, runs: Size, steps: Size, report_every: Int? = none) {
   socket = net.connect("127.0.0.1", port)
   var connection = listener.wrap_outgoing(socket.id(), 60s)
   for i in 0..runs {
@@ -62,7 +62,8 @@ fn drive(port: net.Port, shape: Shape, runs: Size, steps: Size) {
 
   max_step = if shape.has_limits { 2 } else { 1 }  // Limits halve the first step.
   for i in 0..runs {
-    open = json.object().put("type", "open").put("run", "r{i}").put("system", "s{i}")
+    var open = json.object().put("type", "open").put("run", "r{i}").put("system", "s{i}")
+    if report_every is some(spacing) { open = open.put("report_every", spacing) }
     connection.send(
       open.put("end", steps).put("max_step", max_step).put("timeout_ms", 60_000).finish() + "\n"
     )
@@ -92,7 +93,9 @@ fn drive(port: net.Port, shape: Shape, runs: Size, steps: Size) {
     }
   }
 
-  if moments != runs * (steps + 1) { panic("a moment is missing") }
+  if moments != runs * (steps.ceil_div(report_every else 1) + 1) {
+    panic("the number of moments is wrong")
+  }
 }
 
 const max_line_size = 2 << 20
@@ -159,6 +162,11 @@ fn main() {
   }
 
   timed("5,000 steps", () => drive(port, small, 1, 5000))
+  timed("5,000 steps on a grid", () => drive(port, small, 1, 5000, report_every: 300))
+  timed("64 runs of 256 models on the widest grid", () => {
+    drive(port, Shape { models: 256, signals: 16 }, 64, 2, report_every: (1 << 53) - 1)
+  })
+
   timed("flawed lines", () => send_flawed_lines(port))
   timed("100 callers", () => _ = tasks.map_index(100, _ => drive(port, small, 4, 20)))
 
