@@ -17,8 +17,15 @@ pub data Settings {
   max_rounds: Rounds,
 } where start <= end and min_step <= max_step
 
+spec fn Settings.is_on_grid(self, tick: Int) -> Bool {
+  @report_every is some(spacing) and tick % spacing == 0
+}
+
 // The furthest that a step from this tick may go, which is the next grid tick or the end.
 fn Settings.bound_after(self, tick: Tick) -> Tick {
+  claim result == @end or (tick < result < @end and @is_on_grid(result))
+  claim every between in tick + 1..result { not @is_on_grid(between) }
+
   spacing = @report_every else return @end
   min(tick - tick % spacing + spacing, @end)
 }
@@ -78,6 +85,20 @@ pub type Run {
   claim @accepted <= @target <= @settings.end
   claim @target - @accepted <= @settings.max_step and @step_size <= @settings.max_step
   claim if @is_starting { @accepted == @target } else { @accepted < @target or @stop is not none }
+  claim @settings.start <= @published <= @accepted
+  claim if @is_starting { @accepted == @settings.start }
+  claim if @settings.report_every is none { @published == @accepted }
+
+  // No grid tick lies between the last moment and the target, so none is stepped over or left out.
+  claim every tick in @published + 1..@target { not @settings.is_on_grid(tick) }
+
+  // Only accepting a step counts as publishing.
+  claim every method except [next, accept] {
+    @published == old @published and @is_starting == old @is_starting
+  }
+
+  // A run has only finished if it has published its end.
+  claim if @stop?.outcome == :finished { @published == @settings.end and not @is_starting }
 
   // A run never starts over, changes its mind about stopping, or changes its end or its system.
   claim every method {
@@ -215,22 +236,37 @@ pub fn Run.new(take system: Frozen<System>, settings: Settings) -> Run {
 pub fn Run.next(edit self) -> Action? {
   claim never panics
 
-  // **Publishing.** A moment is published only when every model has saved exactly that tick. Ticks
-  // only go forward, and nothing is published once a run is stopping.
-  claim if result is some(:publish(tick, outputs, events, _)) {
+  // **Accepting.** A step is accepted only when every model has saved exactly that tick. Ticks only
+  // go forward, and nothing is accepted once a run is stopping.
+  claim if result is some(:publish(tick, ..) | :pass(tick)) {
     (every member in old @members { member.state is :saved and member.tick == tick })
       and (old @is_starting or old @accepted < tick)
       and tick == @accepted <= @settings.end
       and old @stop is none
       and not @is_starting
-      and identical(outputs, (old @members).map(member => member.outputs))
-      and every i, member in old @members { events.has(i) == member.has_event }
   } else {
     @accepted == old @accepted and @is_starting == old @is_starting
   }
 
-  // **Agreeing.** What each model was given for a published step agrees with what's published.
-  claim if result is some(:publish(..)) and not old @is_starting {
+  // **Publishing.** A moment has what the models gave for its step. The first is at the start, and
+  // no grid tick lies between two in a row.
+  claim if result is some(:publish(tick, outputs, events, _)) {
+    tick == @published
+      and (if old @is_starting { tick == @settings.start } else { old @published < tick })
+      and (every between in old @published + 1..tick { not @settings.is_on_grid(between) })
+      and identical(outputs, (old @members).map(member => member.outputs))
+      and every i, member in old @members { events.has(i) == member.has_event }
+  } else {
+    @published == old @published and @is_starting == old @is_starting
+  }
+
+  // **Leaving out.** An accepted step has no moment exactly when there's nothing to report.
+  claim if result is some(:publish(..) | :pass(_)) {
+    (result is some(:pass(_))) == (old self).has_nothing_to_report()
+  }
+
+  // **Agreeing.** What each model was given for an accepted step agrees with what was produced.
+  claim if result is some(:publish(..) | :pass(_)) and not old @is_starting {
     every i, model in @system.models { is_agreed(model, old @members[i], old @members) }
   }
 
@@ -268,10 +304,9 @@ pub fn Run.next(edit self) -> Action? {
     }
   }
 
-  // **Ending.** When a run ends, each model is at the accepted tick with no callback, or it's
-  // named.
-  claim if result is some(:end(_, tick, unrestored, _)) {
-    tick == @accepted and every i, member in @members {
+  // **Ending.** When a run ends, each model is at the last moment with no callback, or it's named.
+  claim if result is some(:end(stop, tick, unrestored, _)) {
+    @stop == stop and tick == @published and every i, member in @members {
       if member.state is :lost {
         unrestored.has(i)
       } else {
@@ -301,7 +336,12 @@ pub fn Run.next(edit self) -> Action? {
   }
 
   // **Callbacks.** A model is only called when it has no callback. It only steps from the accepted
-  // tick, only saves where it has stepped to, and is only restored to the accepted tick.
+  // tick, only saves where it has stepped to, and is only restored to the accepted tick, or to the
+  // last moment once the run is stopping.
+  claim if result is some(:restore(_, tick)) {
+    tick == if @stop is none { @accepted } else { @published }
+  }
+
   claim @members.size == old @members.size
   claim every i, member in @members { follows(old @members[i], member, i, result, @accepted) }
 
@@ -342,6 +382,16 @@ pub fn Run.next(edit self) -> Action? {
 // since its last moment, since the caller was never sent their values.
 fn Run.home(self) -> Tick {
   if @stop is none { @accepted } else { @published }
+}
+
+// Whether the step to the target is one that report_every leaves out.
+spec fn Run.has_nothing_to_report(self) -> Bool {
+  @settings.report_every is not none
+    and not @is_starting
+    and @target != @settings.end
+    and not @settings.is_on_grid(@target)
+    and (every member in @members { not member.has_event })
+    and every limit in @system.limits { not is_over(limit, @members) }
 }
 
 // Whether the caller owes the run an answer.
@@ -393,12 +443,11 @@ spec fn follows(was: Member, now: Member, model: Int, action: Action?, accepted:
     some(:save(called, tick, _)) if called == model => was.state is :stepped
       and was.tick == tick
       and identical(now, Member { ..was, state: :saving })
-    some(:restore(called, tick)) if called == model => was.state is :idle
-      and tick == accepted
-      and identical(now, Member { ..was, state: :restoring, tick })
+    some(:restore(called, tick)) if called == model =>
+      was.state is :idle and identical(now, Member { ..was, state: :restoring, tick })
     some(:abandon(called)) if called == model =>
       was.state is :overtaken and identical(now, Member { ..was, state: :abandoned })
-    some(:publish(..)) =>
+    some(:publish(..) | :pass(_)) =>
       now.state is :idle and was.tick == now.tick and identical(now.accepted, was.outputs)
     else => identical(was, now)
   }
@@ -458,16 +507,24 @@ fn Run.begin_restore(edit self, model: Size) -> Action {
 fn Run.accept(edit self) -> Action {
   proved require @stop is none and every member in @members { member.state is :saved }
 
-  claim result is :publish(tick, outputs, events, over)
-    and tick == @accepted == old @target
-    and identical(outputs, (old @members).map(member => member.outputs))
-    and (every i, member in old @members { events.has(i) == member.has_event })
-    and over == (if old @is_starting { [] } else { (old self).limits_over() })
-    and (over.is_empty() or tick - old @accepted <= @settings.min_step)
-    and every position, cost in @costs {
-      cost.retries == old @costs[position].retries
-        and cost.over == old @costs[position].over + if over.has(position) { 1 } else { 0 }
-    }
+  claim @accepted == old @target
+  claim if (old self).has_nothing_to_report() {
+    result is :pass(tick)
+      and tick == @accepted
+      and @published == old @published
+      and @costs == old @costs
+  } else {
+    result is :publish(tick, outputs, events, over)
+      and tick == @published == @accepted
+      and identical(outputs, (old @members).map(member => member.outputs))
+      and (every i, member in old @members { events.has(i) == member.has_event })
+      and over == (if old @is_starting { [] } else { (old self).limits_over() })
+      and (over.is_empty() or tick - old @accepted <= @settings.min_step)
+      and every position, cost in @costs {
+        cost.retries == old @costs[position].retries
+          and cost.over == old @costs[position].over + if over.has(position) { 1 } else { 0 }
+      }
+  }
 
   claim not @is_starting
     and @stop?.outcome == if @accepted == @settings.end { :finished } else { none }
@@ -783,6 +840,8 @@ const too_short = "a step of one tick can't be shrunk"
 
 // Tries again with half the step, or stops with `outcome` and `message` if it can't be any shorter.
 fn Run.shrink(edit self, model: Size, outcome: Outcome, message: Str = too_short) {
+  proved require outcome is not :finished
+
   claim if old @stop is none and @stop is some(stop) {
     stop.outcome == outcome and @target <= @accepted + 1
   }
@@ -956,6 +1015,8 @@ pub fn Run.give_up_on(edit self, model: Size) {
 // Brings the models back to the last moment, and then ends the run. If it was stopping already,
 // the first reason stands.
 pub fn Run.halt(edit self, stop: Stop) {
+  proved require stop.outcome is not :finished
+
   claim never panics
   claim @stop is not none and @accepted == old @accepted and @members.size == old @members.size
   claim every i, member in @members { is_kept_or_abandoned(old @members[i], member) }
@@ -967,5 +1028,7 @@ pub fn Run.halt(edit self, stop: Stop) {
 }
 
 fn Run.blame(edit self, model: Size, outcome: Outcome, message: Str) {
+  proved require outcome is not :finished
+
   @halt(Stop { outcome, model, message })
 }

@@ -434,9 +434,17 @@ fn Session.next_message(edit self, name: Name) -> Message? {
 
   claim if result is none | some(:ended(_)) { not @is_stalled(name) }
   claim @runs.has(name) == (result is not some(:ended(_)))
+  claim if @runs.get(name) is some(open) and (old @runs)[name].run.stop is not none {
+    open.run.stop is not none
+  }
+
   claim every other: Name { other == name or @leaves_alone(old self, other) }
 
-  // The message reports what the run has just asked for.
+  // The message reports what the run has just asked for, and only a pass is skipped.
+  claim before Run.next(_) {
+    Run.next never called or last Run.next returned some(:pass(_))
+  }
+
   claim (result is none) == (last Run.next returned none)
   claim if result is some(message) {
     last Run.next returned some(action)
@@ -444,9 +452,7 @@ fn Session.next_message(edit self, name: Name) -> Message? {
   }
 
   edit open = @runs[name]
-  var action = try open.run.next()
-  while action is :pass(_) { action = try open.run.next() }
-
+  action = try next_to_send(edit open.run)
   if action is :step(model, ..) | :save(model, ..) | :restore(model, _) {
     @last_call += 1
     @calls[@last_call] = Call { run: name, model }
@@ -456,6 +462,21 @@ fn Session.next_message(edit self, name: Name) -> Message? {
   message = message_for(name, open.run.system, open.latest_calls, action)
   if action is :end(..) { @runs.swap_remove(name) }
   message
+}
+
+// Carries on past a step that has no moment.
+fn next_to_send(edit run: Run) -> Action? {
+  loop {
+    invariant identical(run.system, old run.system)
+      and (old run.stop is none or run.stop == old run.stop)
+    invariant run.members.size == old run.members.size and every i, member in run.members {
+      member.state == old run.members[i].state
+        or (old run.members[i].state is :saved and member.state is :idle)
+    }
+
+    action = try run.next()
+    if action is not :pass(_) { return action }
+  }
 }
 
 fn message_for(run: Name, system: System, calls: [Int], action: Action) -> Message {
