@@ -39,3 +39,52 @@ None of these breaks a written rule, but each could hurt a caller.
 5. **A caller that writes over 32 MiB without reading can stall,** and README.md doesn't say so. One
    that sent the largest systems and opened runs of them, reading nothing, was blocked after about
    18 runs. Other connections were still served.
+
+## 2027-01-09, a second review, at 7727519
+**No bug was found.** This looked where the first didn't, again on the built server, over TCP.
+
+- Eight connections left for ten real minutes or more: with nothing sent, a system, half a line, a
+  waiting run, or a run that timed out. Only the idle ones were closed, each on time.
+- A full server, whose callers kept their runs, even with half a line waiting. 300 callers at once.
+- 89 kills in the middle of runs on a grid, each followed by a restart on the same port and
+  README.md's recovery. The moments were those of an unbroken run.
+- SIGTERM with a slow restore, a silent model, half a line, a new `open`, a second SIGTERM, and 64
+  busy runs of the largest system. Also SIGINT.
+- 400,000 values in eight spellings, which came through to inputs and moments bit for bit and under
+  the right names. About 40 odd replies, some of 2 MB, and the server's own output fed back to it.
+- 40 linear systems built from a known answer, with their four models listed in all 24 orders.
+- 400,000 runs opened and canceled on one connection, with no growth in memory.
+- Timeouts while eight connections flooded the server. One of 1 second came after 2.2 seconds, and
+  no model that answered was timed out.
+- README.md's transcript, byte for byte, and the demo 100 times.
+
+### For the owner to decide
+None of these clearly breaks a written rule, but each could hurt a caller. The numbers carry on from
+the first review's.
+
+6. **A model is given a jump that's over its limit, and failing on it ends the run.** In Feed, let
+   `x` be the tick, with `max_change` 10, `end` 200 and `max_step` 100. Have `sum` answer `failed`
+   if `x` has moved by more than 20. It's given 100 on the first try, and the run ends as
+   `model_failed` at tick 0, with no `limits`. With `max_step` 20, or if `sum` answers `rejected`,
+   it finishes. README.md does say that a step is judged once every model has made it, but a caller
+   may well set a limit to protect such a model. Should a failure on an input that's over shorten
+   the step?
+7. **Only some wrong replies to a loop's wild guess halve the step.** Take the loop of case 1,
+   without its event, and vary what `drag` answers when `f` overflows. With `-Infinity`, or an
+   `event` of -1, the run finishes in 618 `step` callbacks. If it leaves `f` out, or gives `from` as
+   its `event`, the run ends as `bad_reply` at tick 0. README.md says that a "malformed" reply
+   halves the step, and doesn't say that these two don't count.
+8. **The crawl of case 1 needs no loop.** In Feed, let `x` be the tick, with `end` 200000 and
+   `max_step` 100000. Make `sum` a switch that trips once, when `x` is at least 90000. Its input
+   holds for the whole step, so it reports that event at `from + 1`. The event is found at the right
+   tick, but the run takes 90,003 moments, 360,004 `step` callbacks and 15 seconds. README.md
+   doesn't say how a model should place an event that an input causes.
+9. **A reply whose call can't be read leaves its model unrestored.** A `failed` with a raw tab in
+   its message, or a reply with `"call":2.0`, gets a `bad_request` that names no call. Unless the
+   caller works out which reply to send again, the run waits out its timeout and ends as
+   `timed_out`, with that model in `unrestored` and any message lost. README.md says that such a
+   callback still waits.
+10. **A whole number can't be written with a point,** and README.md doesn't say so. `"event":130.0`,
+    which is how Python writes a tick that was worked out in floats, ends the run as `bad_reply` at
+    its first event. `"report_every":100.0` and `"end":1.0E+6` get `bad_request`. The error says
+    why.
