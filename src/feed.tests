@@ -6,8 +6,8 @@ import ./protocol {
 }
 import ./session { Session }
 
-// A model's whole state is its one output, if it has one, which is first 0.
-pub type Caller { session: Session, outputs: Map<Text, Text> }
+// A model's whole state is its one output, if it has one, which is first 0 unless `initial` has it.
+pub type Caller { session: Session, outputs: Map<Text, Text>, initial: Map<Text, F64> = Map() }
 
 // All that one run was sent, as it was written and as it was read.
 pub data Heard { lines: List<Text> = [], messages: List<Message> = [] }
@@ -62,7 +62,7 @@ pub fn Caller.run(
         }
       }
       :save(save) => {
-        if save.initial { states[save.model] = 0.0 }
+        if save.initial { states[save.model] = @initial.get(save.model) else 0.0 }
         saves[(save.model, save.tick)] = states[save.model]
         :saved(Saved { call: save.call, outputs: @name_output(save.model, states[save.model]) })
       }
@@ -156,4 +156,20 @@ pub fn reported_jump(step: Step, q: F64) -> Move {
   } else {
     silent_jump(step, q)
   }
+}
+
+// ## Drag: a loop that slows a body from 30 m/s, and diverges on a long step
+
+pub fn drag() -> Caller {
+  caller = Caller(
+    `{"name":"body","inputs":["f"],"outputs":["v"]},{"name":"drag","inputs":["v"],"outputs":["f"]}`,
+    `{"from":"body.v","to":"drag.v"},{"from":"drag.f","to":"body.f"}`,
+    [("body", "v"), ("drag", "f")],
+  )
+  Caller { ..caller, initial: Map.of_pairs([("body", 30.0), ("drag", -900.0)]) }
+}
+
+pub fn step_drag(step: Step, before: F64, mass: F64) -> F64 {
+  if step.model == "drag" { return -step.inputs["v"] * step.inputs["v"] }
+  before + step.inputs["f"] * F64(step.to - step.from) / mass
 }

@@ -1,0 +1,42 @@
+// Runs with events that an input causes, and that may not recur on a shorter step.
+import ./feed { Heard, Move, climb, drag, feed, step_drag }
+import ./protocol { Step, Tick }
+
+// Feed, where `sum` is a switch that trips for good once it's given an x of at least `threshold`.
+fn step_switch(step: Step, q: F64, threshold: Int) -> Move {
+  if step.model == "src" { return climb(step, q) }
+  if q == 0.0 and step.inputs["x"] >= F64(threshold) { :event(1.0, step.from + 1) } else { :to(q) }
+}
+
+fn event_ticks(heard: Heard) -> List<Tick> {
+  heard.moments().filter(moment => not moment.events.is_empty()).map(moment => moment.tick)
+}
+
+test "an event that doesn't recur halves the step, whatever min_step is" {
+  var caller = feed(none)
+  numbers = `"end":32,"max_step":16` + each("", `,"min_step":16`)
+  heard = caller.run(numbers, (step, q) => step_switch(step, q, 12))
+  expect heard.tries("src") == [16, 1, 9, 25, 10, 18, 11, 15, 12, 20, 32]
+  expect heard.ticks() == "0 1 9 10 11 12 20 32"
+  expect event_ticks(heard) == [12]
+}
+
+test "a switch that trips at tick 90,000 is found in 48 moments" {
+  var caller = feed(none)
+  heard = caller.run(`"end":200000,"max_step":100000`, (step, q) => step_switch(step, q, 90_000))
+  expect heard.moments().size == 48
+  expect event_ticks(heard) == [90_000]
+}
+
+test "an event that a loop's wild guess causes halves the step" {
+  var caller = drag()
+  heard = caller.run(`"end":200000,"max_step":100000`, (step, before) => {
+    after = step_drag(step, before, mass: 1_000_000.0)
+    is_reversing = step.model == "drag" and step.inputs["v"] < 0.0
+    if is_reversing { :event(after, step.from + 1) } else { :to(after) }
+  })
+
+  expect heard.ticks()
+    == "0 1 2 6252 12502 25002 37502 50002 62502 75002 100002 125002 150002 175001 200000"
+  expect event_ticks(heard) == []
+}
