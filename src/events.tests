@@ -1,4 +1,5 @@
 // Runs with events that an input causes, and that may not recur on a shorter step.
+import random
 import ./feed { Heard, Move, climb, drag, feed, step_drag }
 import ./protocol { Step, Tick }
 
@@ -26,6 +27,17 @@ test "a switch that trips at tick 90,000 is found in 48 moments" {
   heard = caller.run(`"end":200000,"max_step":100000`, (step, q) => step_switch(step, q, 90_000))
   expect heard.moments().size == 48
   expect event_ticks(heard) == [90_000]
+}
+
+// Halving the distance to the switch takes up to three moments, and growing back takes one.
+test "a switch costs a few moments for each doubling of max_step, wherever it is" (seed: u64) {
+  var rng = random.new(seed), caller = feed(none)
+  max_step = 1 + rng.below(1 << 12)
+  (threshold, min_step) = (1 + rng.below(2 * max_step), 1 + rng.below(max_step))
+  numbers = "\"end\":{2 * max_step},\"max_step\":{max_step},\"min_step\":{min_step}"
+  heard = caller.run(numbers, (step, q) => step_switch(step, q, threshold))
+  expect heard.moments().size <= 4 * max_step.bit_width()
+  expect event_ticks(heard) == [Tick(threshold)]
 }
 
 test "an event that a loop's wild guess causes halves the step" {

@@ -161,6 +161,9 @@ data Course {
   values: List<List<F64>>,
   max_changes: List<F64>,
   events: List<Tick>,
+  // A step that reaches one of these has an event too, but puts it this many quarters of the way
+  // in.
+  thresholds: List<(Int, Int)>,
   longest_steps: List<Int>,  // From each tick.
   end: Int,
   max_step: Int,
@@ -186,6 +189,7 @@ fn Course.new(seed: u64) -> Course {
     values,
     max_changes: List.filled_by(2, _ => F64(1 + rng.below(6))),
     events: List.filled_by(rng.below(12), _ => Tick(1 + rng.below(80))),
+    thresholds: List.filled_by(rng.below(4), _ => (1 + rng.below(80), rng.below(4))),
     longest_steps: List.filled_by(end, _ => if rng.chance(0.1) { 1 + rng.below(8) } else { end }),
     end,
     max_step,
@@ -199,7 +203,12 @@ fn Course.is_on_grid(self, tick: Int) -> Bool {
 }
 
 fn Course.first_event(self, from: Int, to: Int) -> Tick? {
-  @events.filter(tick => from < tick <= to).min()
+  var reported = @events.filter(tick => from < tick <= to)
+  for (tick, quarters) in @thresholds {
+    if from < tick <= to { reported.push(Tick(from + 1 + (to - from) * quarters / 4)) }
+  }
+
+  reported.min()
 }
 
 fn Course.step(self, step: Step) -> Move {
@@ -217,6 +226,7 @@ fn Course.expected(self) -> Expected {
   var from = 0, size = @max_step
   while from < @end {
     var to = from + 1, was_halved = false, was_split = false
+    var cut_lengths = Map<Int, Int>()  // How long the step was that was cut short to each event.
     while to < min(from + size, @end) and not @is_on_grid(to) { to += 1 }
 
     loop {
@@ -229,6 +239,7 @@ fn Course.expected(self) -> Expected {
         was_halved = true
         to = from + size
       } else if event is some(tick) and tick < to {
+        cut_lengths[tick] = to - from
         to = tick
       } else if over.size > 0 and event == Tick(to) and to - from > 1 and not was_split {
         for i in over { costs[i].retries += 1 }
@@ -250,7 +261,12 @@ fn Course.expected(self) -> Expected {
         }
 
         is_calm = [0, 1].all(i => changes[i] <= @max_changes[i] / 2.0)
-        if not was_halved and (is_calm or size < @min_step) { size = min(2 * size, @max_step) }
+        if event is none and cut_lengths.has(to) {
+          size = cut_lengths[to] / 2
+        } else if not was_halved and (is_calm or size < @min_step) {
+          size = min(2 * size, @max_step)
+        }
+
         break
       }
     }
