@@ -41,6 +41,8 @@ sent. Without `report_every`, every accepted step is published.
   `max_change` of 0.3, and a change that's too large for a float is over any limit.
 - After a step to the tick before an event, the next step is an ordinary one. The event isn't
   remembered, so its model has to report it again, as it does after any other retry.
+- An event only counts as not having recurred if the step is accepted at its very tick. If that step
+  is first halved, or goes back to the tick before, the step size follows those rules alone.
 - A model is responding if it answers each callback within the run's timeout and doesn't fail a
   restore. The others are named when the run ends, and aren't called again.
 - A run doesn't outlive its connection, since its models are reached through it.

@@ -77,6 +77,8 @@ pub type Run {
   accepted: Tick,     // The last tick that every model saved, or the start.
   target: Tick,
   step_size: Span,
+  // If the step was cut short to an event at the target, the next step_size unless an event recurs.
+  size_if_no_event: Span? = none,
   has_shrunk: Bool = false,  // Whether step_size was cut since the accepted tick.
   has_split: Bool = false,   // Whether a step was cut short of its event since the accepted tick.
   is_starting: Bool = true,  // Nothing has been published yet.
@@ -84,6 +86,7 @@ pub type Run {
 }
   claim @accepted <= @target <= @settings.end
   claim @target - @accepted <= @settings.max_step and @step_size <= @settings.max_step
+  claim if @size_if_no_event is some(size) { size <= @settings.max_step }
   claim if @is_starting { @accepted == @target } else { @accepted < @target or @stop is not none }
   claim @settings.start <= @published <= @accepted
   claim if @is_starting { @accepted == @settings.start }
@@ -532,8 +535,11 @@ fn Run.accept(edit self) -> Action {
     and every i, member in @members { follows(old @members[i], member, i, result, @accepted) }
 
   over = if @is_starting { [] } else { @limits_over() }
-  if not @is_starting and @may_grow() { @step_size = min(2 * @step_size, @settings.max_step) }
   events = @positions_where(member => member.has_event)
+  if not @is_starting {
+    @step_size = @next_step_size(has_event: not events.is_empty())
+  }
+
   has_moment = @settings.wants_moment_at(@target) or not events.is_empty() or not over.is_empty()
   add_cost(edit @costs, over, Cost { over: 1 })
   for edit member in @members {
@@ -541,6 +547,7 @@ fn Run.accept(edit self) -> Action {
     member.reset()
   }
 
+  @size_if_no_event = none
   @has_shrunk = false
   @has_split = false
   @is_starting = false
@@ -550,6 +557,15 @@ fn Run.accept(edit self) -> Action {
   if not has_moment { return :pass(@accepted) }
   @published = @accepted
   :publish(@accepted, @members.map(member => member.outputs), events, over)
+}
+
+// An event that doesn't recur lies further on in the step that it cut short, or came from a wild
+// guess. Either way, another step as long would be cut short too.
+fn Run.next_step_size(self, has_event: Bool) -> Span {
+  proved require not @is_starting
+
+  if not has_event and @size_if_no_event is some(size) { return size }
+  if @may_grow() { min(2 * @step_size, @settings.max_step) } else { @step_size }
 }
 
 // A step would probably be taken back if it grew just after it was cut, or while a signal moves by
@@ -749,7 +765,10 @@ fn Run.finish_step(edit self, model: Size, outputs: List<F64>?, event: Tick?) {
   }
 
   if event is some(tick) and tick != @target {
-    if @accepted < tick < @target { return @retry(tick) }
+    if @accepted < tick < @target {
+      return @retry(tick, size_if_no_event: (@target - @accepted) / 2)
+    }
+
     return @blame(
       model,
       :bad_reply,
@@ -869,6 +888,7 @@ fn Run.cut_step(edit self, size: Span) {
     ..old self,
     target: @target,
     step_size: size,
+    size_if_no_event: none,
     has_shrunk: true,
     members: @members,
   })
@@ -882,16 +902,17 @@ fn Run.cut_step(edit self, size: Span) {
   @retry(@accepted + size)
 }
 
-fn Run.retry(edit self, target: Tick) {
+fn Run.retry(edit self, target: Tick, size_if_no_event: Span? = none) {
   proved require @accepted < target < @target
 
   claim @members.size == old @members.size
-    and identical(self, Run { ..old self, target, members: @members })
+    and identical(self, Run { ..old self, target, size_if_no_event, members: @members })
   claim every i, member in @members {
     not member.is_working() and is_kept_or_abandoned(old @members[i], member)
   }
 
   @target = target
+  @size_if_no_event = size_if_no_event
   for edit member in @members { member.reset() }
 }
 
