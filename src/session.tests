@@ -247,7 +247,8 @@ test "a loop that agrees on a short step advances, however it diverges on a long
 data Heard { moments: List<Published> = [], errors: Size = 0, overflows: Size = 0 }
 
 // Slows a body from 30 m/s, by a drag that's the square of its speed. When that overflows, the drag
-// model sends `overflow_reply`, with its call in place of C.
+// model sends `overflow_reply`, with its call in place of C. FROM and PAST are the ticks on either
+// side of those at which the step could have an event.
 fn slow_by_drag(overflow_reply: Str) -> Heard {
   var session = Session(), heard = Heard {}
   _ = session.say(
@@ -269,7 +270,8 @@ fn slow_by_drag(overflow_reply: Str) -> Heard {
         if outputs.any((_, value) => not value.is_finite()) {
           heard.overflows += 1
           overflowed_call = call
-          lines.append(session.say(overflow_reply.replace("C", "{call}")))
+          reply = overflow_reply.replace("FROM", "{from}").replace("PAST", "{to + 1}")
+          lines.append(session.say(reply.replace("C", "{call}")))
           continue
         }
 
@@ -317,6 +319,20 @@ test "a drag that fails on a wild guess is tried with shorter steps, and reaches
   expect heard.errors == 0 and heard.overflows > 0
 }
 
+test "any wrong reply to a wild guess is refused, and the drag is tried with shorter steps" {
+  heard = slow_by_drag(
+    each(
+      `{"type":"stepped","call":C,"outputs":{}}`,
+      `{"type":"stepped","call":C,"outputs":{"f":0,"heat":0}}`,
+      `{"type":"stepped","call":C,"outputs":{"f":0},"event":FROM}`,
+      `{"type":"stepped","call":C,"outputs":{"f":0},"event":PAST}`,
+      `{"type":"saved","call":C}`,
+      `{"type":"restored","call":C}`,
+    )
+  )
+  expect heard == slow_by_drag(infinite_drag)
+}
+
 // A loop of a (y = u + 1) and b (u = y), in one step of `ticks`. The first step of a is call 3.
 fn with_endless_loop(ticks: Int) -> Session {
   var session = Session()
@@ -334,13 +350,19 @@ fn with_endless_loop(ticks: Int) -> Session {
 const ended_by_a = `{"type":"ended","run":"r","outcome":"model_failed","tick":0,"unrestored":[],`
   + `"model":"a","message":"boom"}`
 
-test "a failure in a repeated round of one tick is the model's own" {
+// That loop on one tick, where the second step of a is call 7.
+fn with_repeated_tick() -> Session {
   var session = with_endless_loop(1)
   _ = session.say(`{"type":"stepped","call":3,"outputs":{"y":1}}`)
   _ = session.say(`{"type":"stepped","call":4,"outputs":{"u":1}}`)
   _ = session.say(`{"type":"restored","call":6}`)
   expect session.say(`{"type":"restored","call":5}`)
     == [`{"type":"step","call":7,"run":"r","model":"a","from":0,"to":1,"inputs":{"u":1}}`]
+  session
+}
+
+test "a failure in a repeated round of one tick is the model's own" {
+  var session = with_repeated_tick()
   expect session.say(`{"type":"failed","call":7,"message":"boom"}`)
     == [`{"type":"restore","call":8,"run":"r","model":"a","tick":0}`]
   expect session.say(`{"type":"restored","call":8}`) == [ended_by_a]
@@ -351,6 +373,23 @@ test "a failure in a loop's first round stops the run, and no shorter step is tr
   expect session.say(`{"type":"failed","call":3,"message":"boom"}`)
     == [`{"type":"restore","call":4,"run":"r","model":"a","tick":0}`]
   expect session.say(`{"type":"restored","call":4}`) == [ended_by_a]
+}
+
+test "a wrong reply in a repeated round of one tick is refused, and ends the run as no_agreement" {
+  var session = with_repeated_tick()
+  expect session.say(`{"type":"stepped","call":7}`) == [
+    `{"type":"error","code":"bad_request",`
+      + `"message":"the reply must have exactly the outputs that the model declared","call":7}`,
+    `{"type":"restore","call":8,"run":"r","model":"a","tick":0}`,
+  ]
+  expect session.say(`{"type":"restored","call":8}`)[0].contains(`"no_agreement","tick":0,`)
+}
+
+test "a wrong reply in a loop's first round stops the run, and no shorter step is tried" {
+  var session = with_endless_loop(8)
+  expect session.say(`{"type":"stepped","call":3}`)
+    == [`{"type":"restore","call":4,"run":"r","model":"a","tick":0}`]
+  expect session.say(`{"type":"restored","call":4}`)[0].contains(`"bad_reply","tick":0,`)
 }
 
 test "a tolerance must be from 0 to under 1" {
