@@ -23,7 +23,7 @@ data FakeModel {
   wires: Map<Text, Wire> = Map(),
   offsets: Map<Text, F64>,  // Each output is `value` plus its offset, so no two are alike.
   longest_step: Int,
-  longest_repeat: Int,  // If a longer step is repeated, it can't cope with the guess, and fails.
+  longest_repeat: Int,  // If a longer step is repeated, it can't cope with the guess.
   events: List<Int>,
   tick: Int,
   value: F64 = 0.0,
@@ -33,6 +33,7 @@ data FakeModel {
   failed_steps: Set<(Int, Int)> = Set(),
   callback: Message? = none,
   call: Int = 0,
+  refused_call: Int? = none,  // It has just given that call a wrong reply, which is due an error.
   is_abandoned: Bool = false,
   is_gone: Bool = false,  // It fell silent, or failed a restore.
 }
@@ -140,6 +141,7 @@ pub fn FakeRun.recover(edit self) {
     model.failed_steps = Set()
     model.callback = none
     model.call = 0
+    model.refused_call = none
   }
 }
 
@@ -314,6 +316,16 @@ pub fn FakeRun.called_models(self) -> List<Text> {
   @models.keys().filter(name => @models[name].callback is not none)
 }
 
+// The calls that are due a bad_request since this was last asked.
+pub fn FakeRun.take_refused_calls(edit self) -> List<Int> {
+  var calls = List<Int>()
+  for _, edit model in @models {
+    if model.refused_call.take() is some(call) { calls.push(call) }
+  }
+
+  calls
+}
+
 // Carries out a model's callback. Returns none if the model falls silent.
 pub fn FakeRun.answer(edit self, name: Str, edit rng: Rng) -> Request? {
   edit model = @models[name]
@@ -356,6 +368,26 @@ fn FakeModel.spoil(edit self, step: Step) {
   @failed_steps.add((step.from, step.to))
 }
 
+// Fails, or gives any kind of wrong reply, at a point where that mustn't stop the run.
+fn FakeModel.break_down(edit self, step: Step, edit rng: Rng) -> Request {
+  @spoil(step)
+  call = step.call
+  if rng.chance(0.3) { return :failed(Failed { call }) }
+  if not @is_abandoned { @refused_call = call }
+  var outputs = @outputs()
+  match rng.below(6) {
+    0 => :saved(Saved { call, outputs })
+    1 => :restored(CallNumber { call })
+    2 => :stepped(Stepped { call, outputs, event: step.from })
+    3 if Tick.of(step.to + 1) is some(event) => :stepped(Stepped { call, outputs, event })
+    4 => {
+      outputs["undeclared"] = 0.0
+      :stepped(Stepped { call, outputs })
+    }
+    else => :stepped(Stepped { call })
+  }
+}
+
 // The pull of the inputs grows with the step, so a loop only agrees on a short one.
 fn FakeModel.step(edit self, step: Step, edit rng: Rng) -> Request {
   call = step.call
@@ -369,8 +401,7 @@ fn FakeModel.step(edit self, step: Step, edit rng: Rng) -> Request {
   is_repeated = @latest_step == (step.from, step.to)
   @latest_step = (step.from, step.to)
   if (is_repeated and span > @longest_repeat) or (@is_abandoned and rng.chance(0.3)) {
-    @spoil(step)
-    return :failed(Failed { call })
+    return @break_down(step, edit rng)
   }
 
   if span > @longest_step { return :rejected(CallNumber { call }) }

@@ -630,6 +630,17 @@ pub fn Run.receive(edit self, model: Size, answer: Answer) {
       }
   }
 
+  // **Wrong replies.** The same goes for every wrong reply to a step, except for the outcome.
+  spec is_wrong = called.state is :stepping and is_wrong_for_step(answer, old @accepted, old @target)
+  claim if is_wrong {
+    @has_no_work()
+      and if called.rounds > 0 and span > 1 {
+        @stop is none and @target == @accepted + span / 2
+      } else {
+        @stop?.outcome == if called.rounds > 0 { :no_agreement } else { :bad_reply }
+      }
+  }
+
   // A model only counts as having stepped, saved or been restored on its own word.
   claim @members.size == old @members.size and @accepted == old @accepted
   claim every i, member in @members {
@@ -689,6 +700,16 @@ spec fn does_as_asked(member: Member, answer: Answer, is_starting: Bool) -> Bool
     :saved(outputs) => member.state is :saving and (outputs is not none or not is_starting)
     :restored => member.state is :restoring
     else => false
+  }
+}
+
+// Whether it's none of the replies that README.md allows to a step.
+spec fn is_wrong_for_step(answer: Answer, from: Int, to: Int) -> Bool {
+  match answer {
+    :rejected | :failed(_) => false
+    :stepped(_, some(event)) if from < event < to => false
+    :stepped(some(_), event) => (event else to) != to
+    else => true
   }
 }
 

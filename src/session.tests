@@ -520,10 +520,15 @@ test "a malformed reply that's late gets an error, and doesn't stop its run" {
     == [`{"type":"step","call":7,"run":"a","model":"n","from":0,"to":5,"inputs":{}}`]
 }
 
-// Returns what has been sent, which mustn't include an error.
-fn Session.take_messages(edit self) -> List<Message> {
+// Returns what has been sent, whose only errors must be a bad_request for each of these calls.
+fn Session.take_messages(edit self, refused_calls: [Int]) -> List<Message> {
   messages = @take_lines().map(line => json.decode<Message>(line))
-  expect messages.all(message => message is not :error(_))
+  errors = messages.filter_map(message => if message is :error(error) { error } else { none })
+  expect errors.size == refused_calls.size
+  for i, error in errors {
+    expect error.code is :bad_request and error.call == refused_calls[i]
+  }
+
   messages
 }
 
@@ -538,7 +543,10 @@ test "runs keep the rules, whatever the order of their replies" (seed: u64) {
 
   var waits = 0
   loop {
-    for message in session.take_messages() {
+    var refused_calls = List<Int>()
+    for edit fake in runs { refused_calls.append(fake.take_refused_calls()) }
+
+    for message in session.take_messages(refused_calls) {
       for edit fake in runs { fake.hear(message) }
     }
 
@@ -572,7 +580,7 @@ test "a run carries on from its last moment after its connection breaks" (seed: 
     for request in fake.first_requests(edit rng) { session.handle(request) }
 
     for _ in 0..replies {
-      for message in session.take_messages() { fake.hear(message) }
+      for message in session.take_messages(fake.take_refused_calls()) { fake.hear(message) }
 
       model = rng.choice(fake.called_models()) else break
       session.handle(fake.answer(model, edit rng) else panic("it has no faults"))
