@@ -14,8 +14,8 @@ sent. Without `report_every`, every accepted step is published.
 3. A late reply from an abandoned step is never used.
 4. However a run ends, every model that still responds is at the last published moment.
 5. Every step starts where the last accepted one ended, and a model has one callback at a time.
-6. No step is accepted that a model rejected or failed, or in the middle of which it reported an
-   event.
+6. No step is accepted that a model rejected, failed or answered wrongly, or in the middle of which
+   it reported an event.
 7. A slow, failed or canceled run doesn't hold up or change the others on its connection.
 8. Once a connection has registered a system, a line within the size limit that can't be read never
    ends or changes any run but the one that it answers.
@@ -63,6 +63,10 @@ sent. Without `report_every`, every accepted step is published.
 - An unknown field is refused. A malformed reply whose type and call can be read, such as one with
   NaN in it, gets an error and also stops its run, unless its callback had been abandoned or was a
   loop's repeated step.
+- Any other wrong reply gets no error if it's late, or if it ends its run as `bad_reply`, where
+  `ended` says what was wrong.
+- A reply with an event partway through its step isn't wrong for having missing or extra outputs,
+  since they aren't used. A line whose `type` is no reply's answers no callback, whatever its `call`.
 - A reply that gives `call` twice is malformed, and answers the last one that it names.
 - `-nan(ind)` is read as NaN in any letter case too, since Microsoft's `%G` prints it in capitals.
   Other spellings, such as `nan(ind)`, `nan(snan)` and `1.#INF`, make a line unreadable.

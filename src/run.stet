@@ -4,7 +4,7 @@
 // A run goes from its accepted tick to a target. Every model steps there, then every model saves,
 // and then the target becomes the accepted tick, and is published unless report_every leaves it
 // out. To back up, a run abandons that work, and each model that has moved is restored.
-import ./member { Member }
+import ./member { Member, State }
 import ./protocol { Outcome, Rounds, Span, Tick }
 import ./wiring { Input, Limit, Model, System }
 
@@ -580,8 +580,9 @@ fn Run.may_grow(self) -> Bool {
 
 // ## What comes back
 
-// Takes the answer to the one callback that a model has.
-pub fn Run.receive(edit self, model: Size, answer: Answer) {
+// Takes the answer to the one callback that a model has. If that's a wrong reply which the model
+// isn't blamed for, this returns what's wrong with it, since the run's end won't say.
+pub fn Run.receive(edit self, model: Size, answer: Answer) -> Text? {
   proved require model < @members.size and @members[model].is_called()
   proved require answer.fits(@system.models[model].outputs.size)
 
@@ -631,7 +632,8 @@ pub fn Run.receive(edit self, model: Size, answer: Answer) {
   }
 
   // **Wrong replies.** The same goes for every wrong reply to a step, except for the outcome.
-  spec is_wrong = called.state is :stepping and is_wrong_for_step(answer, old @accepted, old @target)
+  spec is_wrong =
+    called.state is :stepping and is_wrong_for_step(answer, old @accepted, old @target)
   claim if is_wrong {
     @has_no_work()
       and if called.rounds > 0 and span > 1 {
@@ -652,20 +654,24 @@ pub fn Run.receive(edit self, model: Size, answer: Answer) {
   }
 
   state = @members[model].state
-
-  // A loop that diverges feeds its models ever wilder guesses, until they overflow or fail.
-  is_repeating = state is :stepping and @members[model].rounds > 0
+  var excused: Text? = none
   match answer {
     _ if state is :overtaken | :abandoned => {}
-    :stepped(outputs, event) if state is :stepping => @finish_step(model, outputs, event)
-    :rejected if state is :stepping => @shrink(model, :step_rejected)
-    :saved(outputs) if state is :saving => @finish_save(model, outputs)
-    :restored if state is :restoring => {}
-    :failed(message) if is_repeating => @shrink(model, :model_failed, message)
-    :failed(message) => @blame(model, :model_failed, message)
-    :malformed(_) if is_repeating => @shrink(model, :no_agreement)
-    :malformed(problem) => @blame(model, :bad_reply, problem)
-    else => @blame(model, :bad_reply, "that reply doesn't answer the callback")
+    _ if @problem_with(state, answer) is some(problem) => if @excuse(
+      model, :no_agreement, too_short,
+    ) {
+      excused = problem
+    } else {
+      @blame(model, :bad_reply, problem)
+    }
+    :failed(message) => if not @excuse(model, :model_failed, message) {
+      @blame(model, :model_failed, message)
+    }
+    :stepped(outputs, event) => @finish_step(model, outputs, event)
+    :rejected => @shrink(model, :step_rejected)
+    :saved(outputs) => @finish_save(model, outputs)
+    :restored => {}
+    :malformed(_) => panic("that always has a problem")
   }
 
   if state is :restoring and answer is not :restored {
@@ -673,6 +679,39 @@ pub fn Run.receive(edit self, model: Size, answer: Answer) {
   } else if @members[model].is_called() {
     @free(model)
   }
+
+  excused
+}
+
+const wrong_outputs = "the reply must have exactly the outputs that the model declared"
+const wrong_event = "an event must be after the step's start, and not past its end"
+
+// What's wrong with an answer from a model in this state, if anything.
+fn Run.problem_with(self, state: State, answer: Answer) -> Text? {
+  match (state, answer) {
+    (_, :malformed(problem)) => problem
+    (:stepping, :stepped(_, some(tick))) if tick != @target => if @accepted < tick < @target {
+      none
+    } else {
+      wrong_event
+    }
+    (:stepping, :stepped(none, _)) => wrong_outputs
+    (:saving, :saved(none)) if @is_starting => wrong_outputs
+    (:stepping, :stepped(..) | :rejected) | (:saving, :saved(_)) | (:restoring, :restored) => none
+    (_, :failed(_)) => none
+    else => "that reply doesn't answer the callback"
+  }
+}
+
+// Gives up the step of a model that failed or answered wrongly, if what it was given may be the
+// cause, and returns whether it did. `outcome` and `message` are as for `shrink`.
+fn Run.excuse(edit self, model: Size, outcome: Outcome, message: Str) -> Bool {
+  proved require model < @members.size and outcome is not :finished
+
+  // A loop that diverges feeds its models ever wilder guesses, until they overflow or fail.
+  if @members[model].state is not :stepping or @members[model].rounds == 0 { return false }
+  @shrink(model, outcome, message)
+  true
 }
 
 // Ends a callback that leaves no result.
@@ -759,19 +798,12 @@ spec fn is_same_step(was: Member, now: Member) -> Bool {
       or identical(now.guess, now.outputs))
 }
 
-const wrong_outputs = "the reply must have exactly the outputs that the model declared"
-
 fn Run.finish_step(edit self, model: Size, outputs: List<F64>?, event: Tick?) {
   proved require not @is_starting and model < @members.size and @members[model].state is :stepping
   proved require if outputs is some(values) { values.size == @system.models[model].outputs.size }
+  proved require not is_wrong_for_step(:stepped(outputs, event), @accepted, @target)
 
-  claim if outputs is not none and (event else old @target) == old @target {
-    @stop is none or @stop?.outcome == :no_agreement
-  }
-
-  claim @stop is none
-    or @stop?.outcome == :bad_reply
-    or (@stop?.outcome == :no_agreement and old @target == @accepted + 1)
+  claim @stop is none or (@stop?.outcome == :no_agreement and old @target == @accepted + 1)
   claim if event is some(tick) and @accepted < tick < old @target {
     @has_no_work() and @target == tick
   }
@@ -786,18 +818,10 @@ fn Run.finish_step(edit self, model: Size, outputs: List<F64>?, event: Tick?) {
   }
 
   if event is some(tick) and tick != @target {
-    if @accepted < tick < @target {
-      return @retry(tick, size_if_no_event: (@target - @accepted) / 2)
-    }
-
-    return @blame(
-      model,
-      :bad_reply,
-      "an event must be after the step's start, and not past its end",
-    )
+    return @retry(tick, size_if_no_event: (@target - @accepted) / 2)
   }
 
-  @members[model].outputs = outputs else return @blame(model, :bad_reply, wrong_outputs)
+  @members[model].outputs = outputs else panic("a whole step has outputs")
   @members[model].has_event = event is not none
   @settle(model)
 }
@@ -805,11 +829,12 @@ fn Run.finish_step(edit self, model: Size, outputs: List<F64>?, event: Tick?) {
 fn Run.finish_save(edit self, model: Size, outputs: List<F64>?) {
   proved require model < @members.size and @members[model].state is :saving
   proved require if outputs is some(values) { values.size == @system.models[model].outputs.size }
+  proved require outputs is not none or not @is_starting
 
-  claim if outputs is not none or not @is_starting { @stop is none }
+  claim @stop is none
 
   if @is_starting {
-    @members[model].outputs = outputs else return @blame(model, :bad_reply, wrong_outputs)
+    @members[model].outputs = outputs else panic("an initial save has outputs")
   }
 
   @members[model].state = :saved

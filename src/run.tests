@@ -22,12 +22,12 @@ fn Run.sent(edit self) -> Text {
 }
 
 fn Run.answer(edit self, model: Size, answer: Answer) -> Text {
-  @receive(model, answer)
+  _ = @receive(model, answer)
   @sent()
 }
 
 fn Run.answer_all(edit self, answer: Answer) -> Text {
-  for model in 0..@members.size { @receive(model, answer) }
+  for model in 0..@members.size { _ = @receive(model, answer) }
 
   @sent()
 }

@@ -228,7 +228,7 @@ pub fn Session.handle_malformed(edit self, refusal: Refusal) {
 
   @send(:error(refusal))
   if refusal.call is some(number) and @calls.has(number) {
-    @advance(@deliver(number, :malformed(refusal.message.first_bytes(max_message_size))))
+    @advance(@deliver(number, :malformed(refusal.message.first_bytes(max_message_size))).run)
   }
 }
 
@@ -282,15 +282,23 @@ inline fn Session.answer(edit self, number: Int, read_answer: fn(Model) -> Answe
   call = @calls.get(number)
     else fail Refusal { code: :unknown_call, message: "that call isn't waiting", call: number }
   answer = read_answer(@runs[call.run].run.system.models[call.model])
-  @advance(@deliver(number, answer))
+  Delivery { run, problem } = @deliver(number, answer)
+  if problem is some(message) {
+    @send(:error(Refusal { code: :bad_request, message, call: number }))
+  }
+
+  @advance(run)
 }
 
-// Gives an answer to the model that was called by this number, and returns the name of its run.
-fn Session.deliver(edit self, number: Int, answer: Answer) -> Name {
+// The run that was given an answer, and any problem with it that the caller has to be told of.
+data Delivery { run: Name, problem: Text? }
+
+// Gives an answer to the model that was called by this number.
+fn Session.deliver(edit self, number: Int, answer: Answer) -> Delivery {
   proved require @calls.get(number) is some(call)
     and answer.fits(@runs[call.run].run.system.models[call.model].outputs.size)
 
-  claim result == (old @calls)[number].run and @runs.has(result)
+  claim result.run == (old @calls)[number].run and @runs.has(result.run)
   claim not @calls.has(number)
   claim Run.receive.calls.size == 1
   claim before Run.receive(_, model, given) {
@@ -299,15 +307,15 @@ fn Session.deliver(edit self, number: Int, answer: Answer) -> Name {
 
   // **Late replies.** Whatever a late reply says, it frees its model and changes nothing else.
   claim if (old self).is_late(number) {
-    @runs[result].run.has_only_freed((old @runs)[result].run, (old @calls)[number].model)
+    @runs[result.run].run.has_only_freed((old @runs)[result.run].run, (old @calls)[number].model)
   }
 
   claim identical(self, Session { ..old self, runs: @runs, calls: @calls })
-  claim every name: Name { name == result or @leaves_alone(old self, name) }
+  claim every name: Name { name == result.run or @leaves_alone(old self, name) }
 
   call = @calls.swap_remove(number) else panic("the call is waiting")
-  @runs[call.run].run.receive(call.model, answer)
-  call.run
+  problem = @runs[call.run].run.receive(call.model, answer)
+  Delivery { run: call.run, problem }
 }
 
 // ## Timeouts and shutdown
