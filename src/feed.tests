@@ -13,8 +13,12 @@ pub type Caller { session: Session, outputs: Map<Text, Text>, initial: Map<Text,
 pub data Heard { lines: List<Text> = [], messages: List<Message> = [] }
 
 fn Caller.say(edit self, line: Str) -> List<Text> {
-  :request(request) = protocol.parse(line) else panic("that isn't a request")
-  @session.handle(request)
+  match protocol.parse(line) {
+    :request(request) => @session.handle(request)
+    :malformed(refusal) => @session.handle_malformed(refusal)
+    :foreign => panic("that isn't a request")
+  }
+
   @session.take_outbox(Clock.monotonic()).lines().map(sent => copy sent)
 }
 
@@ -25,8 +29,8 @@ pub fn Caller.new(models: Str, connections: Str, outputs: [(Text, Text)]) -> Cal
   caller
 }
 
-// What a model does in a step.
-pub type Move = to(F64) | event(F64, Tick) | reject
+// What a model does in a step. A `reply` is a whole line, with C in place of its call.
+pub type Move = to(F64) | event(F64, Tick) | reject | reply(Text)
 
 // Opens a run with these numbers, and answers its callbacks in order until it has ended. `step` is
 // given the model's output before the step. If `cancels_at` picks a callback, the run is
@@ -36,9 +40,10 @@ pub fn Caller.run(
   numbers: Str,
   step: fn(Step, F64) -> Move,
   cancels_at: fn(Message) -> Bool = never_cancel,
+  ends_as: protocol.Outcome = :finished,
 ) -> Heard {
   var heard = Heard {}, states = Map<Text, F64>(), saves = Map<(Text, Int), F64>()
-  var ticks = Map<Text, Int>(), outcome = protocol.Outcome.finished
+  var ticks = Map<Text, Int>(), outcome = ends_as, replied = Set<Int>()
   heard.lines = @say(`{"type":"open","run":"r","system":"s",` + numbers + "}")
   while heard.lines.get(heard.messages.size) is some(line) {
     message = json.decode<Message>(line)
@@ -59,6 +64,11 @@ pub fn Caller.run(
           :to(_) => :stepped(Stepped { call, outputs })
           :event(_, event) => :stepped(Stepped { call, outputs, event })
           :reject => :rejected(CallNumber { call })
+          :reply(written) => {
+            replied.add(call)
+            heard.lines.append(@say(written.replace("C", "{call}")))
+            continue
+          }
         }
       }
       :save(save) => {
@@ -70,6 +80,10 @@ pub fn Caller.run(
         states[restore.model] = saves[(restore.model, restore.tick)]
         ticks[restore.model] = restore.tick
         :restored(CallNumber { call: restore.call })
+      }
+      :error(error) => {
+        expect error.code is :bad_request and error.call is some(call) and replied.swap_remove(call)
+        continue
       }
       else => continue
     }
@@ -94,6 +108,8 @@ pub fn Heard.ended(self) -> Ended {
   some(:ended(ended)) = @messages.last() else panic("the run didn't end")
   ended
 }
+
+pub fn Heard.errors(self) -> Size { @messages.count(message => message is :error(_)) }
 
 pub fn Heard.costs(self) -> List<LimitCost> { @ended().limits }
 

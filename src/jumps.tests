@@ -1,0 +1,62 @@
+// Runs in which a model breaks down when it's given a jump that its limit forbids.
+import ./feed { Caller, Move, climb, feed, sum_cost }
+import ./protocol { LimitCost, Step }
+
+const failure = `{"type":"failed","call":C,"message":"x jumped"}`
+const not_a_number = `{"type":"stepped","call":C,"outputs":{"q":NaN}}`
+const no_outputs = `{"type":"stepped","call":C}`
+
+// Feed, where `sum` gives this reply if its x is more than 20 above `from`.
+fn step_fragile(step: Step, q: F64, reply: Str) -> Move {
+  is_jump = step.model == "sum" and step.inputs["x"] > F64(step.from + 20)
+  if is_jump { :reply(reply) } else { climb(step, q) }
+}
+
+test "a model that breaks down on a jump over its limit is given a shorter step" {
+  (reply, errors) = each((failure, 0), (not_a_number, 3), (no_outputs, 3))
+  var caller = feed(10.0)
+  heard = caller.run(`"end":200,"max_step":100`, (step, q) => step_fragile(step, q, reply))
+  expect heard.tries("src")[..6] == [100, 50, 25, 12, 6, 12]
+  expect heard.moments().size == 35 and heard.last_sum() == 20596.0
+  expect heard.costs() == sum_cost(retries: 4, over: 0)
+  expect heard.errors() == errors
+}
+
+test "a failure on a step of min_step stops the run" {
+  var caller = feed(10.0)
+  numbers = `"end":200,"max_step":100,"min_step":30`
+  heard = caller.run(numbers, (step, q) => step_fragile(step, q, failure), ends_as: :model_failed)
+  expect heard.tries("src") == [100, 50, 30]
+  expect heard.lines.last()
+    == `{"type":"ended","run":"r","outcome":"model_failed","tick":0,"unrestored":[],`
+      + `"model":"sum","message":"x jumped","limits":[{"to":"sum.x","retries":2,"over":0}]}`
+}
+
+test "a failure stops the run if its input has no limit, or moved by no more than that" {
+  var caller = feed(each(none, 100.0))
+  numbers = `"end":200,"max_step":100,"min_step":30`
+  heard = caller.run(numbers, (step, q) => step_fragile(step, q, failure), ends_as: :model_failed)
+  expect heard.tries("src") == [100]
+  expect not heard.lines.any(line => line.contains("limits"))
+}
+
+test "a failure in a loop counts a retry in its first round, and none in a repeated one" {
+  // b is given a y of 8 in the first round, and of 12 in the second.
+  (fatal, to, retries) = each((8.0, 6, 1), (12.0, 4, 0))
+  var caller = Caller(
+    `{"name":"a","inputs":["u"],"outputs":["y"]},{"name":"b","inputs":["y"],"outputs":["u"]}`,
+    `{"from":"a.y","to":"b.y","max_change":7},{"from":"b.u","to":"a.u"}`,
+    [("a", "y"), ("b", "u")],
+  )
+  heard = caller.run(
+    `"end":8,"max_step":8,"min_step":6`,
+    (step, _) => {
+      if step.model == "a" { return :to(F64(step.to) + step.inputs["u"] / 2.0) }
+      if step.inputs["y"] == fatal { :reply(failure) } else { :to(step.inputs["y"]) }
+    },
+    cancels_at: message => message is :step(step) and step.to < 8,
+  )
+
+  expect heard.tries("a").last().map(tick => Int(tick)) == to
+  expect heard.costs() == if retries > 0 { [LimitCost { to: "b.y", retries, over: 0 }] } else { [] }
+}
