@@ -24,6 +24,7 @@ data FakeModel {
   offsets: Map<Text, F64>,  // Each output is `value` plus its offset, so no two are alike.
   longest_step: Int,
   longest_repeat: Int,  // If a longer step is repeated, it can't cope with the guess.
+  is_fragile: Bool,     // It can't cope with a jump that its limits could have spared it.
   events: List<Int>,
   tick: Int,
   value: F64 = 0.0,
@@ -66,7 +67,15 @@ pub fn FakeRun.new(name: Str, has_faults: Bool, edit rng: Rng) -> FakeRun {
     offsets = Map.of(outputs, output => (output, rng.float()))
     events = List.filled_by(rng.below(3), _ => start + 1 + rng.below(length))
     (longest_step, longest_repeat) = (1 + rng.below(40), 1 + rng.below(40))
-    models[model] = FakeModel { offsets, longest_step, longest_repeat, events, tick: start }
+    is_fragile = rng.chance(0.5)
+    models[model] = FakeModel {
+      offsets,
+      longest_step,
+      longest_repeat,
+      is_fragile,
+      events,
+      tick: start,
+    }
   }
 
   share_limited = [0.0, 0.3, 1.0][rng.below(3)]
@@ -326,8 +335,18 @@ pub fn FakeRun.take_refused_calls(edit self) -> List<Int> {
   calls
 }
 
+// Whether a step is longer than min_step, and one of its inputs is over its limit.
+fn FakeRun.has_needless_jump(self, step: Step) -> Bool {
+  before = @accepted else panic("the run has started")
+  step.to - step.from > @min_step and @models[step.model].wires.any((input, wire) => {
+    change = (step.inputs[input] - before.values[wire.source][wire.output]).abs()
+    wire.max_change is some(most) and change > most
+  })
+}
+
 // Carries out a model's callback. Returns none if the model falls silent.
 pub fn FakeRun.answer(edit self, name: Str, edit rng: Rng) -> Request? {
+  has_jump = @models[name].callback is some(:step(asked)) and @has_needless_jump(asked)
   edit model = @models[name]
   callback = model.callback.take() else panic("the model has no callback")
   if @has_faults and rng.chance(0.01) {
@@ -338,7 +357,7 @@ pub fn FakeRun.answer(edit self, name: Str, edit rng: Rng) -> Request? {
   }
 
   match callback {
-    :step(step) => model.step(step, edit rng)
+    :step(step) => model.step(step, has_jump, edit rng)
     :save(save) => {
       model.saves[save.tick] = model.value
       :saved(Saved { call: save.call, outputs: shuffled(model.outputs(), edit rng) })
@@ -389,7 +408,7 @@ fn FakeModel.break_down(edit self, step: Step, edit rng: Rng) -> Request {
 }
 
 // The pull of the inputs grows with the step, so a loop only agrees on a short one.
-fn FakeModel.step(edit self, step: Step, edit rng: Rng) -> Request {
+fn FakeModel.step(edit self, step: Step, has_jump: Bool, edit rng: Rng) -> Request {
   call = step.call
   span = step.to - step.from
   pull = step.inputs.values().sum() / F64(max(step.inputs.size, 1))
@@ -400,9 +419,8 @@ fn FakeModel.step(edit self, step: Step, edit rng: Rng) -> Request {
   if @is_abandoned or span > @longest_step or (event else step.to) < step.to { @value = poison }
   is_repeated = @latest_step == (step.from, step.to)
   @latest_step = (step.from, step.to)
-  if (is_repeated and span > @longest_repeat) or (@is_abandoned and rng.chance(0.3)) {
-    return @break_down(step, edit rng)
-  }
+  is_too_much = (is_repeated and span > @longest_repeat) or (has_jump and @is_fragile)
+  if is_too_much or (@is_abandoned and rng.chance(0.3)) { return @break_down(step, edit rng) }
 
   if span > @longest_step { return :rejected(CallNumber { call }) }
   :stepped(Stepped { call, outputs: shuffled(@outputs(), edit rng), event })

@@ -1,6 +1,6 @@
 // Runs in which a model breaks down when it's given a jump that its limit forbids.
 import ./feed { Caller, Move, climb, feed, sum_cost }
-import ./protocol { LimitCost, Step }
+import ./protocol { LimitCost, Outcome, Step }
 
 const failure = `{"type":"failed","call":C,"message":"x jumped"}`
 const not_a_number = `{"type":"stepped","call":C,"outputs":{"q":NaN}}`
@@ -38,6 +38,23 @@ test "a failure stops the run if its input has no limit, or moved by no more tha
   heard = caller.run(numbers, (step, q) => step_fragile(step, q, failure), ends_as: :model_failed)
   expect heard.tries("src") == [100]
   expect not heard.lines.any(line => line.contains("limits"))
+}
+
+test "only the failed model's own inputs count" {
+  (own_limit, outcome, tries) = each(("3", Outcome.finished, 3), ("4", Outcome.model_failed, 1))
+  var caller = Caller(
+    `{"name":"src","outputs":["x"]},{"name":"a","inputs":["x"]},{"name":"b","inputs":["w","x"]}`,
+    `{"from":"src.x","to":"a.x","max_change":2},{"from":"src.x","to":"b.w","max_change":9},`
+      + `{"from":"src.x","to":"b.x","max_change":M}`.replace("M", own_limit),
+    [("src", "x")],
+  )
+  heard = caller.run(`"end":4,"max_step":4`, ends_as: outcome, (step, _) => {
+    if step.model == "b" and step.to - step.from == 4 { :reply(failure) } else { :to(F64(step.to)) }
+  })
+
+  expect heard.tries("src").size == tries
+  expect heard.costs()
+    == if outcome is :finished { [LimitCost { to: "b.x", retries: 1, over: 0 }] } else { [] }
 }
 
 test "a failure in a loop counts a retry in its first round, and none in a repeated one" {

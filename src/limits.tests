@@ -1,7 +1,7 @@
 // Runs of small systems whose connections have a max_change, as their caller sees them.
 import random
 import ./feed { Caller, Move, climb, feed, ramp, reported_jump, silent_jump, step_feed, sum_cost }
-import ./protocol { LimitCost, Step, Tick }
+import ./protocol { LimitCost, Outcome, Step, Tick }
 
 test "steps stay short while a signal moves fast, and grow once it has settled" {
   var caller = feed(10.0)
@@ -156,10 +156,11 @@ test "connections that are over are named in the order that they were listed" {
 // ## A plain version of the rules
 
 // Two sources, `a` and `b`, each with a value for every tick and a limit. Only `a` has events and
-// rejects steps, so the order of replies doesn't matter.
+// rejects steps, and `sink` steps after both, so the order of replies doesn't matter.
 data Course {
   values: List<List<F64>>,
   max_changes: List<F64>,
+  safe_changes: List<F64>,  // `sink` fails if either input moves by more.
   events: List<Tick>,
   // A step that reaches one of these has an event too, but puts it this many quarters of the way
   // in.
@@ -188,6 +189,9 @@ fn Course.new(seed: u64) -> Course {
   Course {
     values,
     max_changes: List.filled_by(2, _ => F64(1 + rng.below(6))),
+    safe_changes: List.filled_by(2, _ => {
+      if rng.chance(0.3) { F64(2 + rng.below(6)) } else { F64.infinity() }
+    }),
     events: List.filled_by(rng.below(12), _ => Tick(1 + rng.below(80))),
     thresholds: List.filled_by(rng.below(4), _ => (1 + rng.below(80), rng.below(4))),
     longest_steps: List.filled_by(end, _ => if rng.chance(0.1) { 1 + rng.below(8) } else { end }),
@@ -211,20 +215,33 @@ fn Course.first_event(self, from: Int, to: Int) -> Tick? {
   reported.min()
 }
 
+fn Course.is_fatal(self, from: Int, to: Int) -> Bool {
+  [0, 1].any(i => (@values[i][to] - @values[i][from]).abs() > @safe_changes[i])
+}
+
 fn Course.step(self, step: Step) -> Move {
+  if step.model == "sink" and @is_fatal(step.from, step.to) {
+    return :reply(`{"type":"failed","call":C}`)
+  }
+
   if step.model != "a" { return :to(@values[1][step.to]) }
   if step.to - step.from > @longest_steps[step.from] { return :reject }
   value = @values[0][step.to]
   if @first_event(step.from, step.to) is some(tick) { :event(value, tick) } else { :to(value) }
 }
 
-data Expected { tries: List<Int>, moments: List<(Int, List<Text>)>, costs: List<LimitCost> }
+data Expected {
+  tries: List<Int>,
+  moments: List<(Int, List<Text>)>,
+  costs: List<LimitCost>,
+  outcome: Outcome,
+}
 
 fn Course.expected(self) -> Expected {
   var tries = List<Int>(), moments: List<(Int, List<Text>)> = [(0, [])]
   var costs = ["sink.a", "sink.b"].map(to => LimitCost { to, retries: 0, over: 0 })
-  var from = 0, size = @max_step
-  while from < @end {
+  var from = 0, size = @max_step, outcome = Outcome.finished
+  while from < @end and outcome is :finished {
     var to = from + 1, was_halved = false, was_split = false
     var cut_lengths = Map<Int, Int>()  // How long the step was that was cut short to each event.
     while to < min(from + size, @end) and not @is_on_grid(to) { to += 1 }
@@ -234,6 +251,7 @@ fn Course.expected(self) -> Expected {
       event = @first_event(from, to)
       changes = @values.map(signal => (signal[to] - signal[from]).abs())
       over = [0, 1].filter(i => changes[i] > @max_changes[i])
+      may_split = event == Tick(to) and to - from > 1 and not was_split
       if to - from > @longest_steps[from] {
         size = (to - from) / 2
         was_halved = true
@@ -241,7 +259,7 @@ fn Course.expected(self) -> Expected {
       } else if event is some(tick) and tick < to {
         cut_lengths[tick] = to - from
         to = tick
-      } else if over.size > 0 and event == Tick(to) and to - from > 1 and not was_split {
+      } else if over.size > 0 and may_split and not @is_fatal(from, to) {
         for i in over { costs[i].retries += 1 }
 
         was_split = true
@@ -252,6 +270,9 @@ fn Course.expected(self) -> Expected {
         size = max((to - from) / 2, @min_step)
         was_halved = true
         to = from + size
+      } else if @is_fatal(from, to) {
+        outcome = :model_failed
+        break
       } else {
         for i in over { costs[i].over += 1 }
 
@@ -274,7 +295,7 @@ fn Course.expected(self) -> Expected {
     from = to
   }
 
-  Expected { tries, moments, costs: costs.filter(cost => cost.retries + cost.over > 0) }
+  Expected { tries, moments, costs: costs.filter(cost => cost.retries + cost.over > 0), outcome }
 }
 
 test "a run tries and publishes the steps that the plain version does" (seed: u64) {
@@ -288,8 +309,8 @@ test "a run tries and publishes the steps that the plain version does" (seed: u6
   )
   numbers = "\"end\":{course.end},\"max_step\":{course.max_step},\"min_step\":{course.min_step}"
   grid = if course.report_every is some(spacing) { ",\"report_every\":{spacing}" } else { "" }
-  heard = caller.run(numbers + grid, (step, _) => course.step(step))
   expected = course.expected()
+  heard = caller.run(numbers + grid, (step, _) => course.step(step), ends_as: expected.outcome)
   expect heard.tries("a").map(tick => Int(tick)) == expected.tries
   expect heard.moments().map(moment => (Int(moment.tick), moment.over)) == expected.moments
   expect heard.costs() == expected.costs

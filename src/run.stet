@@ -195,6 +195,17 @@ spec fn is_over(limit: Limit, members: [Member]) -> Bool {
     and (now - before).abs() > limit.max_change
 }
 
+// Whether a limit is on one of this model's inputs, and its latest step was given a value there
+// that's more than max_change from the source's output at the accepted tick.
+spec fn is_jump(limit: Limit, model: Int, members: [Member]) -> Bool {
+  limit.to.model == model
+    and members.get(model) is some(sink)
+    and sink.inputs.get(limit.to.signal) is some(given)
+    and members.get(limit.from.model) is some(source)
+    and source.accepted.get(limit.from.signal) is some(before)
+    and (given - before).abs() > limit.max_change
+}
+
 // The most steps that limits can still take back before one is accepted.
 spec fn Run.retries_left(self) -> Int {
   span = @target - @accepted
@@ -619,13 +630,20 @@ pub fn Run.receive(edit self, model: Size, answer: Answer) -> Text? {
   }
 
   // **Failures.** No work counts after a model has failed. If it was given a repeated round's guess
-  // the step is halved, and otherwise, or on one tick, the run stops with that model's message.
+  // the step is halved, down to one tick, and if it was given a jump that a limit forbids, down to
+  // min_step. Otherwise the run stops with that model's message.
   spec called = old @members[model]
   spec span = old @target - old @accepted
+  spec is_protected = called.state is :stepping
+    and called.rounds == 0
+    and span > (old @settings).min_step
+    and any limit in (old @system).limits { is_jump(limit, model, old @members) }
   claim if answer is :failed(message) and called.state is not :overtaken | :abandoned {
     @has_no_work()
       and if called.state is :stepping and called.rounds > 0 and span > 1 {
         @stop is none and @target == @accepted + span / 2
+      } else if is_protected {
+        @stop is none and @target == @accepted + max(span / 2, @settings.min_step)
       } else {
         @stop == (old @stop else Stop { outcome: :model_failed, model, message })
       }
@@ -638,9 +656,22 @@ pub fn Run.receive(edit self, model: Size, answer: Answer) -> Text? {
     @has_no_work()
       and if called.rounds > 0 and span > 1 {
         @stop is none and @target == @accepted + span / 2
+      } else if is_protected {
+        @stop is none and @target == @accepted + max(span / 2, @settings.min_step)
       } else {
         @stop?.outcome == if called.rounds > 0 { :no_agreement } else { :bad_reply }
       }
+  }
+
+  claim (result is not none) == (is_wrong and (called.rounds > 0 or is_protected))
+
+  // Either counts a retry for exactly the limits that protected the model.
+  claim if is_wrong or answer is :failed(_) {
+    every position, limit in @system.limits {
+      added = if is_protected and is_jump(limit, model, old @members) { 1 } else { 0 }
+      @costs[position].over == old @costs[position].over
+        and @costs[position].retries == old @costs[position].retries + added
+    }
   }
 
   // A model only counts as having stepped, saved or been restored on its own word.
