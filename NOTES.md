@@ -39,6 +39,8 @@ sent. Without `report_every`, every accepted step is published.
   `max_change`.
 - A change is worked out in 64-bit floats, with no allowance for rounding. So 0.1 to 0.4 is over a
   `max_change` of 0.3, and a change that's too large for a float is over any limit.
+- A step whose model failed on a jump is halved even if another model had an event at its end. It
+  doesn't go back to the tick before, since it was never judged.
 - After a step to the tick before an event, the next step is an ordinary one. The event isn't
   remembered, so its model has to report it again, as it does after any other retry.
 - An event only counts as not having recurred if the step is accepted at its very tick. If that step
@@ -61,8 +63,7 @@ sent. Without `report_every`, every accepted step is published.
 - A callback's timeout starts when the server sends it, so it includes time that the caller takes to
   read it. A step that times out isn't retried, since the model may still be working on it.
 - An unknown field is refused. A malformed reply whose type and call can be read, such as one with
-  NaN in it, gets an error and also stops its run, unless its callback had been abandoned or was a
-  loop's repeated step.
+  NaN in it, always gets one error, and also counts as a wrong reply unless it's late.
 - Any other wrong reply gets no error if it's late, or if it ends its run as `bad_reply`, where
   `ended` says what was wrong.
 - A reply with an event partway through its step isn't wrong for having missing or extra outputs,

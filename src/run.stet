@@ -739,8 +739,10 @@ fn Run.problem_with(self, state: State, answer: Answer) -> Text? {
 fn Run.excuse(edit self, model: Size, outcome: Outcome, message: Str) -> Bool {
   proved require model < @members.size and outcome is not :finished
 
+  if @members[model].state is not :stepping { return false }
+  if @members[model].rounds == 0 { return @back_up_for_jumps(model) }
+
   // A loop that diverges feeds its models ever wilder guesses, until they overflow or fail.
-  if @members[model].state is not :stepping or @members[model].rounds == 0 { return false }
   @shrink(model, outcome, message)
   true
 }
@@ -1068,6 +1070,39 @@ fn Run.back_up_for_limits(edit self) -> Bool {
   }
 
   add_cost(edit @costs, over, Cost { retries: 1 })
+  true
+}
+
+// The limits on a model's inputs that its step was given too large a change for. A source's latest
+// output can't say, since in a loop it may be from a step that was given up.
+fn Run.jumps_given(self, model: Size) -> List<Size> {
+  proved require model < @members.size and @members[model].state is :stepping
+
+  claim every i in 1..result.size { result[i - 1] < result[i] }
+  claim every position in result { position < @system.limits.size }
+  claim every position, limit in @system.limits {
+    result.has(position) == is_jump(limit, model, @members)
+  }
+
+  var jumps = List<Size>()
+  for position, Limit { from, to, max_change } in @system.limits {
+    if to.model != model { continue }
+    change = @members[model].inputs[to.signal] - @members[from.model].accepted[from.signal]
+    if change.abs() > max_change { jumps.push(position) }
+  }
+
+  jumps
+}
+
+// Halves a step that a model couldn't make, if it was given a jump, and returns whether it did.
+fn Run.back_up_for_jumps(edit self, model: Size) -> Bool {
+  proved require model < @members.size and @members[model].state is :stepping
+
+  span = @target - @accepted
+  jumps = @jumps_given(model)
+  if jumps.is_empty() or span <= @settings.min_step { return false }
+  @cut_step(max(span / 2, @settings.min_step))
+  add_cost(edit @costs, jumps, Cost { retries: 1 })
   true
 }
 

@@ -44,8 +44,10 @@ pub type System { pub readonly models: List<Model>, pub readonly limits: List<Li
     }
   }
 
-  // Every limit is on an output that exists.
-  claim every limit in @limits { has_output(@models, limit.from) }
+  // Every limit is between an output and an input that exist.
+  claim every limit in @limits {
+    has_output(@models, limit.from) and has_input(@models, limit.to)
+  }
 
 // When a model steps. The models of a feedback loop share a stage, and go in order of rank. Any
 // other model has a stage to itself.
@@ -154,7 +156,7 @@ pub fn System.new(declared: [Declaration], connections: [Connection]) -> System 
 
 fn System.in_order(models: [Model], turns: [Turn], take limits: List<Limit>) -> System {
   require can_take_turns(models, turns)
-  require limits.all(limit => has_output(models, limit.from))
+  require limits.all(limit => has_output(models, limit.from) and has_input(models, limit.to))
 
   ordered = List.filled_by(models.size, i => put_in_order(models[i], turns[i], turns))
   prove every i in 0..models.size {
@@ -213,6 +215,10 @@ pub fn has_source(models: [Model], input: Input) -> Bool {
 
 pub fn has_output(models: [Model], place: Place) -> Bool {
   place.model < models.size and place.signal < models[place.model].outputs.size
+}
+
+fn has_input(models: [Model], place: Place) -> Bool {
+  place.model < models.size and place.signal < models[place.model].inputs.size
 }
 
 // Whether no value flows to an earlier stage. It's all that the proofs need of the graph library.
