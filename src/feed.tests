@@ -7,7 +7,12 @@ import ./protocol {
 import ./session { Session }
 
 // A model's whole state is its one output, if it has one, which is first 0 unless `initial` has it.
-pub type Caller { session: Session, outputs: Map<Text, Text>, initial: Map<Text, F64> = Map() }
+pub type Caller {
+  session: Session,
+  outputs: Map<Text, Text>,
+  initial: Map<Text, F64> = Map(),
+  pub writes_points: Bool = false,  // It puts .0 after each reply's call and event.
+}
 
 // All that one run was sent, as it was written and as it was read.
 pub data Heard { lines: List<Text> = [], messages: List<Message> = [] }
@@ -88,13 +93,24 @@ pub fn Caller.run(
       else => continue
     }
 
-    heard.lines.append(@say(json.encode(reply)))
+    heard.lines.append(@say(@write(reply)))
   }
 
   ended = heard.ended()
   expect ended.outcome == outcome and ended.unrestored == []
   expect ended.tick == heard.moments().last()?.tick and ticks.all((_, tick) => tick == ended.tick)
   heard
+}
+
+fn Caller.write(self, reply: Request) -> Text {
+  var line = json.encode(reply)
+  if not @writes_points { return line }
+  for field in ["call", "event"] {
+    number = json.parse(line).at(field).opt_int() else continue
+    line = line.replace("\"{field}\":{number}", "\"{field}\":{number}.0")
+  }
+
+  line
 }
 
 pub fn never_cancel(_message: Message) -> Bool { false }

@@ -106,6 +106,15 @@ test "a run that can't be opened is refused by name" {
   expect refusal.contains("\"code\":\"{code}\"") and refusal.contains(`"run":`)
 }
 
+test "an end that's written as a float must still be whole, and in range" {
+  end = each("200.5", "-1.0", "1e300", "1e999", "9007199254740992.0")
+  var session = with_stepping_run()
+  [refusal] =
+    session.say(open_line("b").replace(`"end":10`, `"end":` + end)) else panic("expected one line")
+  expect refusal.contains("bad_request") and refusal.contains(`"run":"b"`)
+  expect not session.runs.has("b")
+}
+
 test "a connection may have 64 open runs" {
   var session = with_stepping_run()
   for i in 0..63 { expect session.say(open_line("r{i}"))[0].contains("opened") }
