@@ -91,3 +91,79 @@ test "a caller that works out its numbers in floats gets the same run" {
   expect heard.ticks() == "0 100 130 200" and heard.last_sum() == 100.0 and heard.errors() == 0
   expect heard == plain.run(`"end":200,"max_step":100`, reported_jump)
 }
+
+// Returns one of the ways to write a number as a float, with the point anywhere among its digits.
+fn draw_spelling(number: Int, seed: u64) -> Text {
+  var rng = random.new(seed)
+  digits = "{number.abs()}"
+  point = 1 + rng.below(digits.size)
+
+  // The last of these is too small for a float to hold, beside any whole number.
+  fraction = digits[point..] + ["", "0", "000", "0".repeat(330) + "1"][rng.below(4)]
+  sign = if number < 0 or (number == 0 and rng.chance(0.5)) { "-" } else { "" }
+  written = sign + digits[..point] + if fraction.is_empty() { "" } else { ".{fraction}" }
+  if point == digits.size and not fraction.is_empty() and rng.chance(0.5) { return written }
+  written + ["e", "E", "e+", "E+0"][rng.below(4)] + "{digits.size - point}"
+}
+
+type ExactInFloat = Int where -(1 << 53) <= it <= 1 << 53
+
+// The number goes in place of each #, padded so that an error's position is the same. A ~ stands
+// for a byte that isn't UTF-8. Some of these are refused, and then they have to be refused alike.
+test "how a whole number is spelled never changes what's read" (drawn: ExactInFloat, seed: u64) {
+  line = each(
+    `{"type":"open","run":"r","system":"s","start":#,"end":#,"max_step":#,"min_step":#}`,
+    `{"report_every":#,"type":"open","run":"r","system":"s","end":9,"max_step":1}`,
+    `{"type":"open","run":"r","system":"s","end":9,"max_step":1,"max_rounds":#,"timeout_ms":#}`,
+    `{"type":"stepped","outputs":{"x":1.5},"call":#,"event":#}`,
+    `{"type":"saved","c\u0061ll":#}`,
+    `{"type":"restored","call":#}`,
+    `{"type":"rejected","call":#}`,
+    `{"type":"failed","message":"{[ 1.0 \" ~","call":#}`,
+    `{"type":"stepped","call":#,"outputs":{"x":-inf}}`,
+    `{"type":"stepped","outputs":{"x":[[]]},/* { */"call":#,}`,
+    `{"type":"stepped","call":1,"call":#}`,
+    `{"type":"stepped","call":#,"event":2.5}`,
+    `{"type":"cancel","run":#}`,
+  )
+  number = each(drawn, 0, 1000, 1 << 53)
+  [plain, as_float] = ["{number}", draw_spelling(number, seed)].map(written => {
+    parse(line.replace("#", written.pad_end(400)).bytes.replace("~", [0xFC]))
+  }) else panic("there are two")
+
+  expect as_float == plain
+}
+
+test "an error's position is in the line as the caller wrote it" {
+  expect parse(`{"type":"saved","call":1e6,"outputs":{"x":NaN}}`) is :malformed(refusal)
+    and refusal.call == 1_000_000
+    and refusal.message.ends_with("at byte 42")
+}
+
+test "a call is only rounded to a float if it's written as one" {
+  (written, call) = each(
+    ("9007199254740993", 9007199254740993),
+    ("9007199254740993.0", 9007199254740992),
+    ("1300e-1", 130),
+    ("9e18", 9_000_000_000_000_000_000),
+  )
+  expect parse(`{"type":"stepped","event":1.0,"call":#}`.replace("#", written))
+    == :request(:stepped(Stepped { call, event: 1 }))
+}
+
+test "a call that isn't whole, or is too large, answers no callback" {
+  line = `{"type":"saved","call":#}`.replace("#", each("2.5", "25e-1", "1e19", "1e999", `"2.0"`))
+  expect parse(line) is :malformed(Refusal { call: none, .. })
+}
+
+test "a number that isn't JSON still makes a line unreadable" {
+  expect parse(`{"type":"saved","call":#}`.replace("#", each("2.", "+2.0", "02.0", "2e")))
+    is :foreign
+}
+
+test "a value comes through bit for bit beside a call that has a point" (drawn: F64) {
+  value = each(drawn, -0.0, 1.0e300)
+  line = `{"type":"saved","call":2.0,"outputs":{"call":#}}`.replace("#", json.encode(value))
+  read = if parse(line) is :request(:saved(saved)) { saved.outputs.get("call") } else { none }
+  expect read?.bits() == if value.is_finite() { value.bits() } else { none }
+}
