@@ -26,6 +26,7 @@ sent. Without `report_every`, every accepted step is published.
 12. A run that finishes has sent exactly one moment for each grid tick from `start` to `end`, with
     the values that its models gave for exactly that tick.
 13. No accepted step's event or `over` goes unreported.
+14. How a whole number is spelled never changes a run.
 
 ## Other rules
 - A model accepts a moment by stepping to exactly that tick and then confirming a save of it, so
@@ -69,6 +70,11 @@ sent. Without `report_every`, every accepted step is published.
 - A reply with an event partway through its step isn't wrong for having missing or extra outputs,
   since they aren't used. A line whose `type` is no reply's answers no callback, whatever its `call`.
 - A reply that gives `call` twice is malformed, and answers the last one that it names.
+- A number with a point or an exponent is rounded to a float before it's judged whole. So `-0.0` and
+  `1e-999` are 0, and `130.00000000000000001` is 130.
+- An error's message may give a position in the line, which `ended` repeats after a `bad_reply`, and
+  which moves with a number's spelling. An unknown field's column counts an earlier `1e6` as the
+  seven digits that it stands for.
 - `-nan(ind)` is read as NaN in any letter case too, since Microsoft's `%G` prints it in capitals.
   Other spellings, such as `nan(ind)`, `nan(snan)` and `1.#INF`, make a line unreadable.
 - Only the first 1,000 bytes of a failed model's message are passed on, counted after U+FFFD has

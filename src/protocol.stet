@@ -193,7 +193,16 @@ fn parse_flawed(line: [u8]) -> Line {
   :request(decode(respelled) catch problem { return diagnose(respelled, "{problem}") })
 }
 
-fn decode(line: [u8]) -> Request { json.decode_strict<Request>(line, accepts_non_finite: false) }
+fn decode(line: [u8]) -> Request {
+  decode_as_written(line) catch problem {
+    if problem.cause is :not_json { fail problem }  // Respelling would only move its position.
+    decode_as_written(respell_whole_numbers(line))
+  }
+}
+
+fn decode_as_written(line: [u8]) -> Request {
+  json.decode_strict<Request>(line, accepts_non_finite: false)
+}
 
 // Reads a `failed` whose message isn't UTF-8. Anywhere else in one, U+FFFD doesn't decode.
 fn failure_in_other_encoding(line: [u8]) -> Failed? {
@@ -221,6 +230,39 @@ fn is_non_finite(word: [u8]) -> Bool {
   unsigned = word.strip_prefix("-") else word.strip_prefix("+") else word
   ["nan", "inf", "infinity"].any(name => unsigned.equals_no_case_ascii(name))
     or word.equals_no_case_ascii("-nan(ind)")
+}
+
+// The JSON library only reads a whole number in plain digits. Every number that's a field of the
+// message itself has to be whole, and those that needn't be are all nested deeper.
+fn respell_whole_numbers(line: [u8]) -> List<u8> {
+  var respelled = List<u8>(), at = 0, depth = 0
+  while at < line.size {
+    token = first_token(line[at..])
+    at += token.size
+    if token is ['{' | '['] { depth += 1 }
+    if token is ['}' | ']'] { depth -= 1 }
+    if depth == 1 and read_float(token) is some(number) {
+      respelled.extend(in_plain_digits(number).pad_end(token.size))
+    } else {
+      respelled.extend(token)
+    }
+  }
+
+  respelled
+}
+
+// Returns none unless it's a JSON number with a point or an exponent.
+fn read_float(token: [u8]) -> F64? {
+  if not token.any(c => c is '.' | 'e' | 'E') { return none }
+  number = try json.Number.of(try token.utf8())
+  number.float() else F64.infinity()
+}
+
+// A number that's no Int becomes a short one that the library refuses for the right reason.
+fn in_plain_digits(number: F64) -> Text {
+  if number != number.floor() { return "0.5" }
+  whole = number.to_int() else return "99999999999999999999"
+  "{whole}"
 }
 
 const separators = ascii_set(" \t\r\"/,:[]\{\}")
@@ -252,7 +294,7 @@ fn first_token(text: [u8]) -> [u8] {
 // Reads leniently, since a model whose numbers have blown up may write NaN or Infinity. That isn't
 // JSON, but it should still answer its callback.
 fn diagnose(line: [u8], problem: Str) -> Line {
-  doc = json.parse_with(json.make_strict(line, :null), json.Options {
+  doc = json.parse_with(json.make_strict(respell_whole_numbers(line), :null), json.Options {
     allow_duplicates: true,
     keep_deeper_raw: true,
   }) catch _ {
