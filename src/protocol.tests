@@ -1,5 +1,5 @@
 import random
-import ./feed { feed, reported_jump }
+import ./feed { climb, feed, reported_jump }
 
 // Returns one of the ways to write a number that isn't finite, with each letter in either case.
 fn draw_non_finite(seed: u64) -> Text {
@@ -80,6 +80,22 @@ test "bytes that aren't UTF-8 are only forgiven as the one flaw of a failure's m
     `{"type":"register","system":"s","models":[{"name":"m"}],"connections":[{"from":"#","to":""}]}`,
   ).cut('#')
   expect parse(concat([before, [0xFC], after else panic("each line has a #")])) is :foreign
+}
+
+test "a failure's message comes through, with U+FFFD for half a surrogate pair" {
+  (written, message) = each(
+    (`no file caf\udce9.dat`, "no file caf\u{FFFD}.dat"),
+    (`\ud83d\ude97`, "\u{1F697}"),
+    (`\\udce9`, `\udce9`),
+    (`\udce9`.repeat(500), "\u{FFFD}".repeat(333)),
+  )
+  failure = `{"type":"failed","call":C,"message":"#"}`.replace("#", written)
+  var caller = feed(none)
+  heard = caller.run(`"end":200,"max_step":100`, ends_as: :model_failed, (step, q) => {
+    if step.model == "sum" { :reply(failure) } else { climb(step, q) }
+  })
+
+  expect heard.errors() == 0 and heard.ended().tick == 0 and heard.ended().message == message
 }
 
 // ## Whole numbers
