@@ -98,6 +98,48 @@ test "a failure's message comes through, with U+FFFD for half a surrogate pair" 
   expect heard.errors() == 0 and heard.ended().tick == 0 and heard.ended().message == message
 }
 
+// A ~ stands for a byte that isn't UTF-8.
+table Piece   | written: Str | alone: Str {
+  first_half  | `\uD83D`     | "\u{FFFD}"
+  second_half | `\ude97`     | "\u{FFFD}"
+  stray_byte  | "~"          | "\u{FFFD}"
+  letter      | `\u0041`     | "A"
+  backslash   | `\\`         | `\`
+  quote       | `\"`         | `"`
+  no_escape   | "ude97"      | "ude97"
+  syntax      | "/*NaN,]*/"  | "/*NaN,]*/"
+}
+
+test "a failure's message may have any escapes, and only lone halves are replaced" (
+  pieces: [Piece],
+) {
+  var message = ""
+  for i, piece in pieces {
+    if piece is :first_half and pieces.get(i + 1) == :second_half { continue }
+    is_pair = piece is :second_half and pieces.get(i - 1) == :first_half
+    message.add(if is_pair { "\u{1F697}" } else { piece.alone })
+  }
+
+  line = each(
+    `{"type":"failed","call":2,"message":"#"}`,
+    `{"message":"#","call":2.0,"type":"failed"}`,
+  ).replace("#", pieces.map(piece => piece.written).join(""))
+  expect parse(line.bytes.replace("~", [0xFC])) == :request(:failed(Failed { call: 2, message }))
+}
+
+test "half a surrogate pair is only forgiven as the one flaw of a failure's message" {
+  line = each(
+    `{"type":"failed","call":2,"message":"#","extra":1}`,
+    `{"type":"failed","call":2,"message":"#","message":""}`,
+    `{"type":"failed","call":2,"message":"#",}`,
+    `{"type":"failed","call":2,"message":"#"/**/}`,
+    `{"type":"failed","call":2,"message#":""}`,
+    `{"type":"stepped","call":2,"outputs":{"#":1}}`,
+    `{"type":"register","system":"s","models":[{"name":"m"}],"connections":[{"from":"#","to":""}]}`,
+  )
+  expect parse(line.replace("#", each(`\udce9`, `\ud83d`))) is :malformed(_)
+}
+
 // ## Whole numbers
 
 test "a caller that works out its numbers in floats gets the same run" {
