@@ -78,7 +78,7 @@ sent. Without `report_every`, every accepted step is published.
 - `-nan(ind)` is read as NaN in any letter case too, since Microsoft's `%G` prints it in capitals.
   Other spellings, such as `nan(ind)`, `nan(snan)` and `1.#INF`, make a line unreadable.
 - Only the first 1,000 bytes of a failed model's message are passed on, counted after U+FFFD has
-  stood in for any that aren't UTF-8.
+  stood in for any that aren't UTF-8, and for lone halves of surrogate pairs.
 - A connection with an open run is never closed as idle, even while half a line is waiting.
 - A caller may leave output unread for an hour, the longest timeout. Then its connection is reset.
   In a shutdown that happens within 5 seconds, and its runs get no `ended`.

@@ -204,11 +204,24 @@ fn decode_as_written(line: [u8]) -> Request {
   json.decode_strict<Request>(line, accepts_non_finite: false)
 }
 
-// Reads a `failed` whose message isn't UTF-8. Anywhere else in one, U+FFFD doesn't decode.
+// Reads a `failed` whose message isn't UTF-8, or has half a surrogate pair. Anywhere else in one,
+// U+FFFD doesn't decode.
 fn failure_in_other_encoding(line: [u8]) -> Failed? {
-  if line.utf8() is not none { return none }
-  request = decode(line.utf8_lossy()) catch _ { return none }
+  if line.utf8() is not none and not json.has_lone_surrogate(line) { return none }
+  request = decode(replace_lone_surrogates(line.utf8_lossy())) catch _ { return none }
   if request is :failed(failure) { failure } else { none }
+}
+
+// Outside a string, `make_strict` would also forgive comments and trailing commas.
+fn replace_lone_surrogates(line: [u8]) -> List<u8> {
+  var replaced = List<u8>(), at = 0
+  while at < line.size {
+    token = first_token(line[at..])
+    at += token.size
+    replaced.extend(if token.starts_with(`"`) { json.make_strict(token, :null) } else { token })
+  }
+
+  replaced
 }
 
 // The JSON library only knows Python's words for a number that isn't finite, so this writes them
