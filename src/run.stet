@@ -206,6 +206,12 @@ spec fn is_jump(limit: Limit, model: Int, members: [Member]) -> Bool {
     and (given - before).abs() > limit.max_change
 }
 
+// Whether a model was given a jump, on a step that a limit may still shorten.
+spec fn Run.has_needless_jump(self, model: Int) -> Bool {
+  @target - @accepted > @settings.min_step
+    and any limit in @system.limits { is_jump(limit, model, @members) }
+}
+
 // The most steps that limits can still take back before one is accepted.
 spec fn Run.retries_left(self) -> Int {
   span = @target - @accepted
@@ -634,10 +640,8 @@ pub fn Run.receive(edit self, model: Size, answer: Answer) -> Text? {
   // min_step. Otherwise the run stops with that model's message.
   spec called = old @members[model]
   spec span = old @target - old @accepted
-  spec is_protected = called.state is :stepping
-    and called.rounds == 0
-    and span > (old @settings).min_step
-    and any limit in (old @system).limits { is_jump(limit, model, old @members) }
+  spec is_protected =
+    called.state is :stepping and called.rounds == 0 and (old self).has_needless_jump(model)
   claim if answer is :failed(message) and called.state is not :overtaken | :abandoned {
     @has_no_work()
       and if called.state is :stepping and called.rounds > 0 and span > 1 {
@@ -983,6 +987,7 @@ fn Run.cut_step(edit self, size: Span) {
 
 fn Run.retry(edit self, target: Tick, size_if_no_event: Span? = none) {
   proved require @accepted < target < @target
+  proved require if size_if_no_event is some(size) { size <= @settings.max_step }
 
   claim @members.size == old @members.size
     and identical(self, Run { ..old self, target, size_if_no_event, members: @members })
@@ -1097,6 +1102,22 @@ fn Run.jumps_given(self, model: Size) -> List<Size> {
 // Halves a step that a model couldn't make, if it was given a jump, and returns whether it did.
 fn Run.back_up_for_jumps(edit self, model: Size) -> Bool {
   proved require model < @members.size and @members[model].state is :stepping
+
+  claim result == (old self).has_needless_jump(model)
+  claim if result {
+    @has_no_work() and @target - @accepted == max((old @target - @accepted) / 2, @settings.min_step)
+  } else {
+    identical(self, old self)
+  }
+
+  claim @stop is none and @accepted == old @accepted
+  claim @members.size == old @members.size
+    and every i, member in @members { is_kept_or_abandoned(old @members[i], member) }
+  claim every position, limit in @system.limits {
+    added = if result and is_jump(limit, model, old @members) { 1 } else { 0 }
+    @costs[position].over == old @costs[position].over
+      and @costs[position].retries == old @costs[position].retries + added
+  }
 
   span = @target - @accepted
   jumps = @jumps_given(model)
