@@ -118,16 +118,29 @@ fn send_flawed_lines(port: net.Port) {
   for _ in 0..5 { _ = connection.read_line(1 << 20) }
 
   connection.send("\n".repeat(100_000))
-  for filler in ["x", "[", `"`, `\`, "/*", "inf "] {
+  for filler in ["x", "[", `"`, `\`, "/*", "inf ", "9e99 ", `"\udce9"`] {
     connection.send(longest_line(`{"type":"saved","call":1,"outputs":`, filler, ""))
   }
 
-  for _ in 0..100_006 {
+  for _ in 0..100_008 {
     expect_line(edit connection, `"bad_request","message":"expected JSON with a known type"}`)
   }
 
   connection.send(longest_line(`{"type":"saved","call":9,"outputs":[`, "-nan,", "1]}"))
   expect_line(edit connection, `"call":9}`)
+  for filler in [`"event":1e18,`, `"event":1e308,`, `"\udce9":1,`] {
+    connection.send(longest_line(`{"type":"stepped",`, filler, `"call":9.0}`))
+    expect_line(edit connection, `"call":9}`)
+  }
+
+  // These are read, and would answer a callback that was waiting.
+  connection.send(longest_line(`{"type":"saved","call":9.`, "0", "1}"))
+  connection.send(longest_line(`{"type":"saved","call":9e`, "0", "}"))
+  connection.send(longest_line(`{"type":"failed","call":9.0,"message":"`, `\udce9`, `"}`))
+  for _ in 0..3 {
+    expect_line(edit connection, `"that call isn't waiting","call":9}`)
+  }
+
   connection.send(longest_line(`{"type":"failed","call":1,"message":"`, [0xFC], `"}`))
   expect_line(edit connection, `"run":"p","outcome":"model_failed"`)
   connection.send(reply_line("saved", 2, [], 0))
