@@ -667,9 +667,10 @@ pub fn Run.receive(edit self, model: Size, answer: Answer) -> Text? {
       }
   }
 
+  // A wrong reply is returned exactly when the model isn't blamed for it, unless it's late.
   claim (result is not none) == (is_wrong and (called.rounds > 0 or is_protected))
 
-  // Either counts a retry for exactly the limits that protected the model.
+  // A failure or a wrong reply counts a retry for exactly the limits that protected the model.
   claim if is_wrong or answer is :failed(_) {
     every position, limit in @system.limits {
       added = if is_protected and is_jump(limit, model, old @members) { 1 } else { 0 }
@@ -689,15 +690,12 @@ pub fn Run.receive(edit self, model: Size, answer: Answer) -> Text? {
   }
 
   state = @members[model].state
-  var excused: Text? = none
+  var to_report: Text? = none
   match answer {
     _ if state is :overtaken | :abandoned => {}
-    _ if @problem_with(state, answer) is some(problem) => if @excuse(
-      model, :no_agreement, too_short,
-    ) {
-      excused = problem
-    } else {
-      @blame(model, :bad_reply, problem)
+    _ if @problem_with(state, answer) is some(problem) => {
+      is_excused = @excuse(model, :no_agreement, too_short)
+      if is_excused { to_report = problem } else { @blame(model, :bad_reply, problem) }
     }
     :failed(message) => if not @excuse(model, :model_failed, message) {
       @blame(model, :model_failed, message)
@@ -715,7 +713,7 @@ pub fn Run.receive(edit self, model: Size, answer: Answer) -> Text? {
     @free(model)
   }
 
-  excused
+  to_report
 }
 
 const wrong_outputs = "the reply must have exactly the outputs that the model declared"
