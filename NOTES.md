@@ -68,7 +68,8 @@ sent. Without `report_every`, every accepted step is published.
 - Any other wrong reply gets no error if it's late, or if it ends its run as `bad_reply`, where
   `ended` says what was wrong.
 - A reply with an event partway through its step isn't wrong for having missing or extra outputs,
-  since they aren't used. A line whose `type` is no reply's answers no callback, whatever its `call`.
+  since they aren't used. A line whose `type` is no reply's answers no callback, whatever its
+  `call`.
 - A reply that gives `call` twice is malformed, and answers the last one that it names.
 - A number with a point or an exponent is rounded to a float before it's judged whole. So `-0.0` and
   `1e-999` are 0, and `130.00000000000000001` is 130.

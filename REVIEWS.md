@@ -88,3 +88,7 @@ the first review's.
     which is how Python writes a tick that was worked out in floats, ends the run as `bad_reply` at
     its first event. `"report_every":100.0` and `"end":1.0E+6` get `bad_request`. The error says
     why.
+
+## Since these reviews
+The owner has decided cases 1, 3, 6, 7, 8 and 10, and case 9's `"call":2.0`. README.md has the
+rules.
