@@ -1,8 +1,5 @@
 # Notes
 
-## Open questions
-None.
-
 ## Rules that must always hold
 A step is *accepted* once every model has made it and saved it, and *published* if its `moment` is
 sent. Without `report_every`, every accepted step is published.
@@ -29,58 +26,39 @@ sent. Without `report_every`, every accepted step is published.
 14. How a whole number is spelled never changes a run.
 
 ## Other rules
-- A model accepts a moment by stepping to exactly that tick and then confirming a save of it, so
-  that any published moment can be restored.
-- A run with `report_every` that stops early goes back to the last moment that it sent (rule 4), and
-  gives up the steps that it has accepted since. No extra moment is sent for them, and `limits`
-  still counts their retries.
-- A model is given its sources' values for the *end* of the step, and they agree if those are within
-  the connection's tolerance of what the sources produced. Only a feedback loop can disagree. A
-  model that finds a step too coarse can reject it, and a caller can give a connection a
-  `max_change`.
+README.md has the rules that a caller needs. These are the finer ones that it leaves out.
+
+**Runs**
+- Registering a name again replaces its system, and runs that are open keep the old one. A run's
+  name can be used again once it has ended, but a call's number never is on that connection.
+- The first moment has the outputs that the models report, whether or not they agree.
+- A model that's already where its run is going back to gets no restore.
+- A run that's already stopping keeps its first outcome, through a cancel, a timeout or a shutdown.
+- A callback's timeout starts when the server sends it, so it includes time that the caller takes to
+  read it. A model that times out or fails a restore is never called again.
+
+**Steps**
+- If two models ask to back up in the same step, the first reply wins and the other is late. So the
+  ticks that are published can depend on the order of replies.
+- An event isn't remembered once its step is taken back, even to the tick before it, so its model
+  has to report it again. It only counts as not having recurred if a step is accepted at its very
+  tick. If that step is first halved, or goes back a tick, the step size follows those rules alone.
 - A change is worked out in 64-bit floats, with no allowance for rounding. So 0.1 to 0.4 is over a
   `max_change` of 0.3, and a change that's too large for a float is over any limit.
 - A step whose model failed on a jump is halved even if another model had an event at its end. It
   doesn't go back to the tick before, since it was never judged.
-- After a step to the tick before an event, the next step is an ordinary one. The event isn't
-  remembered, so its model has to report it again, as it does after any other retry.
-- An event only counts as not having recurred if the step is accepted at its very tick. If that step
-  is first halved, or goes back to the tick before, the step size follows those rules alone.
-- A model is responding if it answers each callback within the run's timeout and doesn't fail a
-  restore. The others are named when the run ends, and aren't called again.
-- A run doesn't outlive its connection, since its models are reached through it.
-- A tolerance is absolute below 1, since a purely relative one would keep a value that settles at 0
-  from agreeing.
-- A loop's order follows from its connections and the order in which its models are listed. The
-  server doesn't search for a better one, since the wiring can't say which suits a loop best.
-- Callers are trusted with memory. The server doesn't budget for all that their quotas allow.
-- Registering a name again replaces its system. Runs that are open keep the old one.
-- A run's name can be used again once it has ended. A call's number never is, on that connection.
-- A model that's already where its run is going back to gets no restore.
-- A run that's already stopping keeps its first outcome, through a cancel, a timeout or a shutdown.
-- The first moment has the outputs that the models report, whether or not they agree.
-- If two models ask to back up in the same step, the first reply wins and the other is late. So the
-  ticks that are published can depend on the order of replies.
-- A callback's timeout starts when the server sends it, so it includes time that the caller takes to
-  read it. A step that times out isn't retried, since the model may still be working on it.
-- An unknown field is refused. A malformed reply whose type and call can be read, such as one with
-  NaN in it, always gets one error, and also counts as a wrong reply unless it's late.
-- Any other wrong reply gets no error if it's late, or if it ends its run as `bad_reply`, where
-  `ended` says what was wrong.
-- A reply with an event partway through its step isn't wrong for having missing or extra outputs,
-  since they aren't used. A line whose `type` is no reply's answers no callback, whatever its
-  `call`.
-- A reply that gives `call` twice is malformed, and answers the last one that it names.
-- A number with a point or an exponent is rounded to a float before it's judged whole. So `-0.0` and
-  `1e-999` are 0, and `130.00000000000000001` is 130.
+
+**Lines and errors**
+- An unknown or repeated field makes a line malformed. A malformed reply answers the last `call`
+  that it names, and a line whose `type` is no reply's answers none.
+- A malformed reply always gets one error, even if it's late. Any other wrong reply gets none if
+  it's late, or if it ends its run as `bad_reply`, where `ended` says what was wrong.
 - An error's message may give a position in the line, which `ended` repeats after a `bad_reply`, and
   which moves with a number's spelling. An unknown field's column counts an earlier `1e6` as the
   seven digits that it stands for.
-- `-nan(ind)` is read as NaN in any letter case too, since Microsoft's `%G` prints it in capitals.
-  Other spellings, such as `nan(ind)`, `nan(snan)` and `1.#INF`, make a line unreadable.
+- `-nan(ind)` is read as NaN in any letter case, since Microsoft's `%G` prints it in capitals.
 - Only the first 1,000 bytes of a failed model's message are passed on, counted after U+FFFD has
   stood in for any that aren't UTF-8, and for lone halves of surrogate pairs.
-- A connection with an open run is never closed as idle, even while half a line is waiting.
 - A caller may leave output unread for an hour, the longest timeout. Then its connection is reset.
   In a shutdown that happens within 5 seconds, and its runs get no `ended`.
 - Every whole line is answered before a bad line or the end of the input closes the connection.
