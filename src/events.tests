@@ -22,6 +22,15 @@ test "an event that doesn't recur halves the step, whatever min_step is" {
   expect event_ticks(heard) == [12]
 }
 
+test "a switch is found between two grid ticks, and the steps that close in on it have no moment" {
+  var caller = feed(none)
+  numbers = `"end":32,"max_step":16,"report_every":16`
+  heard = caller.run(numbers, (step, q) => step_switch(step, q, 12))
+  expect heard.tries("src") == [16, 1, 9, 16, 10, 13, 11, 12, 14, 16, 24, 32]
+  expect heard.ticks() == "0 12 16 32"
+  expect event_ticks(heard) == [12]
+}
+
 test "a switch that trips at tick 90,000 is found in 48 moments" {
   var caller = feed(none)
   heard = caller.run(`"end":200000,"max_step":100000`, (step, q) => step_switch(step, q, 90_000))

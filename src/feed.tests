@@ -127,18 +127,24 @@ pub fn Heard.ended(self) -> Ended {
 
 pub fn Heard.errors(self) -> Size { @messages.count(message => message is :error(_)) }
 
+pub fn Heard.refused_calls(self) -> List<Int> {
+  @messages.filter_map(message => if message is :error(error) { error.call } else { none })
+}
+
 pub fn Heard.costs(self) -> List<LimitCost> { @ended().limits }
 
 pub fn Heard.moments(self) -> List<Published> {
   @messages.filter_map(message => if message is :moment(moment) { moment } else { none })
 }
 
-// Where each of a model's steps went, whether or not it was kept.
-pub fn Heard.tries(self, model: Str) -> List<Tick> {
+pub fn Heard.steps(self, model: Str) -> List<Step> {
   @messages.filter_map(message => {
-    if message is :step(step) and step.model == model { step.to } else { none }
+    if message is :step(step) and step.model == model { step } else { none }
   })
 }
+
+// Where each of a model's steps went, whether or not it was kept.
+pub fn Heard.tries(self, model: Str) -> List<Tick> { @steps(model).map(step => step.to) }
 
 // The ticks of the moments, with a ! on each that names sum.x as over.
 pub fn Heard.ticks(self) -> Text {

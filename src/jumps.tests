@@ -1,5 +1,5 @@
 // Runs in which a model breaks down when it's given a jump that its limit forbids.
-import ./feed { Caller, Move, climb, feed, sum_cost }
+import ./feed { Caller, Move, climb, feed, step_feed, sum_cost }
 import ./protocol { LimitCost, Outcome, Step }
 
 const failure = `{"type":"failed","call":C,"message":"x jumped"}`
@@ -30,6 +30,34 @@ test "a failure on a step of min_step stops the run" {
   expect heard.lines.last()
     == `{"type":"ended","run":"r","outcome":"model_failed","tick":0,"unrestored":[],`
       + `"model":"sum","message":"x jumped","limits":[{"to":"sum.x","retries":2,"over":0}]}`
+}
+
+test "a wrong reply on a step of min_step stops the run, and is the only one that gets no error" {
+  var caller = feed(10.0)
+  numbers = `"end":200,"max_step":100,"min_step":30`
+  heard = caller.run(numbers, (step, q) => step_fragile(step, q, no_outputs), ends_as: :bad_reply)
+  expect heard.tries("src") == [100, 50, 30]
+  expect heard.refused_calls() == heard.steps("sum")[..2].map(step => step.call)
+  expect heard.ended().tick == 0 and heard.ended().model == "sum"
+  expect heard.costs() == sum_cost(retries: 2, over: 0)
+}
+
+test "a jump that no step can spare a model stops the run at its last moment" {
+  var caller = feed(10.0)
+  numbers = `"end":200,"max_step":100,"report_every":100`
+  heard = caller.run(numbers, ends_as: :model_failed, (step, q) => {
+    if step.model == "sum" and step.inputs["x"] != 0.0 { return :reply(failure) }
+    step_feed(step, q, if step.to < 130 { :to(0.0) } else { :event(100.0, 130) })
+  })
+
+  expect heard.tries("src") == [100, 200, 130, 115, 130, 122, 129, 143, 130]
+  expect heard.ticks() == "0 100" and heard.errors() == 0
+  expect heard.messages.last_items(3)
+      .count(message => { message is :restore(restore) and restore.tick == 100 })
+    == 2
+
+  expect heard.ended().tick == 100 and heard.ended().message == "x jumped"
+  expect heard.costs() == sum_cost(retries: 2, over: 0)
 }
 
 test "a failure stops the run if its input has no limit, or moved by no more than that" {

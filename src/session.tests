@@ -439,6 +439,51 @@ test "a report_every must be a whole number from 1 to 2^53 - 1" {
     == `{"type":"opened","run":"b"}`
 }
 
+test "max_rounds is from 1 to 1,000, and timeout_ms from 1 to an hour" {
+  line = open_line("b").replace("}", ",N}")
+  wrong = each(`"max_rounds":0`, `"max_rounds":1001`, `"timeout_ms":0`, `"timeout_ms":3600001`)
+  var session = with_stepping_run()
+  [refusal] = session.say(line.replace("N", wrong)) else panic("expected one line")
+  expect refusal.contains("bad_request") and refusal.contains(`"run":"b"`)
+  expect session.say(line.replace("N", `"max_rounds":1000,"timeout_ms":3600000`))[0]
+    == `{"type":"opened","run":"b"}`
+}
+
+// Returns the one line that answers a system of these models.
+fn answer_to_register(models: [Text], connections: [Text] = []) -> Text {
+  var session = Session()
+  line = json.object()
+    .put("type", "register")
+    .put("system", "car")
+    .raw_list("models", models)
+    .raw_list("connections", connections)
+  [answer] = session.say(line.finish()) else panic("expected one line")
+  answer
+}
+
+fn model_named(name: Str) -> Text { json.object().text("name", name).finish() }
+
+test "a name may have 64 letters" {
+  (letters, answer) = each((64, `"type":"registered"`), (65, `"code":"bad_request"`))
+  expect answer_to_register([model_named("m".repeat(letters))]).contains(answer)
+}
+
+test "a system may have 256 models" {
+  (models, answer) = each((256, `"type":"registered"`), (257, `"code":"bad_request"`))
+  expect answer_to_register(List.filled_by(models, i => model_named("m{i}"))).contains(answer)
+}
+
+test "a system may have 4,096 inputs" {
+  (count, answer) = each(
+    (4096, `"type":"registered"`),
+    (4097, `"code":"bad_system","message":"a system may have at most 4096 inputs"`),
+  )
+  inputs = List.filled_by(count, i => "x{i}")
+  model = json.object().put("name", "m").put("inputs", inputs).raw("outputs", `["y"]`).finish()
+  connections = inputs.map(input => `{"from":"m.y","to":"m.X"}`.replace("X", input))
+  expect answer_to_register([model], connections).contains(answer)
+}
+
 test "runs that share a connection each have their own report_every" {
   var session = Session(), moments = Map<Text, List<(Int, F64)>>(), sums = Map<Text, F64>()
   _ = session.say(
@@ -512,13 +557,54 @@ test "the time that the server holds a callback back doesn't count against its m
   expect session.wait(2s) == []
 }
 
-test "a malformed reply that's late gets an error, and doesn't stop its run" {
+// The run "a" has the models m and n, with no signals. Their first steps are calls 3 and 4.
+fn with_stepping_pair() -> Session {
   var session = Session()
   _ = session.say(`{"type":"register","system":"car","models":[{"name":"m"},{"name":"n"}]}`)
   for line in [open_line("a"), `{"type":"saved","call":1}`, `{"type":"saved","call":2}`] {
     _ = session.say(line)
   }
 
+  session
+}
+
+test "a reply that names two calls is a wrong reply to the last" {
+  var session = with_stepping_pair()
+  lines = session.say(`{"type":"stepped","call":3,"call":4}`)
+  expect lines[0].contains(`"code":"bad_request"`) and lines[0].ends_with(`"call":4}`)
+  expect lines[1..]
+    == [`{"type":"abandon","call":3}`, `{"type":"restore","call":5,"run":"a","model":"n","tick":0}`]
+  expect session.say(`{"type":"stepped","call":3}`)
+    == [`{"type":"restore","call":6,"run":"a","model":"m","tick":0}`]
+  expect session.say(`{"type":"restored","call":5}`) == []
+  [ended] = session.say(`{"type":"restored","call":6}`) else panic("expected one line")
+  expect ended.contains(`"outcome":"bad_reply","tick":0,"unrestored":[],"model":"n",`)
+}
+
+test "a run that has failed keeps that outcome through a cancel and a late wrong reply" {
+  var session = with_stepping_pair()
+  expect session.say(`{"type":"failed","call":3,"message":"flat"}`)
+    == [`{"type":"abandon","call":4}`, `{"type":"restore","call":5,"run":"a","model":"m","tick":0}`]
+  expect session.say(`{"type":"cancel","run":"a"}`) == []
+  expect session.say(`{"type":"saved","call":4}`)
+    == [`{"type":"restore","call":6,"run":"a","model":"n","tick":0}`]
+  expect session.say(`{"type":"restored","call":5}`) == []
+  expect session.say(`{"type":"restored","call":6}`) == [
+    `{"type":"ended","run":"a","outcome":"model_failed","tick":0,"unrestored":[],`
+      + `"model":"m","message":"flat"}`,
+  ]
+}
+
+test "the outputs of a reply with an event partway through its step aren't checked" {
+  var session = with_stepping_pair()
+  expect session.say(`{"type":"stepped","call":3,"event":4,"outputs":{"z":1}}`)
+    == [`{"type":"abandon","call":4}`, `{"type":"restore","call":5,"run":"a","model":"m","tick":0}`]
+  expect session.say(`{"type":"restored","call":5}`)
+    == [`{"type":"step","call":6,"run":"a","model":"m","from":0,"to":4,"inputs":{}}`]
+}
+
+test "a malformed reply that's late gets an error, and doesn't stop its run" {
+  var session = with_stepping_pair()
   expect session.say(`{"type":"rejected","call":3}`)[0] == `{"type":"abandon","call":4}`
   late = `{"type":"stepped","call":4,"outputs":{"x":NaN}}`
   [refusal, restore] = session.say(late) else panic("expected two lines")
