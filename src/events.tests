@@ -1,7 +1,8 @@
 // Runs with events that an input causes, and that may not recur on a shorter step.
 import random
-import ./feed { Heard, Move, climb, drag, feed, step_drag }
+import ./caller { Heard, Move }
 import ./protocol { Step, Tick }
+import ./systems { climb, drag, feed, step_drag }
 
 // Feed, where `sum` is a switch that trips for good once it's given an x of at least `threshold`.
 fn step_switch(step: Step, q: F64, threshold: Int) -> Move {

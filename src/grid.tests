@@ -1,5 +1,5 @@
 // Runs that have a report_every, as their caller sees them.
-import ./feed { climb, feed, ramp, reported_jump, silent_jump, sum_cost }
+import ./systems { climb, feed, ramp, reported_jump, silent_jump, sum_cost }
 
 test "the steps between two grid ticks are made and saved, and have no moment" {
   var caller = feed(none)
@@ -7,7 +7,7 @@ test "the steps between two grid ticks are made and saved, and have no moment" {
   expect heard.tries("src") == [10, 20, 30, 40, 50, 60, 70, 80, 90, 100]
   expect heard.messages.count(message => message is :save(save) and not save.initial) == 20
   expect heard.ticks() == "0 50 100"
-  expect heard.sums() == [0.0, 1500.0, 5500.0]
+  expect heard.values("sum.q") == [0.0, 1500.0, 5500.0]
   expect heard.lines.has(
     `{"type":"moment","run":"r","tick":50,"values":{"src":{"x":50},"sum":{"q":1500}},"events":[]}`
   )
@@ -18,7 +18,7 @@ test "a step is cut short at a grid tick, and the next is full again" {
   heard = caller.run(`"end":60,"max_step":10,"report_every":25`, climb)
   expect heard.tries("src") == [10, 20, 25, 35, 45, 50, 60]
   expect heard.ticks() == "0 25 50 60"
-  expect heard.sums() == [0.0, 425.0, 1475.0, 2075.0]
+  expect heard.values("sum.q") == [0.0, 425.0, 1475.0, 2075.0]
 }
 
 test "a max_step that's longer than report_every steps from grid tick to grid tick" {
@@ -26,7 +26,7 @@ test "a max_step that's longer than report_every steps from grid tick to grid ti
   heard = caller.run(`"end":60,"max_step":100,"report_every":25`, climb)
   expect heard.tries("src") == [25, 50, 60]
   expect heard.ticks() == "0 25 50 60"
-  expect heard.last_sum() == 2475.0
+  expect heard.values("sum.q").last() == 2475.0
 }
 
 test "the grid is counted from tick 0, whatever the start is" {
@@ -34,7 +34,7 @@ test "the grid is counted from tick 0, whatever the start is" {
   heard = caller.run(`"start":30,"end":110,"max_step":40,"report_every":50`, climb)
   expect heard.tries("src") == [50, 90, 100, 110]
   expect heard.ticks() == "30 50 100 110"
-  expect heard.last_sum() == 6700.0
+  expect heard.values("sum.q").last() == 6700.0
 }
 
 test "a run with no grid tick in it only sends its start and its end" {
@@ -43,7 +43,7 @@ test "a run with no grid tick in it only sends its start and its end" {
   heard = caller.run(numbers, climb)
   expect heard.tries("src") == [70, 110]
   expect heard.ticks() == "30 110"
-  expect heard.last_sum() == 7200.0
+  expect heard.values("sum.q").last() == 7200.0
 }
 
 test "a run of no length has one moment, on the grid or off it" {
@@ -62,14 +62,14 @@ test "a step with an event has a moment, and only one if that's on the grid" {
     expect moment.events == if i == position { ["src"] } else { [] }
   }
 
-  expect heard.last_sum() == 100.0
+  expect heard.values("sum.q").last() == 100.0
 }
 
 test "a step that's over has a moment, and retries are counted in every step" {
   var caller = feed(0.5)
   heard = caller.run(`"end":200,"max_step":100,"report_every":100`, silent_jump)
   expect heard.ticks() == "0 100 130! 200"
-  expect heard.last_sum() == 71.0
+  expect heard.values("sum.q").last() == 71.0
   expect heard.costs() == sum_cost(retries: 6, over: 1)
 }
 
@@ -85,7 +85,7 @@ test "a limit applies to each step, and not to the change between two moments" {
   heard = caller.run(`"end":200,"max_step":40,"report_every":100`, ramp)
   expect heard.tries("src") == [40, 20, 10, 20, 30, 40, 50, 70, 100, 140, 180, 200]
   expect heard.ticks() == "0 100 200"
-  expect heard.sums() == [0.0, 3400.0, 7400.0]
+  expect heard.values("sum.q") == [0.0, 3400.0, 7400.0]
   expect heard.costs() == sum_cost(retries: 2, over: 0)
 }
 
@@ -103,7 +103,7 @@ test "a grid tick cuts a step to below min_step" {
   var caller = feed(none)
   heard = caller.run(`"end":3,"max_step":10,"min_step":5,"report_every":1`, climb)
   expect heard.ticks() == "0 1 2 3"
-  expect heard.last_sum() == 6.0
+  expect heard.values("sum.q").last() == 6.0
 }
 
 test "the next grid tick may be past the last tick that there is" {

@@ -1,6 +1,7 @@
 // Runs in which a model breaks down when it's given a jump that its limit forbids.
-import ./feed { Caller, Move, climb, feed, step_feed, sum_cost }
+import ./caller { Caller, Move }
 import ./protocol { LimitCost, Outcome, Step }
+import ./systems { climb, feed, loop_of_a_and_b, step_feed, sum_cost }
 
 const failure = `{"type":"failed","call":C,"message":"x jumped"}`
 const not_a_number = `{"type":"stepped","call":C,"outputs":{"q":NaN}}`
@@ -17,7 +18,7 @@ test "a model that breaks down on a jump over its limit is given a shorter step"
   var caller = feed(10.0)
   heard = caller.run(`"end":200,"max_step":100`, (step, q) => step_fragile(step, q, reply))
   expect heard.tries("src")[..6] == [100, 50, 25, 12, 6, 12]
-  expect heard.moments().size == 35 and heard.last_sum() == 20596.0
+  expect heard.moments().size == 35 and heard.values("sum.q").last() == 20596.0
   expect heard.costs() == sum_cost(retries: 4, over: 0)
   expect heard.errors() == errors
 }
@@ -74,7 +75,6 @@ test "only the failed model's own inputs count" {
     `{"name":"src","outputs":["x"]},{"name":"a","inputs":["x"]},{"name":"b","inputs":["w","x"]}`,
     `{"from":"src.x","to":"a.x","max_change":2},{"from":"src.x","to":"b.w","max_change":9},`
       + `{"from":"src.x","to":"b.x","max_change":M}`.replace("M", own_limit),
-    [("src", "x")],
   )
   heard = caller.run(`"end":4,"max_step":4`, ends_as: outcome, (step, _) => {
     if step.model == "b" and step.to - step.from == 4 { :reply(failure) } else { :to(F64(step.to)) }
@@ -88,11 +88,7 @@ test "only the failed model's own inputs count" {
 test "a failure in a loop counts a retry in its first round, and none in a repeated one" {
   // b is given a y of 8 in the first round, and of 12 in the second.
   (fatal, to, retries) = each((8.0, 6, 1), (12.0, 4, 0))
-  var caller = Caller(
-    `{"name":"a","inputs":["u"],"outputs":["y"]},{"name":"b","inputs":["y"],"outputs":["u"]}`,
-    `{"from":"a.y","to":"b.y","max_change":7},{"from":"b.u","to":"a.u"}`,
-    [("a", "y"), ("b", "u")],
-  )
+  var caller = loop_of_a_and_b(7.0)
   heard = caller.run(
     `"end":8,"max_step":8,"min_step":6`,
     (step, _) => {

@@ -1,7 +1,10 @@
 // Runs of small systems whose connections have a max_change, as their caller sees them.
 import random
-import ./feed { Caller, Move, climb, feed, ramp, reported_jump, silent_jump, step_feed, sum_cost }
+import ./caller { Caller, Move }
 import ./protocol { LimitCost, Outcome, Step, Tick }
+import ./systems {
+  climb, feed, loop_of_a_and_b, ramp, reported_jump, silent_jump, step_feed, sum_cost,
+}
 
 test "steps stay short while a signal moves fast, and grow once it has settled" {
   var caller = feed(10.0)
@@ -47,7 +50,7 @@ test "a jump with no event is found by halving" {
   heard = caller.run(`"end":200,"max_step":100`, silent_jump)
   expect heard.ticks() == "0 100 125 128 129 130! 131 133 137 145 161 193 200"
   expect heard.costs() == sum_cost(retries: 6, over: 1)
-  expect heard.last_sum() == 71.0
+  expect heard.values("sum.q").last() == 71.0
 }
 
 test "a jump at an event gets a tick of its own, whatever min_step is" {
@@ -56,14 +59,14 @@ test "a jump at an event gets a tick of its own, whatever min_step is" {
   expect heard.ticks() == "0 100 129 130! 200"
   expect heard.moments().map(moment => moment.events) == [[], [], [], ["src"], []]
   expect heard.costs() == sum_cost(retries: 1, over: 1)
-  expect heard.last_sum() == 71.0
+  expect heard.values("sum.q").last() == 71.0
 }
 
 test "with no limit, a jump is felt from the start of its step" {
   var caller = feed(none)
   heard = caller.run(`"end":200,"max_step":100` + each("", `,"min_step":50`), reported_jump)
   expect heard.ticks() == "0 100 130 200"
-  expect heard.last_sum() == 100.0
+  expect heard.values("sum.q").last() == 100.0
   expect not heard.lines.any(line => line.contains("over") or line.contains("limits"))
 }
 
@@ -113,7 +116,6 @@ test "a change that's too large for a float is over the largest limit" {
   var caller = Caller(
     `{"name":"src","outputs":["x"]},{"name":"sum","inputs":["x"]}`,
     `{"from":"src.x","to":"sum.x","max_change":1.7976931348623157e308}`,
-    [("src", "x")],
   )
   heard = caller.run(`"end":2,"max_step":1`, (step, _) => {
     :to(if step.to == 1 { F64.max_value() } else { -F64.max_value() })
@@ -125,11 +127,7 @@ test "a change that's too large for a float is over the largest limit" {
 // ## Other systems
 
 test "a loop is judged on the values that it agrees on, and not on its first round" {
-  var caller = Caller(
-    `{"name":"a","inputs":["u"],"outputs":["y"]},{"name":"b","inputs":["y"],"outputs":["u"]}`,
-    `{"from":"a.y","to":"b.y","max_change":9},{"from":"b.u","to":"a.u"}`,
-    [("a", "y"), ("b", "u")],
-  )
+  var caller = loop_of_a_and_b(9.0)
   heard = caller.run(`"end":20,"max_step":10`, (step, _) => {
     :to(if step.model == "a" { F64(step.to) - step.inputs["u"] / 4.0 } else { step.inputs["y"] })
   })
@@ -144,7 +142,6 @@ test "connections that are over are named in the order that they were listed" {
       + `{"name":"c","inputs":["x"]}`,
     `{"from":"src.x","to":"b.x","max_change":0.5},{"from":"src.x","to":"c.x","max_change":1},`
       + `{"from":"src.x","to":"a.x","max_change":0.25}`,
-    [("src", "x")],
   )
   heard = caller.run(`"end":1,"max_step":1`, (_, _) => :to(-1.0))
   expect heard.lines[heard.lines.size - 2].ends_with(`"events":[],"over":["b.x","a.x"]}`)
@@ -305,7 +302,6 @@ test "a run tries and publishes the steps that the plain version does" (seed: u6
     `{"from":"a.x","to":"sink.a","max_change":A},{"from":"b.x","to":"sink.b","max_change":B}`
       .replace("A", "{course.max_changes[0]}")
       .replace("B", "{course.max_changes[1]}"),
-    [("a", "x"), ("b", "x")],
   )
   numbers = "\"end\":{course.end},\"max_step\":{course.max_step},\"min_step\":{course.min_step}"
   grid = if course.report_every is some(spacing) { ",\"report_every\":{spacing}" } else { "" }

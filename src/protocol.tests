@@ -1,5 +1,5 @@
 import random
-import ./feed { climb, feed, reported_jump }
+import ./systems { climb, feed, reported_jump }
 
 // Returns one of the ways to write a number that isn't finite, with each letter in either case.
 fn draw_non_finite(seed: u64) -> Text {
@@ -146,7 +146,9 @@ test "a caller that works out its numbers in floats gets the same run" {
   var plain = feed(none), caller = feed(none)
   caller.writes_points = true
   heard = caller.run(`"end":2.0E+2,"max_step":1e2`, reported_jump)
-  expect heard.ticks() == "0 100 130 200" and heard.last_sum() == 100.0 and heard.errors() == 0
+  expect heard.ticks() == "0 100 130 200"
+    and heard.values("sum.q").last() == 100.0
+    and heard.errors() == 0
   expect heard == plain.run(`"end":200,"max_step":100`, reported_jump)
 }
 

@@ -1,15 +1,17 @@
-// A caller that takes small systems through whole runs, and Feed, which most tests of those use.
+// The tests' caller, which takes a small system through whole runs.
 import json
 import ./protocol
 import ./protocol {
-  CallNumber, Ended, LimitCost, Message, Published, Request, Saved, Step, Stepped, Tick, Values,
+  CallNumber, Connection, Declaration, Ended, LimitCost, Message, Published, Registration, Request,
+  Saved, Step, Stepped, Tick, Values,
 }
 import ./session { Session }
 
 // A model's whole state is its one output, if it has one, which is first 0 unless `initial` has it.
 pub type Caller {
   session: Session,
-  outputs: Map<Text, Text>,
+  declared: List<Declaration> = [],
+  wires: List<Connection> = [],
   initial: Map<Text, F64> = Map(),
   pub writes_points: Bool = false,  // It puts .0 after each reply's call and event.
 }
@@ -27,10 +29,13 @@ fn Caller.say(edit self, line: Str) -> List<Text> {
   @session.take_outbox(Clock.monotonic()).lines().map(sent => copy sent)
 }
 
-pub fn Caller.new(models: Str, connections: Str, outputs: [(Text, Text)]) -> Caller {
-  var caller = Caller { session: Session(), outputs: Map.of_pairs(outputs) }
-  line = `{"type":"register","system":"s","models":[` + models + `],"connections":[` + connections
-  expect caller.say(line + "]}")[0].contains("registered")
+pub fn Caller.new(models: Str, connections: Str = "", initial: [(Text, F64)] = []) -> Caller {
+  lists = "\"models\":[{models}],\"connections\":[{connections}]"
+  register = `{"type":"register","system":"s",` + lists + "}"
+  :request(:register(system)) = protocol.parse(register) else panic("that isn't a system")
+  Registration { models: declared, connections: wires, .. } = system
+  var caller = Caller { session: Session(), declared, wires, initial: Map.of_pairs(initial) }
+  expect caller.say(register)[0].contains("registered")
   caller
 }
 
@@ -86,6 +91,10 @@ pub fn Caller.run(
         ticks[restore.model] = restore.tick
         :restored(CallNumber { call: restore.call })
       }
+      :moment(moment) => {
+        expect moment.over.all(input => @has_limit_on(input))
+        continue
+      }
       :error(error) => {
         expect error.code is :bad_request and error.call is some(call) and replied.swap_remove(call)
         continue
@@ -116,8 +125,12 @@ fn Caller.write(self, reply: Request) -> Text {
 pub fn never_cancel(_message: Message) -> Bool { false }
 
 fn Caller.name_output(self, model: Str, value: F64) -> Values {
-  name = @outputs.get(model) else return Map()
-  Map.of_pairs([(protocol.Name(name), value)])
+  declaration = @declared.first_where(other => other.name == model) else panic("no such model")
+  Map.of(declaration.outputs, name => (name, value))
+}
+
+fn Caller.has_limit_on(self, input: Str) -> Bool {
+  @wires.any(wire => wire.to == input and wire.max_change is not none)
 }
 
 pub fn Heard.ended(self) -> Ended {
@@ -146,68 +159,13 @@ pub fn Heard.steps(self, model: Str) -> List<Step> {
 // Where each of a model's steps went, whether or not it was kept.
 pub fn Heard.tries(self, model: Str) -> List<Tick> { @steps(model).map(step => step.to) }
 
-// The ticks of the moments, with a ! on each that names sum.x as over.
+// The ticks of the moments, each with a ! for every input that it names as over.
 pub fn Heard.ticks(self) -> Text {
-  @moments()
-    .map(moment => match moment.over {
-      [] => "{moment.tick}"
-      ["sum.x"] => "{moment.tick}!"
-      else => panic("only sum.x has a limit")
-    })
-    .join(" ")
+  @moments().map(moment => "{moment.tick}" + "!".repeat(moment.over.size)).join(" ")
 }
 
-// ## Feed: the model `sum` adds up the output of `src` over time
-
-pub fn feed(max_change: F64?) -> Caller {
-  limit = if max_change is some(most) { ",\"max_change\":{most}" } else { "" }
-  Caller(
-    `{"name":"src","outputs":["x"]},{"name":"sum","inputs":["x"],"outputs":["q"]}`,
-    `{"from":"src.x","to":"sum.x"` + limit + "}",
-    [("src", "x"), ("sum", "q")],
-  )
-}
-
-pub fn step_feed(step: Step, q: F64, source: Move) -> Move {
-  if step.model == "src" { source } else { :to(q + step.inputs["x"] * F64(step.to - step.from)) }
-}
-
-pub fn Heard.last_sum(self) -> F64? { @moments().last().map(moment => moment.values["sum"]["q"]) }
-
-pub fn Heard.sums(self) -> List<F64> { @moments().map(moment => moment.values["sum"]["q"]) }
-
-pub fn sum_cost(retries: Int, over: Int) -> List<LimitCost> {
-  [LimitCost { to: "sum.x", retries, over }]
-}
-
-pub fn climb(step: Step, q: F64) -> Move { step_feed(step, q, :to(F64(step.to))) }
-
-pub fn silent_jump(step: Step, q: F64) -> Move {
-  step_feed(step, q, :to(if step.to < 130 { 0.0 } else { 1.0 }))
-}
-
-pub fn ramp(step: Step, q: F64) -> Move { step_feed(step, q, :to(F64(min(step.to, 40)))) }
-
-pub fn reported_jump(step: Step, q: F64) -> Move {
-  if step.from < 130 <= step.to {
-    step_feed(step, q, :event(1.0, 130))
-  } else {
-    silent_jump(step, q)
-  }
-}
-
-// ## Drag: a loop that slows a body from 30 m/s, and diverges on a long step
-
-pub fn drag() -> Caller {
-  caller = Caller(
-    `{"name":"body","inputs":["f"],"outputs":["v"]},{"name":"drag","inputs":["v"],"outputs":["f"]}`,
-    `{"from":"body.v","to":"drag.v"},{"from":"drag.f","to":"body.f"}`,
-    [("body", "v"), ("drag", "f")],
-  )
-  Caller { ..caller, initial: Map.of_pairs([("body", 30.0), ("drag", -900.0)]) }
-}
-
-pub fn step_drag(step: Step, before: F64, mass: F64) -> F64 {
-  if step.model == "drag" { return -step.inputs["v"] * step.inputs["v"] }
-  before + step.inputs["f"] * F64(step.to - step.from) / mass
+// The value of "model.signal" at each moment.
+pub fn Heard.values(self, output: Str) -> List<F64> {
+  (model, signal) = output.cut('.')
+  @moments().map(moment => moment.values[model][signal else panic("an output has a dot")])
 }
