@@ -1,4 +1,5 @@
-// The tests' caller, which takes a small system through whole runs.
+// The tests' caller. It talks to a Session a line at a time, or takes a small system through whole
+// runs.
 import json
 import ./protocol
 import ./protocol {
@@ -9,7 +10,7 @@ import ./session { Session }
 
 // A model's whole state is its one output, if it has one, which is first 0 unless `initial` has it.
 pub type Caller {
-  session: Session,
+  pub session: Session,
   declared: List<Declaration> = [],
   wires: List<Connection> = [],
   initial: Map<Text, F64> = Map(),
@@ -19,19 +20,31 @@ pub type Caller {
 // All that one run was sent, as it was written and as it was read.
 pub data Heard { lines: List<Text> = [], messages: List<Message> = [] }
 
-fn Caller.say(edit self, line: Str) -> List<Text> {
+// Sends a line, and returns the lines that it causes.
+pub fn Caller.say(edit self, line: [u8]) -> List<Text> {
   match protocol.parse(line) {
     :request(request) => @session.handle(request)
     :malformed(refusal) => @session.handle_malformed(refusal)
     :foreign => panic("that isn't a request")
   }
 
-  @session.take_outbox(Clock.monotonic()).lines().map(sent => copy sent)
+  @take_lines()
 }
 
+pub fn Caller.take_lines(edit self) -> List<Text> {
+  @session.take_outbox(Clock.monotonic()).lines().map(line => copy line)
+}
+
+pub fn open_line(run: Str, numbers: Str = `"end":10,"max_step":10`) -> Text {
+  `{"type":"open","run":"R","system":"car",`.replace("R", run) + numbers + "}"
+}
+
+pub fn Caller.with_no_system() -> Caller { Caller { session: Session() } }
+
+// A caller that has registered these as the system "car".
 pub fn Caller.new(models: Str, connections: Str = "", initial: [(Text, F64)] = []) -> Caller {
   lists = "\"models\":[{models}],\"connections\":[{connections}]"
-  register = `{"type":"register","system":"s",` + lists + "}"
+  register = `{"type":"register","system":"car",` + lists + "}"
   :request(:register(system)) = protocol.parse(register) else panic("that isn't a system")
   Registration { models: declared, connections: wires, .. } = system
   var caller = Caller { session: Session(), declared, wires, initial: Map.of_pairs(initial) }
@@ -54,7 +67,7 @@ pub fn Caller.run(
 ) -> Heard {
   var heard = Heard {}, states = Map<Text, F64>(), saves = Map<(Text, Int), F64>()
   var ticks = Map<Text, Int>(), outcome = ends_as, replied = Set<Int>()
-  heard.lines = @say(`{"type":"open","run":"r","system":"s",` + numbers + "}")
+  heard.lines = @say(open_line("r", numbers))
   while heard.lines.get(heard.messages.size) is some(line) {
     message = json.decode<Message>(line)
     heard.messages.push(message)

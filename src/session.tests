@@ -1,52 +1,34 @@
 import json
 import random
 import tasks
+import ./caller { Caller, open_line }
 import ./fake_caller { FakeRun }
 import ./protocol { Connection, Declaration }
-
-fn Session.take_lines(edit self) -> List<Text> {
-  @take_outbox(Clock.monotonic()).lines().map(line => copy line)
-}
-
-// Sends a line, and returns the lines that it causes.
-fn Session.say(edit self, line: [u8]) -> List<Text> {
-  match protocol.parse(line) {
-    :request(request) => @handle(request)
-    :malformed(refusal) => @handle_malformed(refusal)
-    :foreign => panic("that isn't a request")
-  }
-
-  @take_lines()
-}
-
-fn open_line(run: Str) -> Text {
-  `{"type":"open","run":"R","system":"car","end":10,"max_step":10}`.replace("R", run)
-}
+import ./systems { feed, loop_of_a_and_b }
 
 // The run "a" has one model, whose first step is call 2.
-fn with_stepping_run() -> Session {
-  var session = Session()
-  _ = session.say(`{"type":"register","system":"car","models":[{"name":"tire","outputs":["x"]}]}`)
-  _ = session.say(open_line("a"))
-  _ = session.say(`{"type":"saved","call":1,"outputs":{"x":0}}`)
-  session
+fn with_stepping_run() -> Caller {
+  var caller = Caller(`{"name":"tire","outputs":["x"]}`)
+  _ = caller.say(open_line("a"))
+  _ = caller.say(`{"type":"saved","call":1,"outputs":{"x":0}}`)
+  caller
 }
 
 test "a cancel abandons the step, drops its reply and restores the model" {
-  var session = with_stepping_run()
-  expect session.say(`{"type":"cancel","run":"a"}`) == [`{"type":"abandon","call":2}`]
-  expect session.say(`{"type":"cancel","run":"a"}`) == []
-  expect session.say(`{"type":"stepped","call":2,"outputs":{"x":1}}`)
+  var caller = with_stepping_run()
+  expect caller.say(`{"type":"cancel","run":"a"}`) == [`{"type":"abandon","call":2}`]
+  expect caller.say(`{"type":"cancel","run":"a"}`) == []
+  expect caller.say(`{"type":"stepped","call":2,"outputs":{"x":1}}`)
     == [`{"type":"restore","call":3,"run":"a","model":"tire","tick":0}`]
-  expect session.say(`{"type":"restored","call":3}`)
+  expect caller.say(`{"type":"restored","call":3}`)
     == [`{"type":"ended","run":"a","outcome":"canceled","tick":0,"unrestored":[]}`]
-  expect session.say(`{"type":"cancel","run":"a"}`)[0].contains("unknown_run")
+  expect caller.say(`{"type":"cancel","run":"a"}`)[0].contains("unknown_run")
 }
 
 test "a repeated reply isn't taken for a later callback's" {
-  var session = with_stepping_run()
-  _ = session.say(`{"type":"stepped","call":2,"outputs":{"x":1}}`)
-  expect session.say(`{"type":"saved","call":1,"outputs":{"x":0}}`)
+  var caller = with_stepping_run()
+  _ = caller.say(`{"type":"stepped","call":2,"outputs":{"x":1}}`)
+  expect caller.say(`{"type":"saved","call":1,"outputs":{"x":0}}`)
     == [`{"type":"error","code":"unknown_call","message":"that call isn't waiting","call":1}`]
 }
 
@@ -63,33 +45,33 @@ test "a bad reply ends only its own run" {
     `{"x":1,"x":2}`,
     "7",
   )
-  var session = with_stepping_run()
-  _ = session.say(open_line("b"))
-  expect session.say(`{"type":"stepped","call":2,"outputs":` + outputs + "}").last()
+  var caller = with_stepping_run()
+  _ = caller.say(open_line("b"))
+  expect caller.say(`{"type":"stepped","call":2,"outputs":` + outputs + "}").last()
     == `{"type":"restore","call":4,"run":"a","model":"tire","tick":0}`
-  expect session.say(`{"type":"restored","call":4}`)[0].contains(`"outcome":"bad_reply"`)
-  expect session.say(`{"type":"saved","call":3,"outputs":{"x":0}}`)[0].contains(`"moment"`)
+  expect caller.say(`{"type":"restored","call":4}`)[0].contains(`"outcome":"bad_reply"`)
+  expect caller.say(`{"type":"saved","call":3,"outputs":{"x":0}}`)[0].contains(`"moment"`)
 }
 
 test "a model's failure is passed on" {
-  var session = with_stepping_run()
-  _ = session.say(`{"type":"failed","call":2,"message":"flat"}`)
-  expect session.say(`{"type":"restored","call":3}`) == [
+  var caller = with_stepping_run()
+  _ = caller.say(`{"type":"failed","call":2,"message":"flat"}`)
+  expect caller.say(`{"type":"restored","call":3}`) == [
     `{"type":"ended","run":"a","outcome":"model_failed","tick":0,"unrestored":[],`
       + `"model":"tire","message":"flat"}`,
   ]
 }
 
 test "only the first 1,000 bytes of a failure are passed on" {
-  var session = with_stepping_run()
-  _ = session.say(`{"type":"failed","call":2,"message":"M"}`.replace("M", "x".repeat(1001)))
-  expect session.say(`{"type":"restored","call":3}`)[0].contains("\"{"x".repeat(1000)}\"")
+  var caller = with_stepping_run()
+  _ = caller.say(`{"type":"failed","call":2,"message":"M"}`.replace("M", "x".repeat(1001)))
+  expect caller.say(`{"type":"restored","call":3}`)[0].contains("\"{"x".repeat(1000)}\"")
 }
 
 test "a failure's 1,000 bytes are counted after U+FFFD has stood in for what isn't UTF-8" {
-  var session = with_stepping_run()
-  _ = session.say(concat([`{"type":"failed","call":2,"message":"`, [u8(0xFC); 500], `"}`]))
-  expect session.say(`{"type":"restored","call":3}`)[0].contains("\"{"\u{FFFD}".repeat(333)}\"")
+  var caller = with_stepping_run()
+  _ = caller.say(concat([`{"type":"failed","call":2,"message":"`, [u8(0xFC); 500], `"}`]))
+  expect caller.say(`{"type":"restored","call":3}`)[0].contains("\"{"\u{FFFD}".repeat(333)}\"")
 }
 
 test "a run that can't be opened is refused by name" {
@@ -101,43 +83,42 @@ test "a run that can't be opened is refused by name" {
     (open_line("b").replace(`"end":10`, `"end":1.5`), "bad_request"),
     (open_line("b").replace(`"end":10`, `"end":9007199254740992`), "bad_request"),
   )
-  var session = with_stepping_run()
-  [refusal] = session.say(line) else panic("expected one line")
+  var caller = with_stepping_run()
+  [refusal] = caller.say(line) else panic("expected one line")
   expect refusal.contains("\"code\":\"{code}\"") and refusal.contains(`"run":`)
 }
 
 test "an end that's written as a float must still be whole, and in range" {
   end = each("200.5", "-1.0", "1e300", "1e999", "9007199254740992.0")
-  var session = with_stepping_run()
+  var caller = with_stepping_run()
   [refusal] =
-    session.say(open_line("b").replace(`"end":10`, `"end":` + end)) else panic("expected one line")
+    caller.say(open_line("b").replace(`"end":10`, `"end":` + end)) else panic("expected one line")
   expect refusal.contains("bad_request") and refusal.contains(`"run":"b"`)
-  expect not session.runs.has("b")
+  expect not caller.session.runs.has("b")
 }
 
 test "a connection may have 64 open runs" {
-  var session = with_stepping_run()
-  for i in 0..63 { expect session.say(open_line("r{i}"))[0].contains("opened") }
+  var caller = with_stepping_run()
+  for i in 0..63 { expect caller.say(open_line("r{i}"))[0].contains("opened") }
 
-  expect session.say(open_line("b"))[0].contains("over_quota")
+  expect caller.say(open_line("b"))[0].contains("over_quota")
 }
 
 test "an open run keeps its system when that's replaced" {
-  var session = with_stepping_run()
-  _ = session.say(`{"type":"register","system":"car","models":[{"name":"wheel"}]}`)
-  expect session.say(`{"type":"stepped","call":2,"outputs":{"x":1}}`)[0].contains(`"tire"`)
+  var caller = with_stepping_run()
+  _ = caller.say(`{"type":"register","system":"car","models":[{"name":"wheel"}]}`)
+  expect caller.say(`{"type":"stepped","call":2,"outputs":{"x":1}}`)[0].contains(`"tire"`)
 }
 
 // A model feeds itself twice: x within a half, and y exactly. Its first step is call 2.
-fn with_tolerances() -> Session {
-  var session = Session()
-  _ = session.say(
-    `{"type":"register","system":"car","models":[{"name":"m","inputs":["x","y"],"outputs":["y","x"]}],`
-      + `"connections":[{"from":"m.y","to":"m.y","tolerance":0},{"from":"m.x","to":"m.x","tolerance":0.5}]}`
+fn with_tolerances() -> Caller {
+  var caller = Caller(
+    `{"name":"m","inputs":["x","y"],"outputs":["y","x"]}`,
+    `{"from":"m.y","to":"m.y","tolerance":0},{"from":"m.x","to":"m.x","tolerance":0.5}`,
   )
-  _ = session.say(open_line("a"))
-  _ = session.say(`{"type":"saved","call":1,"outputs":{"x":4,"y":1}}`)
-  session
+  _ = caller.say(open_line("a"))
+  _ = caller.say(`{"type":"saved","call":1,"outputs":{"x":4,"y":1}}`)
+  caller
 }
 
 test "a loop's step is saved only if each connection is within its own tolerance" {
@@ -150,49 +131,49 @@ test "a loop's step is saved only if each connection is within its own tolerance
     (`{"x":4,"y":1.0000000000000002}`, "restore"),
     (`{"x":-1.7e308,"y":1}`, "restore"),
   )
-  var session = with_tolerances()
-  [callback] = session.say(`{"type":"stepped","call":2,"outputs":` + outputs + "}")
+  var caller = with_tolerances()
+  [callback] = caller.say(`{"type":"stepped","call":2,"outputs":` + outputs + "}")
     else panic("expected one line")
   expect callback.contains("\"type\":\"{next}\"")
 }
 
 test "a loop repeats with its new values, and publishes what was produced and not the guess" {
-  var session = with_tolerances()
-  _ = session.say(`{"type":"stepped","call":2,"outputs":{"x":9,"y":3}}`)
-  expect session.say(`{"type":"restored","call":3}`)[0].contains(`"inputs":{"x":9,"y":3}`)
-  _ = session.say(`{"type":"stepped","call":4,"outputs":{"x":12,"y":3}}`)
-  expect session.say(`{"type":"saved","call":5}`)[0]
+  var caller = with_tolerances()
+  _ = caller.say(`{"type":"stepped","call":2,"outputs":{"x":9,"y":3}}`)
+  expect caller.say(`{"type":"restored","call":3}`)[0].contains(`"inputs":{"x":9,"y":3}`)
+  _ = caller.say(`{"type":"stepped","call":4,"outputs":{"x":12,"y":3}}`)
+  expect caller.say(`{"type":"saved","call":5}`)[0]
     == `{"type":"moment","run":"a","tick":10,"values":{"m":{"y":3,"x":12}},"events":[]}`
 }
 
 test "a loop's step is halved after the run's max_rounds" {
   (max_rounds, to) = each((1, 5), (2, 10))
-  var session = with_tolerances()
-  _ = session.say(open_line("b").replace("}", ",\"max_rounds\":{max_rounds}\}"))
-  _ = session.say(`{"type":"saved","call":3,"outputs":{"x":4,"y":1}}`)
-  _ = session.say(`{"type":"stepped","call":4,"outputs":{"x":4,"y":2}}`)
-  expect session.say(`{"type":"restored","call":5}`)[0].contains("\"to\":{to},")
+  var caller = with_tolerances()
+  _ = caller.say(open_line("b").replace("}", ",\"max_rounds\":{max_rounds}\}"))
+  _ = caller.say(`{"type":"saved","call":3,"outputs":{"x":4,"y":1}}`)
+  _ = caller.say(`{"type":"stepped","call":4,"outputs":{"x":4,"y":2}}`)
+  expect caller.say(`{"type":"restored","call":5}`)[0].contains("\"to\":{to},")
 }
 
 test "a loop whose rounds blow up is tried with a shorter step" {
-  var session = with_tolerances()
-  _ = session.say(`{"type":"stepped","call":2,"outputs":{"x":-1e200,"y":1}}`)
-  _ = session.say(`{"type":"restored","call":3}`)
-  [refusal, _] = session.say(`{"type":"stepped","call":4,"outputs":{"x":Infinity,"y":1}}`)
+  var caller = with_tolerances()
+  _ = caller.say(`{"type":"stepped","call":2,"outputs":{"x":-1e200,"y":1}}`)
+  _ = caller.say(`{"type":"restored","call":3}`)
+  [refusal, _] = caller.say(`{"type":"stepped","call":4,"outputs":{"x":Infinity,"y":1}}`)
     else panic("expected an error and a restore")
   expect refusal.contains("bad_request")
-  expect session.say(`{"type":"restored","call":5}`)
+  expect caller.say(`{"type":"restored","call":5}`)
     == [`{"type":"step","call":6,"run":"a","model":"m","from":0,"to":5,"inputs":{"x":4,"y":1}}`]
 }
 
 test "a loop that blows up even on one tick ends with no_agreement" {
-  var session = with_tolerances()
-  _ = session.say(open_line("b").replace(`"max_step":10`, `"max_step":1`))
-  _ = session.say(`{"type":"saved","call":3,"outputs":{"x":4,"y":1}}`)
-  _ = session.say(`{"type":"stepped","call":4,"outputs":{"x":1e200,"y":1}}`)
-  _ = session.say(`{"type":"restored","call":5}`)
-  _ = session.say(`{"type":"stepped","call":6,"outputs":{"x":NaN,"y":1}}`)
-  expect session.say(`{"type":"restored","call":7}`)[0].contains(`"outcome":"no_agreement"`)
+  var caller = with_tolerances()
+  _ = caller.say(open_line("b").replace(`"max_step":10`, `"max_step":1`))
+  _ = caller.say(`{"type":"saved","call":3,"outputs":{"x":4,"y":1}}`)
+  _ = caller.say(`{"type":"stepped","call":4,"outputs":{"x":1e200,"y":1}}`)
+  _ = caller.say(`{"type":"restored","call":5}`)
+  _ = caller.say(`{"type":"stepped","call":6,"outputs":{"x":NaN,"y":1}}`)
+  expect caller.say(`{"type":"restored","call":7}`)[0].contains(`"outcome":"no_agreement"`)
 }
 
 // A ring of models holds a speed, and its first model slows that by a drag of speed^power.
@@ -226,10 +207,10 @@ fn Drag.requests(self) -> List<Request> {
 
 test "a loop that agrees on a short step advances, however it diverges on a long one" (drag: Drag) {
   overflow = each("Infinity", "null")  // As Python and JavaScript write it.
-  var session = Session()
-  for request in drag.requests() { session.handle(request) }
+  var caller = Caller.with_no_system()
+  for request in drag.requests() { caller.session.handle(request) }
 
-  var lines = session.take_lines()
+  var lines = caller.take_lines()
   loop {
     reply = match json.decode<Message>(lines.remove(0)) {
       :step(Step { call, model, to, inputs, .. }) => {
@@ -248,7 +229,7 @@ test "a loop that agrees on a short step advances, however it diverges on a long
       else => continue
     }
 
-    lines.append(session.say(reply))
+    lines.append(caller.say(reply))
   }
 }
 
@@ -259,13 +240,13 @@ data Heard { moments: List<Published> = [], errors: Size = 0, overflows: Size = 
 // model sends `overflow_reply`, with its call in place of C. FROM and PAST are the ticks on either
 // side of those at which the step could have an event.
 fn slow_by_drag(overflow_reply: Str) -> Heard {
-  var session = Session(), heard = Heard {}
-  _ = session.say(
+  var caller = Caller.with_no_system(), heard = Heard {}
+  _ = caller.say(
     `{"type":"register","system":"s","models":[{"name":"body","inputs":["f"],"outputs":["v"]},`
       + `{"name":"drag","inputs":["v"],"outputs":["f"]}],`
       + `"connections":[{"from":"body.v","to":"drag.v"},{"from":"drag.f","to":"body.f"}]}`
   )
-  var lines = session.say(`{"type":"open","run":"a","system":"s","end":200,"max_step":100}`)
+  var lines = caller.say(`{"type":"open","run":"a","system":"s","end":200,"max_step":100}`)
   var speed = 30.0, overflowed_call = 0
   loop {
     request: Request = match json.decode<Message>(lines.remove(0)) {
@@ -280,7 +261,7 @@ fn slow_by_drag(overflow_reply: Str) -> Heard {
           heard.overflows += 1
           overflowed_call = call
           reply = overflow_reply.replace("FROM", "{from}").replace("PAST", "{to + 1}")
-          lines.append(session.say(reply.replace("C", "{call}")))
+          lines.append(caller.say(reply.replace("C", "{call}")))
           continue
         }
 
@@ -308,7 +289,7 @@ fn slow_by_drag(overflow_reply: Str) -> Heard {
       else => continue
     }
 
-    lines.append(session.say(json.encode(request)))
+    lines.append(caller.say(json.encode(request)))
   }
 }
 
@@ -343,121 +324,116 @@ test "any wrong reply to a wild guess is refused, and the drag is tried with sho
 }
 
 // A loop of a (y = u + 1) and b (u = y), in one step of `ticks`. The first step of a is call 3.
-fn with_endless_loop(ticks: Int) -> Session {
-  var session = Session()
-  _ = session.say(
-    `{"type":"register","system":"car","models":[{"name":"a","inputs":["u"],"outputs":["y"]},`
-      + `{"name":"b","inputs":["y"],"outputs":["u"]}],`
-      + `"connections":[{"from":"a.y","to":"b.y"},{"from":"b.u","to":"a.u"}]}`
-  )
-  _ = session.say(open_line("r").replace("10", "{ticks}"))
-  _ = session.say(`{"type":"saved","call":1,"outputs":{"y":0}}`)
-  _ = session.say(`{"type":"saved","call":2,"outputs":{"u":0}}`)
-  session
+fn with_endless_loop(ticks: Int) -> Caller {
+  var caller = loop_of_a_and_b(none)
+  _ = caller.say(open_line("r").replace("10", "{ticks}"))
+  _ = caller.say(`{"type":"saved","call":1,"outputs":{"y":0}}`)
+  _ = caller.say(`{"type":"saved","call":2,"outputs":{"u":0}}`)
+  caller
 }
 
 const ended_by_a = `{"type":"ended","run":"r","outcome":"model_failed","tick":0,"unrestored":[],`
   + `"model":"a","message":"boom"}`
 
 // That loop on one tick, where the second step of a is call 7.
-fn with_repeated_tick() -> Session {
-  var session = with_endless_loop(1)
-  _ = session.say(`{"type":"stepped","call":3,"outputs":{"y":1}}`)
-  _ = session.say(`{"type":"stepped","call":4,"outputs":{"u":1}}`)
-  _ = session.say(`{"type":"restored","call":6}`)
-  expect session.say(`{"type":"restored","call":5}`)
+fn with_repeated_tick() -> Caller {
+  var caller = with_endless_loop(1)
+  _ = caller.say(`{"type":"stepped","call":3,"outputs":{"y":1}}`)
+  _ = caller.say(`{"type":"stepped","call":4,"outputs":{"u":1}}`)
+  _ = caller.say(`{"type":"restored","call":6}`)
+  expect caller.say(`{"type":"restored","call":5}`)
     == [`{"type":"step","call":7,"run":"r","model":"a","from":0,"to":1,"inputs":{"u":1}}`]
-  session
+  caller
 }
 
 test "a failure in a repeated round of one tick is the model's own" {
-  var session = with_repeated_tick()
-  expect session.say(`{"type":"failed","call":7,"message":"boom"}`)
+  var caller = with_repeated_tick()
+  expect caller.say(`{"type":"failed","call":7,"message":"boom"}`)
     == [`{"type":"restore","call":8,"run":"r","model":"a","tick":0}`]
-  expect session.say(`{"type":"restored","call":8}`) == [ended_by_a]
+  expect caller.say(`{"type":"restored","call":8}`) == [ended_by_a]
 }
 
 test "a failure in a loop's first round stops the run, and no shorter step is tried" {
-  var session = with_endless_loop(8)
-  expect session.say(`{"type":"failed","call":3,"message":"boom"}`)
+  var caller = with_endless_loop(8)
+  expect caller.say(`{"type":"failed","call":3,"message":"boom"}`)
     == [`{"type":"restore","call":4,"run":"r","model":"a","tick":0}`]
-  expect session.say(`{"type":"restored","call":4}`) == [ended_by_a]
+  expect caller.say(`{"type":"restored","call":4}`) == [ended_by_a]
 }
 
 test "a wrong reply in a repeated round of one tick is refused, and ends the run as no_agreement" {
-  var session = with_repeated_tick()
-  expect session.say(`{"type":"stepped","call":7}`) == [
+  var caller = with_repeated_tick()
+  expect caller.say(`{"type":"stepped","call":7}`) == [
     `{"type":"error","code":"bad_request",`
       + `"message":"the reply must have exactly the outputs that the model declared","call":7}`,
     `{"type":"restore","call":8,"run":"r","model":"a","tick":0}`,
   ]
-  expect session.say(`{"type":"restored","call":8}`)[0].contains(`"no_agreement","tick":0,`)
+  expect caller.say(`{"type":"restored","call":8}`)[0].contains(`"no_agreement","tick":0,`)
 }
 
 test "a wrong reply in a loop's first round stops the run, and no shorter step is tried" {
-  var session = with_endless_loop(8)
-  expect session.say(`{"type":"stepped","call":3}`)
+  var caller = with_endless_loop(8)
+  expect caller.say(`{"type":"stepped","call":3}`)
     == [`{"type":"restore","call":4,"run":"r","model":"a","tick":0}`]
-  expect session.say(`{"type":"restored","call":4}`)[0].contains(`"bad_reply","tick":0,`)
+  expect caller.say(`{"type":"restored","call":4}`)[0].contains(`"bad_reply","tick":0,`)
 }
 
 test "a tolerance must be from 0 to under 1" {
   line = `{"type":"register","system":"s","models":[{"name":"m","inputs":["x"],"outputs":["x"]}],`
     + `"connections":[{"from":"m.x","to":"m.x","tolerance":T}]}`
-  var session = Session()
-  expect session.say(line.replace("T", "0.999"))[0].contains("registered")
-  expect session.say(line.replace("T", each("1", "-0.001", "NaN")))[0].contains("bad_request")
+  var caller = Caller.with_no_system()
+  expect caller.say(line.replace("T", "0.999"))[0].contains("registered")
+  expect caller.say(line.replace("T", each("1", "-0.001", "NaN")))[0].contains("bad_request")
 }
 
 test "a max_change must be a finite number above 0" {
   line = `{"type":"register","system":"car","models":[{"name":"m","inputs":["x"],"outputs":["x"]}],`
     + `"connections":[{"from":"m.x","to":"m.x","max_change":M}]}`
   wrong = each("0", "-0.0", "-1", `"5"`, "null", "true", "1e999", "1e-999", "inf", `"Infinity"`)
-  var session = Session()
-  [refusal] = session.say(line.replace("M", wrong)) else panic("expected one line")
+  var caller = Caller.with_no_system()
+  [refusal] = caller.say(line.replace("M", wrong)) else panic("expected one line")
   expect refusal.contains("bad_request") and refusal.contains(`"system":"car"`)
-  expect session.say(open_line("a"))[0].contains("unknown_system")
-  expect session.say(line.replace("M", each("5", "5e-324", "1.7e308")))[0].contains("registered")
+  expect caller.say(open_line("a"))[0].contains("unknown_system")
+  expect caller.say(line.replace("M", each("5", "5e-324", "1.7e308")))[0].contains("registered")
 }
 
 test "a min_step must be a whole number from 1 to max_step" {
   line = open_line("b").replace("}", `,"min_step":M}`)
-  var session = with_stepping_run()
-  [refusal] = session.say(line.replace("M", each("0", "11", "-1", "1.5", `"5"`, "null")))
+  var caller = with_stepping_run()
+  [refusal] = caller.say(line.replace("M", each("0", "11", "-1", "1.5", `"5"`, "null")))
     else panic("expected one line")
   expect refusal.contains("bad_request") and refusal.contains(`"run":"b"`)
-  expect session.say(line.replace("M", each("1", "10")))[0] == `{"type":"opened","run":"b"}`
+  expect caller.say(line.replace("M", each("1", "10")))[0] == `{"type":"opened","run":"b"}`
 }
 
 test "a report_every must be a whole number from 1 to 2^53 - 1" {
   line = open_line("b").replace("}", `,"report_every":N}`)
   wrong = each("0", "-1", "2.5", `"5"`, "null", "9007199254740992", "true", "inf")
-  var session = with_stepping_run()
-  [refusal] = session.say(line.replace("N", wrong)) else panic("expected one line")
+  var caller = with_stepping_run()
+  [refusal] = caller.say(line.replace("N", wrong)) else panic("expected one line")
   expect refusal.contains("bad_request") and refusal.contains(`"run":"b"`)
-  expect session.say(line.replace("N", each("1", "9007199254740991")))[0]
+  expect caller.say(line.replace("N", each("1", "9007199254740991")))[0]
     == `{"type":"opened","run":"b"}`
 }
 
 test "max_rounds is from 1 to 1,000, and timeout_ms from 1 to an hour" {
   line = open_line("b").replace("}", ",N}")
   wrong = each(`"max_rounds":0`, `"max_rounds":1001`, `"timeout_ms":0`, `"timeout_ms":3600001`)
-  var session = with_stepping_run()
-  [refusal] = session.say(line.replace("N", wrong)) else panic("expected one line")
+  var caller = with_stepping_run()
+  [refusal] = caller.say(line.replace("N", wrong)) else panic("expected one line")
   expect refusal.contains("bad_request") and refusal.contains(`"run":"b"`)
-  expect session.say(line.replace("N", `"max_rounds":1000,"timeout_ms":3600000`))[0]
+  expect caller.say(line.replace("N", `"max_rounds":1000,"timeout_ms":3600000`))[0]
     == `{"type":"opened","run":"b"}`
 }
 
 // Returns the one line that answers a system of these models.
 fn answer_to_register(models: [Text], connections: [Text] = []) -> Text {
-  var session = Session()
+  var caller = Caller.with_no_system()
   line = json.object()
     .put("type", "register")
     .put("system", "car")
     .raw_list("models", models)
     .raw_list("connections", connections)
-  [answer] = session.say(line.finish()) else panic("expected one line")
+  [answer] = caller.say(line.finish()) else panic("expected one line")
   answer
 }
 
@@ -485,13 +461,9 @@ test "a system may have 4,096 inputs" {
 }
 
 test "runs that share a connection each have their own report_every" {
-  var session = Session(), moments = Map<Text, List<(Int, F64)>>(), sums = Map<Text, F64>()
-  _ = session.say(
-    `{"type":"register","system":"car","models":[{"name":"src","outputs":["x"]},`
-      + `{"name":"sum","inputs":["x"],"outputs":["q"]}],"connections":[{"from":"src.x","to":"sum.x"}]}`
-  )
-  var lines = session.say(open_line("a").replace(`"end":10`, `"end":100,"report_every":50`))
-    + session.say(open_line("b").replace(`"end":10`, `"end":100`))
+  var caller = feed(none), moments = Map<Text, List<(Int, F64)>>(), sums = Map<Text, F64>()
+  var lines = caller.say(open_line("a").replace(`"end":10`, `"end":100,"report_every":50`))
+    + caller.say(open_line("b").replace(`"end":10`, `"end":100`))
   while not lines.is_empty() {
     reply: Request = match json.decode<Message>(lines.remove(0)) {
       :step(Step { call, run, model, from, to, inputs }) if model == "sum" => {
@@ -511,112 +483,111 @@ test "runs that share a connection each have their own report_every" {
       else => continue
     }
 
-    lines.append(session.say(json.encode(reply)))
+    lines.append(caller.say(json.encode(reply)))
   }
 
   expect moments["a"] == [(0, 0.0), (50, 1500.0), (100, 5500.0)]
   expect moments["b"] == List.filled_by(11, i => (10 * i, F64(50 * i * (i + 1))))
 }
 
-fn Session.wait(edit self, duration: Duration) -> List<Text> {
+fn Caller.wait(edit self, duration: Duration) -> List<Text> {
   _ = tasks.sleep(duration)
-  @expire_calls(Clock.monotonic())
+  @session.expire_calls(Clock.monotonic())
   @take_lines()
 }
 
 test "a cancel doesn't wait past the timeout, and the late reply can't reach a new run" {
-  var session = with_stepping_run()
-  _ = session.say(`{"type":"cancel","run":"a"}`)
-  expect session.wait(9999ms) == []
-  expect session.wait(1ms)
+  var caller = with_stepping_run()
+  _ = caller.say(`{"type":"cancel","run":"a"}`)
+  expect caller.wait(9999ms) == []
+  expect caller.wait(1ms)
     == [`{"type":"ended","run":"a","outcome":"canceled","tick":0,"unrestored":["tire"]}`]
 
-  _ = session.say(open_line("a"))
-  _ = session.say(`{"type":"saved","call":3,"outputs":{"x":0}}`)
-  expect session.say(`{"type":"stepped","call":2,"outputs":{"x":1}}`)[0].contains("unknown_call")
+  _ = caller.say(open_line("a"))
+  _ = caller.say(`{"type":"saved","call":3,"outputs":{"x":0}}`)
+  expect caller.say(`{"type":"stepped","call":2,"outputs":{"x":1}}`)[0].contains("unknown_call")
 }
 
 test "each run times out by its own limit, counted from each callback" {
-  var session = with_stepping_run()
-  _ = session.say(open_line("b").replace("}", `,"timeout_ms":3000}`))
-  expect session.wait(2s) == []
-  _ = session.say(`{"type":"saved","call":3,"outputs":{"x":0}}`)
+  var caller = with_stepping_run()
+  _ = caller.say(open_line("b").replace("}", `,"timeout_ms":3000}`))
+  expect caller.wait(2s) == []
+  _ = caller.say(`{"type":"saved","call":3,"outputs":{"x":0}}`)
   for (run, time_left) in [("b", 3s), ("a", 5s)] {
-    expect session.wait(time_left - 1ms) == []
-    expect session.next_check == Clock.monotonic() + 1ms
-    [ended] = session.wait(1ms) else panic("expected one line")
+    expect caller.wait(time_left - 1ms) == []
+    expect caller.session.next_check == Clock.monotonic() + 1ms
+    [ended] = caller.wait(1ms) else panic("expected one line")
     expect ended.contains("\"run\":\"{run}\",\"outcome\":\"timed_out\"")
   }
 }
 
 test "the time that the server holds a callback back doesn't count against its model" {
-  var session = with_stepping_run()
-  session.handle(:stepped(protocol.Stepped { call: 2, outputs: Map.of_pairs([("x", 1.0)]) }))
+  var caller = with_stepping_run()
+  caller.session.handle(:stepped(protocol.Stepped { call: 2, outputs: Map.of_pairs([("x", 1.0)]) }))
   _ = tasks.sleep(9s)  // It's handling the lines that came after that one.
-  expect session.take_lines()[0].contains(`"save"`)
-  expect session.wait(2s) == []
+  expect caller.take_lines()[0].contains(`"save"`)
+  expect caller.wait(2s) == []
 }
 
 // The run "a" has the models m and n, with no signals. Their first steps are calls 3 and 4.
-fn with_stepping_pair() -> Session {
-  var session = Session()
-  _ = session.say(`{"type":"register","system":"car","models":[{"name":"m"},{"name":"n"}]}`)
+fn with_stepping_pair() -> Caller {
+  var caller = Caller(`{"name":"m"},{"name":"n"}`)
   for line in [open_line("a"), `{"type":"saved","call":1}`, `{"type":"saved","call":2}`] {
-    _ = session.say(line)
+    _ = caller.say(line)
   }
 
-  session
+  caller
 }
 
 test "a reply that names two calls is a wrong reply to the last" {
-  var session = with_stepping_pair()
-  lines = session.say(`{"type":"stepped","call":3,"call":4}`)
+  var caller = with_stepping_pair()
+  lines = caller.say(`{"type":"stepped","call":3,"call":4}`)
   expect lines[0].contains(`"code":"bad_request"`) and lines[0].ends_with(`"call":4}`)
   expect lines[1..]
     == [`{"type":"abandon","call":3}`, `{"type":"restore","call":5,"run":"a","model":"n","tick":0}`]
-  expect session.say(`{"type":"stepped","call":3}`)
+  expect caller.say(`{"type":"stepped","call":3}`)
     == [`{"type":"restore","call":6,"run":"a","model":"m","tick":0}`]
-  expect session.say(`{"type":"restored","call":5}`) == []
-  [ended] = session.say(`{"type":"restored","call":6}`) else panic("expected one line")
+  expect caller.say(`{"type":"restored","call":5}`) == []
+  [ended] = caller.say(`{"type":"restored","call":6}`) else panic("expected one line")
   expect ended.contains(`"outcome":"bad_reply","tick":0,"unrestored":[],"model":"n",`)
 }
 
 test "a run that has failed keeps that outcome through a cancel and a late wrong reply" {
-  var session = with_stepping_pair()
-  expect session.say(`{"type":"failed","call":3,"message":"flat"}`)
+  var caller = with_stepping_pair()
+  expect caller.say(`{"type":"failed","call":3,"message":"flat"}`)
     == [`{"type":"abandon","call":4}`, `{"type":"restore","call":5,"run":"a","model":"m","tick":0}`]
-  expect session.say(`{"type":"cancel","run":"a"}`) == []
-  expect session.say(`{"type":"saved","call":4}`)
+  expect caller.say(`{"type":"cancel","run":"a"}`) == []
+  expect caller.say(`{"type":"saved","call":4}`)
     == [`{"type":"restore","call":6,"run":"a","model":"n","tick":0}`]
-  expect session.say(`{"type":"restored","call":5}`) == []
-  expect session.say(`{"type":"restored","call":6}`) == [
+  expect caller.say(`{"type":"restored","call":5}`) == []
+  expect caller.say(`{"type":"restored","call":6}`) == [
     `{"type":"ended","run":"a","outcome":"model_failed","tick":0,"unrestored":[],`
       + `"model":"m","message":"flat"}`,
   ]
 }
 
 test "the outputs of a reply with an event partway through its step aren't checked" {
-  var session = with_stepping_pair()
-  expect session.say(`{"type":"stepped","call":3,"event":4,"outputs":{"z":1}}`)
+  var caller = with_stepping_pair()
+  expect caller.say(`{"type":"stepped","call":3,"event":4,"outputs":{"z":1}}`)
     == [`{"type":"abandon","call":4}`, `{"type":"restore","call":5,"run":"a","model":"m","tick":0}`]
-  expect session.say(`{"type":"restored","call":5}`)
+  expect caller.say(`{"type":"restored","call":5}`)
     == [`{"type":"step","call":6,"run":"a","model":"m","from":0,"to":4,"inputs":{}}`]
 }
 
 test "a malformed reply that's late gets an error, and doesn't stop its run" {
-  var session = with_stepping_pair()
-  expect session.say(`{"type":"rejected","call":3}`)[0] == `{"type":"abandon","call":4}`
+  var caller = with_stepping_pair()
+  expect caller.say(`{"type":"rejected","call":3}`)[0] == `{"type":"abandon","call":4}`
   late = `{"type":"stepped","call":4,"outputs":{"x":NaN}}`
-  [refusal, restore] = session.say(late) else panic("expected two lines")
+  [refusal, restore] = caller.say(late) else panic("expected two lines")
   expect refusal.contains("bad_request")
   expect restore == `{"type":"restore","call":6,"run":"a","model":"n","tick":0}`
-  expect session.say(late) == [refusal]
-  expect session.say(`{"type":"restored","call":6}`)
+  expect caller.say(late) == [refusal]
+  expect caller.say(`{"type":"restored","call":6}`)
     == [`{"type":"step","call":7,"run":"a","model":"n","from":0,"to":5,"inputs":{}}`]
 }
 
 // Returns what has been sent, whose only errors must be a bad_request for each of these calls.
-fn Session.take_messages(edit self, refused_calls: [Int]) -> List<Message> {
+fn Caller.take_messages(edit self, refused_calls: [Int]) -> List<Message> {
   messages = @take_lines().map(line => json.decode<Message>(line))
   errors = messages.filter_map(message => if message is :error(error) { error } else { none })
   expect errors.size == refused_calls.size
@@ -630,10 +601,10 @@ fn Session.take_messages(edit self, refused_calls: [Int]) -> List<Message> {
 // Three runs of random systems share a session, and their replies arrive in a random order. Two may
 // fail, fall silent or be canceled. The other has to finish without waiting for their timeouts.
 test "runs keep the rules, whatever the order of their replies" (seed: u64) {
-  var rng = random.new(seed), session = Session()
+  var rng = random.new(seed), caller = Caller.with_no_system()
   var runs = List.filled_by(3, i => FakeRun("run{i}", i > 0, edit rng))
   for edit fake in runs {
-    for request in fake.first_requests(edit rng) { session.handle(request) }
+    for request in fake.first_requests(edit rng) { caller.session.handle(request) }
   }
 
   var waits = 0
@@ -641,7 +612,7 @@ test "runs keep the rules, whatever the order of their replies" (seed: u64) {
     var refused_calls = List<Int>()
     for edit fake in runs { refused_calls.append(fake.take_refused_calls()) }
 
-    for message in session.take_messages(refused_calls) {
+    for message in caller.take_messages(refused_calls) {
       for edit fake in runs { fake.hear(message) }
     }
 
@@ -649,20 +620,20 @@ test "runs keep the rules, whatever the order of their replies" (seed: u64) {
     called = List.filled_by(3, i => runs[i].called_models().map(model => (i, model))).join([])
     if rng.choice(called) is some((i, model)) {
       if runs[i].has_faults and rng.chance(0.01) {
-        session.handle(:cancel(RunName { run: runs[i].name }))
+        caller.session.handle(:cancel(RunName { run: runs[i].name }))
       } else if runs[i].answer(model, edit rng) is some(reply) {
-        session.handle(reply)
+        caller.session.handle(reply)
       }
     } else {
       waits += 1
       expect runs[0].ended is not none and waits <= 10
       _ = tasks.sleep(10s)
-      session.expire_calls(Clock.monotonic())
+      caller.session.expire_calls(Clock.monotonic())
     }
   }
 
   expect runs[0].ended?.outcome == :finished
-  expect session.runs.is_empty() and session.calls.is_empty()
+  expect caller.session.runs.is_empty() and caller.session.calls.is_empty()
 }
 
 // Each break loses the server's latest messages, which may include a moment.
@@ -670,15 +641,15 @@ test "a run carries on from its last moment after its connection breaks" (seed: 
   var rng = random.new(seed)
   var fake = FakeRun("run", false, edit rng)
   for replies in [rng.below(10), rng.below(100), rng.below(100), 1_000_000] {
-    var session = Session()
+    var caller = Caller.with_no_system()
     fake.recover()
-    for request in fake.first_requests(edit rng) { session.handle(request) }
+    for request in fake.first_requests(edit rng) { caller.session.handle(request) }
 
     for _ in 0..replies {
-      for message in session.take_messages(fake.take_refused_calls()) { fake.hear(message) }
+      for message in caller.take_messages(fake.take_refused_calls()) { fake.hear(message) }
 
       model = rng.choice(fake.called_models()) else break
-      session.handle(fake.answer(model, edit rng) else panic("it has no faults"))
+      caller.session.handle(fake.answer(model, edit rng) else panic("it has no faults"))
     }
   }
 
@@ -686,7 +657,7 @@ test "a run carries on from its last moment after its connection breaks" (seed: 
 }
 
 test "a malformed command isn't taken for a reply" {
-  var session = with_stepping_run()
-  expect session.say(`{"type":"cancel","run":"not a name","call":2}`).size == 1
-  expect session.say(`{"type":"stepped","call":2,"outputs":{"x":1}}`)[0].contains(`"save"`)
+  var caller = with_stepping_run()
+  expect caller.say(`{"type":"cancel","run":"not a name","call":2}`).size == 1
+  expect caller.say(`{"type":"stepped","call":2,"outputs":{"x":1}}`)[0].contains(`"save"`)
 }
