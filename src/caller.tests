@@ -3,8 +3,8 @@
 import json
 import ./protocol
 import ./protocol {
-  CallNumber, Connection, Declaration, Ended, LimitCost, Message, Published, Registration, Request,
-  Saved, Step, Stepped, Tick, Values,
+  CallNumber, Connection, Declaration, Ended, LimitCost, Message, Published, Refusal, Registration,
+  Request, Restore, RunName, Save, Saved, Step, Stepped, Tick, Values,
 }
 import ./session { Session }
 
@@ -16,9 +16,6 @@ pub type Caller {
   initial: Map<Text, F64> = Map(),
   pub writes_points: Bool = false,  // It puts .0 after each reply's call and event.
 }
-
-// All that one run was sent, as it was written and as it was read.
-pub data Heard { lines: List<Text> = [], messages: List<Message> = [] }
 
 // Sends a line, and returns the lines that it causes.
 pub fn Caller.say(edit self, line: [u8]) -> List<Text> {
@@ -52,11 +49,16 @@ pub fn Caller.new(models: Str, connections: Str = "", initial: [(Text, F64)] = [
   caller
 }
 
+// ## Whole runs
+
 // What a model does in a step. A `reply` is a whole line, with C in place of its call.
 pub type Move = to(F64) | event(F64, Tick) | reject | reply(Text)
 
-// Opens a run with these numbers, and answers its callbacks in order until it has ended. `step` is
-// given the model's output before the step. If `cancels_at` picks a callback, the run is
+// One run's copy of a model.
+data Instance { tick: Tick, output: F64, saves: Map<Tick, F64> = Map() }
+
+// Opens the run "r" with these numbers, and answers its callbacks in order until it has ended.
+// `step` is given the model's output before the step. If `cancels_at` picks a callback, the run is
 // canceled while that one is out.
 pub fn Caller.run(
   edit self,
@@ -65,63 +67,91 @@ pub fn Caller.run(
   cancels_at: fn(Message) -> Bool = never_cancel,
   ends_as: protocol.Outcome = :finished,
 ) -> Heard {
-  var heard = Heard {}, states = Map<Text, F64>(), saves = Map<(Text, Int), F64>()
-  var ticks = Map<Text, Int>(), outcome = ends_as, replied = Set<Int>()
-  heard.lines = @say(open_line("r", numbers))
+  @run_together([("r", numbers)], step, cancels_at, ends_as)
+}
+
+// The same for several runs at once, each with its name and numbers. A cancel is for all of them.
+pub fn Caller.run_together(
+  edit self,
+  runs: [(Text, Text)],
+  step: fn(Step, F64) -> Move,
+  cancels_at: fn(Message) -> Bool = never_cancel,
+  ends_as: protocol.Outcome = :finished,
+) -> Heard {
+  var heard = Heard {}, instances = Map<(Text, Text), Instance>(), outcome = ends_as
+  for (run, numbers) in runs { heard.lines.append(@say(open_line(run, numbers))) }
+
   while heard.lines.get(heard.messages.size) is some(line) {
     message = json.decode<Message>(line)
     heard.messages.push(message)
     if outcome is :finished and cancels_at(message) {
       outcome = :canceled
-      heard.lines.append(@say(`{"type":"cancel","run":"r"}`))
+      for (run, _) in runs {
+        heard.lines.append(@say(json.encode(Request.cancel(RunName { run }))))
+      }
     }
 
-    reply: Request = match message {
+    reply = match message {
       :step(asked) => {
-        Step { call, model, .. } = asked
-        ticks[model] = asked.to
-        move = step(asked, states[model])
-        if move is :to(value) | :event(value, _) { states[model] = value }
-        outputs = @name_output(model, states[model])
-        match move {
-          :to(_) => :stepped(Stepped { call, outputs })
-          :event(_, event) => :stepped(Stepped { call, outputs, event })
-          :reject => :rejected(CallNumber { call })
-          :reply(written) => {
-            replied.add(call)
-            heard.lines.append(@say(written.replace("C", "{call}")))
-            continue
-          }
-        }
+        edit instance = instances[(asked.run, asked.model)]
+        move = step(asked, instance.output)
+        if move is :reply(_) { heard.scripted_calls.push(asked.call) }
+        @make_move(edit instance, asked, move)
       }
-      :save(save) => {
-        if save.initial { states[save.model] = @initial.get(save.model) else 0.0 }
-        saves[(save.model, save.tick)] = states[save.model]
-        :saved(Saved { call: save.call, outputs: @name_output(save.model, states[save.model]) })
+      :save(Save { call, run, model, tick, .. }) => {
+        output = @initial.get(model) else 0.0
+        edit instance = instances.get_or_insert((run, model), Instance { tick, output })
+        instance.saves[tick] = instance.output
+        @write(:saved(Saved { call, outputs: @name_output(model, instance.output) }))
       }
-      :restore(restore) => {
-        states[restore.model] = saves[(restore.model, restore.tick)]
-        ticks[restore.model] = restore.tick
-        :restored(CallNumber { call: restore.call })
-      }
-      :moment(moment) => {
-        expect moment.over.all(input => @has_limit_on(input))
-        continue
-      }
-      :error(error) => {
-        expect error.code is :bad_request and error.call is some(call) and replied.swap_remove(call)
-        continue
+      :restore(Restore { call, run, model, tick }) => {
+        edit instance = instances[(run, model)]
+        instance.tick = tick
+        instance.output = instance.saves[tick]
+        @write(:restored(CallNumber { call }))
       }
       else => continue
     }
 
-    heard.lines.append(@say(@write(reply)))
+    heard.lines.append(@say(reply))
   }
 
-  ended = heard.ended()
-  expect ended.outcome == outcome and ended.unrestored == []
-  expect ended.tick == heard.moments().last()?.tick and ticks.all((_, tick) => tick == ended.tick)
+  @check_messages(heard)
+  for (run, _) in runs {
+    ended = heard.about(run).ended()
+    expect ended.outcome == outcome and ended.unrestored == []
+    expect ended.tick == heard.about(run).moments().last()?.tick
+    expect instances.all(((owner, _), instance) => owner != run or instance.tick == ended.tick)
+  }
+
   heard
+}
+
+// Returns the line that answers the step.
+fn Caller.make_move(self, edit instance: Instance, step: Step, move: Move) -> Text {
+  call = step.call
+  instance.tick = step.to
+  if move is :to(value) | :event(value, _) { instance.output = value }
+  outputs = @name_output(step.model, instance.output)
+  match move {
+    :to(_) => @write(:stepped(Stepped { call, outputs }))
+    :event(_, event) => @write(:stepped(Stepped { call, outputs, event }))
+    :reject => @write(:rejected(CallNumber { call }))
+    :reply(line) => line.replace("C", "{call}")
+  }
+}
+
+// Only a `reply` may be refused, and only once. Only an input with a limit may be over.
+fn Caller.check_messages(self, heard: Heard) {
+  var may_be_refused = Set.of(heard.scripted_calls)
+  for message in heard.messages {
+    if message is :error(Refusal { code, call, .. }) {
+      expect code is :bad_request and call is some(number) and may_be_refused.swap_remove(number)
+    }
+  }
+
+  expect heard.moments().all(moment => moment.over.all(input => @has_limit_on(input)))
+  expect heard.messages.last() is some(:ended(_))
 }
 
 fn Caller.write(self, reply: Request) -> Text {
@@ -144,6 +174,24 @@ fn Caller.name_output(self, model: Str, value: F64) -> Values {
 
 fn Caller.has_limit_on(self, input: Str) -> Bool {
   @wires.any(wire => wire.to == input and wire.max_change is not none)
+}
+
+// ## What the caller heard
+
+pub data Heard {
+  lines: List<Text> = [],
+  messages: List<Message> = [],    // The same lines, as they were read.
+  scripted_calls: List<Int> = [],  // The steps whose move was a `reply`.
+}
+
+// Just the moments and the end of one run.
+pub fn Heard.about(self, run: Str) -> Heard {
+  messages = @messages.filter(message => match message {
+    :moment(Published { run: owner, .. }) | :ended(Ended { run: owner, .. }) => owner == run
+    else => false
+  })
+
+  Heard { messages }
 }
 
 pub fn Heard.ended(self) -> Ended {

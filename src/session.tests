@@ -1,10 +1,9 @@
 import json
 import random
 import tasks
-import ./caller { Caller, open_line }
+import ./caller { Caller, Heard, open_line }
 import ./fake_caller { FakeRun }
-import ./protocol { Connection, Declaration }
-import ./systems { feed, loop_of_a_and_b }
+import ./systems { climb, drag, feed, loop_of_a_and_b, step_drag }
 
 // The run "a" has one model, whose first step is call 2.
 fn with_stepping_run() -> Caller {
@@ -177,7 +176,7 @@ test "a loop that blows up even on one tick ends with no_agreement" {
 }
 
 // A ring of models holds a speed, and its first model slows that by a drag of speed^power.
-data Drag { models: RingSize, power: Power, max_step: LongStep, max_rounds: ManyRounds }
+data Ring { models: RingSize, power: Power, max_step: LongStep, max_rounds: ManyRounds }
 
 type RingSize = Int where 1 <= it <= 3
 type Power = Int where 1 <= it <= 3
@@ -185,142 +184,81 @@ type LongStep = Int where 1 <= it <= 500
 type ManyRounds = Int where 10 <= it <= 1000
 
 // One tick takes off about 2%, so a step of one tick agrees in a few rounds.
-fn Drag.speed_after(self, ticks: Int, given: F64) -> F64 {
+fn Ring.speed_after(self, ticks: Int, given: F64) -> F64 {
   1.0 - 0.02 * F64(ticks) * given * given.abs().powi(@power - 1)
 }
 
-fn Drag.requests(self) -> List<Request> {
-  models = List.filled_by(@models, i => Declaration { name: "m{i}", inputs: ["v"], outputs: ["v"] })
-  connections =
-    List.filled_by(@models, i => Connection { from: "m{i}.v", to: "m{(i + 1) % @models}.v" })
-  [
-    :register(Registration { system: "s", models, connections }),
-    :open(Opening {
-      run: "a",
-      system: "s",
-      end: 500,
-      max_step: @max_step,
-      max_rounds: @max_rounds,
-    }),
-  ]
+fn Ring.caller(self) -> Caller {
+  names = List.filled_by(@models, i => "m{i}")
+  models = names.map(name => `{"name":"N","inputs":["v"],"outputs":["v"]}`.replace("N", name))
+  connections = List.filled_by(@models, i => {
+    `{"from":"A.v","to":"B.v"}`.replace("A", names[i]).replace("B", names[(i + 1) % @models])
+  })
+
+  Caller(models.join(","), connections.join(","), initial: names.map(name => (name, 1.0)))
 }
 
-test "a loop that agrees on a short step advances, however it diverges on a long one" (drag: Drag) {
+test "a loop that agrees on a short step advances, however it diverges on a long one" (ring: Ring) {
   overflow = each("Infinity", "null")  // As Python and JavaScript write it.
-  var caller = Caller.with_no_system()
-  for request in drag.requests() { caller.session.handle(request) }
+  var caller = ring.caller()
+  heard = caller.run(
+    "\"end\":500,\"max_step\":{ring.max_step},\"max_rounds\":{ring.max_rounds}",
+    (step, _) => {
+      given = step.inputs["v"]
+      speed = if step.model == "m0" { ring.speed_after(step.to, given) } else { given }
+      if speed.is_finite() { return :to(speed) }
+      :reply(`{"type":"stepped","call":C,"outputs":{"v":V}}`.replace("V", overflow))
+    },
+    cancels_at: message => message is :step(step) and step.from > 0,
+  )
 
-  var lines = caller.take_lines()
-  loop {
-    reply = match json.decode<Message>(lines.remove(0)) {
-      :step(Step { call, model, to, inputs, .. }) => {
-        speed = if model == "m0" { drag.speed_after(to, inputs["v"]) } else { inputs["v"] }
-        written = if speed.is_finite() { json.encode(speed) } else { overflow }
-        `{"type":"stepped","call":C,"outputs":{"v":V}}`.replace("C", "{call}").replace("V", written)
-      }
-      :save(save) => `{"type":"saved","call":C,"outputs":{"v":1}}`.replace("C", "{save.call}")
-      :restore(restore) => `{"type":"restored","call":C}`.replace("C", "{restore.call}")
-      :moment(moment) if moment.tick > 0 => {
-        speed = moment.values["m0"]["v"]
-        expect (speed - drag.speed_after(moment.tick, speed)).abs() < 0.00001
-        return
-      }
-      :ended(ended) => panic("the run ended as {ended.outcome.name}")
-      else => continue
-    }
-
-    lines.append(caller.say(reply))
-  }
+  speed = heard.values("m0.v")[1]
+  expect (speed - ring.speed_after(heard.moments()[1].tick, speed)).abs() < 0.00001
 }
 
-// What a caller hears of a run that finishes, and how many of its steps overflowed.
-data Heard { moments: List<Published> = [], errors: Size = 0, overflows: Size = 0 }
-
-// Slows a body from 30 m/s, by a drag that's the square of its speed. When that overflows, the drag
-// model sends `overflow_reply`, with its call in place of C. FROM and PAST are the ticks on either
-// side of those at which the step could have an event.
-fn slow_by_drag(overflow_reply: Str) -> Heard {
-  var caller = Caller.with_no_system(), heard = Heard {}
-  _ = caller.say(
-    `{"type":"register","system":"s","models":[{"name":"body","inputs":["f"],"outputs":["v"]},`
-      + `{"name":"drag","inputs":["v"],"outputs":["f"]}],`
-      + `"connections":[{"from":"body.v","to":"drag.v"},{"from":"drag.f","to":"body.f"}]}`
-  )
-  var lines = caller.say(`{"type":"open","run":"a","system":"s","end":200,"max_step":100}`)
-  var speed = 30.0, overflowed_call = 0
-  loop {
-    request: Request = match json.decode<Message>(lines.remove(0)) {
-      :step(Step { call, model, from, to, inputs, .. }) => {
-        outputs: protocol.Values = if model == "body" {
-          Map.of_pairs([("v", speed + inputs["f"] * F64(to - from) / 1000.0)])
-        } else {
-          Map.of_pairs([("f", -inputs["v"] * inputs["v"])])
-        }
-
-        if outputs.any((_, value) => not value.is_finite()) {
-          heard.overflows += 1
-          overflowed_call = call
-          reply = overflow_reply.replace("FROM", "{from}").replace("PAST", "{to + 1}")
-          lines.append(caller.say(reply.replace("C", "{call}")))
-          continue
-        }
-
-        :stepped(protocol.Stepped { call, outputs })
-      }
-      :save(Save { call, model, .. }) => :saved(protocol.Saved {
-        call,
-        outputs: Map.of_pairs([if model == "body" { ("v", 30.0) } else { ("f", -900.0) }]),
-      })
-      :restore(Restore { call, .. }) => :restored(CallNumber { call })
-      :moment(moment) => {
-        speed = moment.values["body"]["v"]
-        heard.moments.push(moment)
-        continue
-      }
-      :error(refusal) => {
-        expect refusal.code is :bad_request and refusal.call == overflowed_call
-        heard.errors += 1
-        continue
-      }
-      :ended(ended) => {
-        expect ended.outcome == :finished
-        return heard
-      }
-      else => continue
-    }
-
-    lines.append(caller.say(json.encode(request)))
-  }
+// Runs Drag, whose models send `overflow_reply` when their output overflows. FROM and PAST in it
+// are the ticks on either side of those at which the step could have an event.
+fn run_drag(overflow_reply: Str) -> Heard {
+  var caller = drag()
+  caller.run(`"end":200,"max_step":100`, (step, before) => {
+    after = step_drag(step, before, mass: 1000.0)
+    if after.is_finite() { return :to(after) }
+    :reply(overflow_reply.replace("FROM", "{step.from}").replace("PAST", "{step.to + 1}"))
+  })
 }
 
 const infinite_drag = `{"type":"stepped","call":C,"outputs":{"f":-Infinity}}`
 
+// Each overflow got an error, and the run went just as it does when they're written as -Infinity.
+fn expect_refused_like_infinity(heard: Heard) {
+  usual = run_drag(infinite_drag)
+  expect heard.refused_calls() == heard.scripted_calls and heard.errors() > 0
+  expect heard.moments() == usual.moments() and heard.scripted_calls == usual.scripted_calls
+  expect heard.refused_calls() == usual.refused_calls()
+}
+
 test "a drag that overflows to C's -inf is tried with shorter steps, and reaches the end" {
-  heard = slow_by_drag(infinite_drag.replace("Infinity", "inf"))
-  expect heard.moments.map(moment => moment.tick)
-    == [0, 6, 12, 24, 36, 48, 60, 72, 96, 120, 144, 168, 192, 200]
-  expect heard.errors == heard.overflows > 0
-  expect heard == slow_by_drag(infinite_drag)
+  heard = run_drag(infinite_drag.replace("Infinity", "inf"))
+  expect heard.ticks() == "0 6 12 24 36 48 60 72 96 120 144 168 192 200"
+  expect_refused_like_infinity(heard)
 }
 
 test "a drag that fails on a wild guess is tried with shorter steps, and reaches the end" {
-  heard = slow_by_drag(`{"type":"failed","call":C,"message":"OverflowError"}`)
-  expect heard.moments == slow_by_drag(infinite_drag).moments
-  expect heard.errors == 0 and heard.overflows > 0
+  heard = run_drag(`{"type":"failed","call":C,"message":"OverflowError"}`)
+  expect heard.moments() == run_drag(infinite_drag).moments()
+  expect heard.errors() == 0 and not heard.scripted_calls.is_empty()
 }
 
 test "any wrong reply to a wild guess is refused, and the drag is tried with shorter steps" {
-  heard = slow_by_drag(
-    each(
-      `{"type":"stepped","call":C,"outputs":{}}`,
-      `{"type":"stepped","call":C,"outputs":{"f":0,"heat":0}}`,
-      `{"type":"stepped","call":C,"outputs":{"f":0},"event":FROM}`,
-      `{"type":"stepped","call":C,"outputs":{"f":0},"event":PAST}`,
-      `{"type":"saved","call":C}`,
-      `{"type":"restored","call":C}`,
-    )
+  reply = each(
+    `{"type":"stepped","call":C,"outputs":{}}`,
+    `{"type":"stepped","call":C,"outputs":{"f":0,"heat":0}}`,
+    `{"type":"stepped","call":C,"outputs":{"f":0},"event":FROM}`,
+    `{"type":"stepped","call":C,"outputs":{"f":0},"event":PAST}`,
+    `{"type":"saved","call":C}`,
+    `{"type":"restored","call":C}`,
   )
-  expect heard == slow_by_drag(infinite_drag)
+  expect_refused_like_infinity(run_drag(reply))
 }
 
 // A loop of a (y = u + 1) and b (u = y), in one step of `ticks`. The first step of a is call 3.
@@ -461,33 +399,13 @@ test "a system may have 4,096 inputs" {
 }
 
 test "runs that share a connection each have their own report_every" {
-  var caller = feed(none), moments = Map<Text, List<(Int, F64)>>(), sums = Map<Text, F64>()
-  var lines = caller.say(open_line("a").replace(`"end":10`, `"end":100,"report_every":50`))
-    + caller.say(open_line("b").replace(`"end":10`, `"end":100`))
-  while not lines.is_empty() {
-    reply: Request = match json.decode<Message>(lines.remove(0)) {
-      :step(Step { call, run, model, from, to, inputs }) if model == "sum" => {
-        sums.get_or_insert(run, 0.0) += inputs["x"] * F64(to - from)
-        :stepped(protocol.Stepped { call, outputs: Map.of_pairs([("q", sums[run])]) })
-      }
-      :step(Step { call, to, .. }) =>
-        :stepped(protocol.Stepped { call, outputs: Map.of_pairs([("x", F64(to))]) })
-      :save(Save { call, model, .. }) => :saved(protocol.Saved {
-        call,
-        outputs: Map.of_pairs([if model == "sum" { ("q", 0.0) } else { ("x", 0.0) }]),
-      })
-      :moment(Published { run, tick, values, .. }) => {
-        moments.get_or_insert(run, []).push((tick, values["sum"]["q"]))
-        continue
-      }
-      else => continue
-    }
-
-    lines.append(caller.say(json.encode(reply)))
-  }
-
-  expect moments["a"] == [(0, 0.0), (50, 1500.0), (100, 5500.0)]
-  expect moments["b"] == List.filled_by(11, i => (10 * i, F64(50 * i * (i + 1))))
+  var caller = feed(none)
+  numbers = `"end":100,"max_step":10`
+  heard = caller.run_together([("a", numbers + `,"report_every":50`), ("b", numbers)], climb)
+  expect heard.about("a").ticks() == "0 50 100"
+  expect heard.about("a").values("sum.q") == [0.0, 1500.0, 5500.0]
+  expect heard.about("b").ticks() == "0 10 20 30 40 50 60 70 80 90 100"
+  expect heard.about("b").values("sum.q") == List.filled_by(11, i => F64(50 * i * (i + 1)))
 }
 
 fn Caller.wait(edit self, duration: Duration) -> List<Text> {
