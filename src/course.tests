@@ -1,5 +1,5 @@
 // A plain version of the rules for choosing steps and moments: rejections, events, limits, grids
-// and failures on a jump. It's written from README.md, and uses nothing of the server's logic.
+// and failures on a jump. It uses nothing of the server's logic.
 import random
 import ./caller { Caller, Move }
 import ./protocol { LimitCost, Outcome, Step, Tick }

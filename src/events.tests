@@ -1,8 +1,8 @@
-// Runs with events that an input causes, and that may not recur on a shorter step.
+// Runs with events, above all those that an input causes, which may not recur on a shorter step.
 import random
 import ./caller { Heard, Move }
 import ./protocol { Step, Tick }
-import ./systems { climb, drag, feed, step_drag }
+import ./systems { climb, drag, feed, step_drag, with_stepping_pair }
 
 // Feed, where `sum` is a switch that trips for good once it's given an x of at least `threshold`.
 fn step_switch(step: Step, q: F64, threshold: Int) -> Move {
@@ -61,4 +61,12 @@ test "an event that a loop's wild guess causes halves the step" {
   expect heard.ticks()
     == "0 1 2 6252 12502 25002 37502 50002 62502 75002 100002 125002 150002 175001 200000"
   expect event_ticks(heard) == []
+}
+
+test "the outputs of a reply with an event partway through its step aren't checked" {
+  var caller = with_stepping_pair()
+  expect caller.say(`{"type":"stepped","call":3,"event":4,"outputs":{"z":1}}`)
+    == [`{"type":"abandon","call":4}`, `{"type":"restore","call":5,"run":"a","model":"m","tick":0}`]
+  expect caller.say(`{"type":"restored","call":5}`)
+    == [`{"type":"step","call":6,"run":"a","model":"m","from":0,"to":4,"inputs":{}}`]
 }

@@ -135,3 +135,13 @@ test "an event's moment is as far back as a cancel goes" {
 
   expect heard.ticks() == "0 100 130"
 }
+
+test "runs that share a connection each have their own report_every" {
+  var caller = feed(none)
+  numbers = `"end":100,"max_step":10`
+  heard = caller.run_together([("a", numbers + `,"report_every":50`), ("b", numbers)], climb)
+  expect heard.about("a").ticks() == "0 50 100"
+  expect heard.about("a").values("sum.q") == [0.0, 1500.0, 5500.0]
+  expect heard.about("b").ticks() == "0 10 20 30 40 50 60 70 80 90 100"
+  expect heard.about("b").values("sum.q") == List.filled_by(11, i => F64(50 * i * (i + 1)))
+}

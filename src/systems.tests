@@ -1,5 +1,5 @@
 // The small systems that several files of tests use, and what their models do in a step.
-import ./caller { Caller, Move }
+import ./caller { Caller, Move, open_line }
 import ./protocol { LimitCost, Step }
 
 // The field that gives a connection this limit, if it has one.
@@ -63,4 +63,24 @@ pub fn loop_of_a_and_b(max_change: F64?) -> Caller {
     `{"name":"a","inputs":["u"],"outputs":["y"]},{"name":"b","inputs":["y"],"outputs":["u"]}`,
     `{"from":"a.y","to":"b.y"` + limit_field(max_change) + `},{"from":"b.u","to":"a.u"}`,
   )
+}
+
+// ## Runs that are waiting for their first steps, for tests that go a line at a time
+
+// The run "a" has one model, whose first step is call 2.
+pub fn with_stepping_run() -> Caller {
+  var caller = Caller(`{"name":"tire","outputs":["x"]}`)
+  _ = caller.say(open_line("a"))
+  _ = caller.say(`{"type":"saved","call":1,"outputs":{"x":0}}`)
+  caller
+}
+
+// The run "a" has the models m and n, with no signals. Their first steps are calls 3 and 4.
+pub fn with_stepping_pair() -> Caller {
+  var caller = Caller(`{"name":"m"},{"name":"n"}`)
+  for line in [open_line("a"), `{"type":"saved","call":1}`, `{"type":"saved","call":2}`] {
+    _ = caller.say(line)
+  }
+
+  caller
 }

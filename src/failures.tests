@@ -1,7 +1,68 @@
-// Runs in which a model breaks down when it's given a jump that its limit forbids.
-import ./caller { Caller, Move }
+// Runs in which a model fails or gives a wrong reply. Those in a loop's repeated round are in
+// loops.tests.
+import ./caller { Caller, Move, open_line }
 import ./protocol { LimitCost, Outcome, Step }
-import ./systems { climb, feed, loop_of_a_and_b, step_feed, sum_cost }
+import ./systems {
+  climb, feed, loop_of_a_and_b, step_feed, sum_cost, with_stepping_pair, with_stepping_run,
+}
+
+test "a bad reply ends only its own run" {
+  outputs = each(
+    `{}`,
+    `{"y":1}`,
+    `{"x":1,"y":1}`,
+    `{"x":"NaN"}`,
+    `{"x":1e999}`,
+    `{"x":null}`,
+    `{"x":NaN}`,
+    `{"x":-Infinity}`,
+    `{"x":1,"x":2}`,
+    "7",
+  )
+  var caller = with_stepping_run()
+  _ = caller.say(open_line("b"))
+  expect caller.say(`{"type":"stepped","call":2,"outputs":` + outputs + "}").last()
+    == `{"type":"restore","call":4,"run":"a","model":"tire","tick":0}`
+  expect caller.say(`{"type":"restored","call":4}`)[0].contains(`"outcome":"bad_reply"`)
+  expect caller.say(`{"type":"saved","call":3,"outputs":{"x":0}}`)[0].contains(`"moment"`)
+}
+
+test "a model's failure is passed on" {
+  var caller = with_stepping_run()
+  _ = caller.say(`{"type":"failed","call":2,"message":"flat"}`)
+  expect caller.say(`{"type":"restored","call":3}`) == [
+    `{"type":"ended","run":"a","outcome":"model_failed","tick":0,"unrestored":[],`
+      + `"model":"tire","message":"flat"}`,
+  ]
+}
+
+test "only the first 1,000 bytes of a failure are passed on" {
+  var caller = with_stepping_run()
+  _ = caller.say(`{"type":"failed","call":2,"message":"M"}`.replace("M", "x".repeat(1001)))
+  expect caller.say(`{"type":"restored","call":3}`)[0].contains("\"{"x".repeat(1000)}\"")
+}
+
+test "a failure's 1,000 bytes are counted after U+FFFD has stood in for what isn't UTF-8" {
+  var caller = with_stepping_run()
+  _ = caller.say(concat([`{"type":"failed","call":2,"message":"`, [u8(0xFC); 500], `"}`]))
+  expect caller.say(`{"type":"restored","call":3}`)[0].contains("\"{"\u{FFFD}".repeat(333)}\"")
+}
+
+test "a run that has failed keeps that outcome through a cancel and a late wrong reply" {
+  var caller = with_stepping_pair()
+  expect caller.say(`{"type":"failed","call":3,"message":"flat"}`)
+    == [`{"type":"abandon","call":4}`, `{"type":"restore","call":5,"run":"a","model":"m","tick":0}`]
+  expect caller.say(`{"type":"cancel","run":"a"}`) == []
+  expect caller.say(`{"type":"saved","call":4}`)
+    == [`{"type":"restore","call":6,"run":"a","model":"n","tick":0}`]
+  expect caller.say(`{"type":"restored","call":5}`) == []
+  expect caller.say(`{"type":"restored","call":6}`) == [
+    `{"type":"ended","run":"a","outcome":"model_failed","tick":0,"unrestored":[],`
+      + `"model":"m","message":"flat"}`,
+  ]
+}
+
+// ## After a jump that a limit forbids
 
 const failure = `{"type":"failed","call":C,"message":"x jumped"}`
 const not_a_number = `{"type":"stepped","call":C,"outputs":{"q":NaN}}`
