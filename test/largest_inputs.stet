@@ -1,5 +1,5 @@
-// Drives the built server at its largest sizes, over real sockets. The caller here doesn't read
-// while it writes, which would deadlock a server that did the same.
+// Drives the built server over real sockets, with the largest systems and the longest flawed lines.
+// The caller here doesn't read while it writes, which would deadlock a server that did the same.
 import exec
 import json
 import net
