@@ -6,6 +6,7 @@ import ./protocol {
   CallNumber, Connection, Declaration, Ended, LimitCost, Message, Published, Refusal, Registration,
   Request, Restore, RunName, Save, Saved, Step, Stepped, Tick, Values,
 }
+import ./reading
 import ./session { Session }
 
 // A model's whole state is its one output, if it has one, which is first 0 unless `initial` has it.
@@ -19,7 +20,7 @@ pub type Caller {
 
 // Sends a line, and returns the lines that it causes.
 pub fn Caller.say(edit self, line: [u8]) -> List<Text> {
-  match protocol.parse(line) {
+  match reading.parse(line) {
     :request(request) => @session.handle(request)
     :malformed(refusal) => @session.handle_malformed(refusal)
     :foreign => panic("that isn't a request")
@@ -42,7 +43,7 @@ pub fn Caller.with_no_system() -> Caller { Caller { session: Session() } }
 pub fn Caller.new(models: Str, connections: Str = "", initial: [(Text, F64)] = []) -> Caller {
   lists = "\"models\":[{models}],\"connections\":[{connections}]"
   register = `{"type":"register","system":"car",` + lists + "}"
-  :request(:register(system)) = protocol.parse(register) else panic("that isn't a system")
+  :request(:register(system)) = reading.parse(register) else panic("that isn't a system")
   Registration { models: declared, connections: wires, .. } = system
   var caller = Caller { session: Session(), declared, wires, initial: Map.of_pairs(initial) }
   expect caller.say(register)[0].contains("registered")

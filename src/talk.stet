@@ -3,6 +3,7 @@ import net
 import tasks
 import server/listener
 import ./protocol { Code, Message, Refusal }
+import ./reading
 import ./session { Session }
 
 const shutdown_poll = 250ms  // A shutdown doesn't wake a connection that has runs.
@@ -90,7 +91,7 @@ fn handle_lines(edit connection: listener.Connection, edit session: Session) {
   while connection.buffered()[..unread].find('\n') is some(end) {
     unread -= end + 1
     line = connection.read_line(protocol.max_line_size) catch :too_long { fail BadLine.too_long }
-    match protocol.parse(line) {
+    match reading.parse(line) {
       :request(request) => session.handle(request)
       :malformed(refusal) => session.handle_malformed(refusal)
       // Nobody can tell which callback it was meant for, so it answers none.

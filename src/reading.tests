@@ -1,4 +1,5 @@
 import random
+import ./protocol { Stepped }
 import ./systems { climb, feed, reported_jump }
 
 // Returns one of the ways to write a number that isn't finite, with each letter in either case.
