@@ -5,6 +5,7 @@
 // and then the target becomes the accepted tick, and is published unless report_every leaves it
 // out. To back up, a run abandons that work, and each model that has moved is restored.
 import ./member { Member, State }
+import ./pace { Pace, Retry }
 import ./protocol { Outcome, Rounds, Span, Tick }
 import ./wiring { Input, Limit, Model, System }
 
@@ -75,17 +76,13 @@ pub type Run {
   published: Tick,    // The tick of the last moment, or the start if there has been none.
   accepted: Tick,     // The last tick that every model saved, or the start.
   target: Tick,
-  step_size: Span,
-  // If the step was cut short to an event at the target, the next step_size unless an event recurs.
-  size_if_no_event: Span? = none,
-  has_shrunk: Bool = false,  // Whether step_size was cut since the accepted tick.
-  has_split: Bool = false,   // Whether a step was cut short of its event since the accepted tick.
+  pace: Pace,
   is_starting: Bool = true,  // Nothing has been published yet.
   pub readonly stop: Stop? = none,
 }
   claim @accepted <= @target <= @settings.end
-  claim @target - @accepted <= @settings.max_step and @step_size <= @settings.max_step
-  claim if @size_if_no_event is some(size) { size <= @settings.max_step }
+  claim @target - @accepted <= @settings.max_step and @pace.step_size <= @settings.max_step
+  claim if @pace.size_if_no_event is some(size) { size <= @settings.max_step }
   claim if @is_starting { @accepted == @target } else { @accepted < @target or @stop is not none }
   claim @settings.start <= @published <= @accepted
   claim if @is_starting { @accepted == @settings.start }
@@ -182,7 +179,7 @@ pub type Run {
   claim @costs.size == @system.limits.size and every cost in @costs {
     0 <= cost.over <= @accepted
       and 0 <= cost.retries
-      and cost.retries + @retries_left() <= 64 * (@accepted + 1)
+      and cost.retries + @retries_left() <= max_retries_per_step * (@accepted + 1)
       and (cost == Cost {} or not @is_starting)
   }
 
@@ -204,16 +201,35 @@ pub fn Run.new(take system: Frozen<System>, settings: Settings) -> Run {
     published: start,
     accepted: start,
     target: start,
-    step_size: max_step,
+    pace: Pace(max_step),
   }
 }
 
 // ## Backing up
 
+// Gives up all work on the step, and aims for a shorter one.
+fn Run.back_up(edit self, retry: Retry) {
+  proved require retry.can_shorten(@target - @accepted)
+
+  spec length = old @target - old @accepted
+  claim @target == @accepted + retry.shorten(length)
+    and @pace == (old @pace).after_retry(retry, length)
+  claim @members.size == old @members.size
+    and identical(self, Run { ..old self, target: @target, pace: @pace, members: @members })
+  claim every i, member in @members {
+    not member.is_working() and is_kept_or_abandoned(old @members[i], member)
+  }
+
+  span = @target - @accepted
+  @pace = @pace.after_retry(retry, span)
+  @target = @accepted + retry.shorten(span)
+  for edit member in @members { member.reset() }
+}
+
 const too_short = "a step of one tick can't be shrunk"
 
 // Tries again with half the step, or stops with `outcome` and `message` if it can't be any shorter.
-fn Run.shrink(edit self, model: Size, outcome: Outcome, message: Str = too_short) {
+fn Run.halve_or_blame(edit self, model: Size, outcome: Outcome, message: Str = too_short) {
   proved require outcome is not :finished
 
   claim if old @stop is none and @stop is some(stop) {
@@ -231,45 +247,7 @@ fn Run.shrink(edit self, model: Size, outcome: Outcome, message: Str = too_short
     @stop == (old @stop else Stop { outcome, model, message })
   }
 
-  half = Span.of((@target - @accepted) / 2) else return @blame(model, outcome, message)
-  @cut_step(half)
-}
-
-fn Run.cut_step(edit self, size: Span) {
-  proved require @accepted + size < @target
-
-  claim @members.size == old @members.size and @target == @accepted + size
-  claim identical(self, Run {
-    ..old self,
-    target: @target,
-    step_size: size,
-    size_if_no_event: none,
-    has_shrunk: true,
-    members: @members,
-  })
-
-  claim every i, member in @members {
-    not member.is_working() and is_kept_or_abandoned(old @members[i], member)
-  }
-
-  @step_size = size
-  @has_shrunk = true
-  @retry(@accepted + size)
-}
-
-fn Run.retry(edit self, target: Tick, size_if_no_event: Span? = none) {
-  proved require @accepted < target < @target
-  proved require if size_if_no_event is some(size) { size <= @settings.max_step }
-
-  claim @members.size == old @members.size
-    and identical(self, Run { ..old self, target, size_if_no_event, members: @members })
-  claim every i, member in @members {
-    not member.is_working() and is_kept_or_abandoned(old @members[i], member)
-  }
-
-  @target = target
-  @size_if_no_event = size_if_no_event
-  for edit member in @members { member.reset() }
+  if @target - @accepted > 1 { @back_up(:halved(1)) } else { @blame(model, outcome, message) }
 }
 
 // ## Stopping

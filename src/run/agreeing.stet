@@ -43,7 +43,7 @@ fn Run.settle(edit self, model: Size) {
   disagreeing = if is_last { group.first_where(other => not @agrees(other)) } else { none }
   if disagreeing is some(culprit) {
     rounds = @members[culprit].rounds + 1
-    if rounds >= @settings.max_rounds { return @shrink(culprit, :no_agreement) }
+    if rounds >= @settings.max_rounds { return @halve_or_blame(culprit, :no_agreement) }
     return repeat_step(edit @members, group, rounds)
   }
 

@@ -105,7 +105,7 @@ pub fn Run.receive(edit self, model: Size, answer: Answer) -> Text? {
       @blame(model, :model_failed, message)
     }
     :stepped(outputs, event) => @finish_step(model, outputs, event)
-    :rejected => @shrink(model, :step_rejected)
+    :rejected => @halve_or_blame(model, :step_rejected)
     :saved(outputs) => @finish_save(model, outputs)
     :restored => {}
     :malformed(_) => panic("that always has a problem")
@@ -141,7 +141,7 @@ fn Run.problem_with(self, state: State, answer: Answer) -> Text? {
 }
 
 // Gives up the step of a model that failed or answered wrongly, if what it was given may be the
-// cause, and returns whether it did. `outcome` and `message` are as for `shrink`.
+// cause, and returns whether it did. `outcome` and `message` are as for `halve_or_blame`.
 fn Run.excuse(edit self, model: Size, outcome: Outcome, message: Str) -> Bool {
   proved require model < @members.size and outcome is not :finished
 
@@ -149,7 +149,7 @@ fn Run.excuse(edit self, model: Size, outcome: Outcome, message: Str) -> Bool {
   if @members[model].rounds == 0 { return @back_up_for_jumps(model) }
 
   // A loop that diverges feeds its models ever wilder guesses, until they overflow or fail.
-  @shrink(model, outcome, message)
+  @halve_or_blame(model, outcome, message)
   true
 }
 
@@ -256,9 +256,7 @@ fn Run.finish_step(edit self, model: Size, outputs: List<F64>?, event: Tick?) {
       and is_earned(old @members[model], @members[model], :stepped(outputs, event), false)
   }
 
-  if event is some(tick) and tick != @target {
-    return @retry(tick, size_if_no_event: (@target - @accepted) / 2)
-  }
+  if event is some(tick) and tick != @target { return @back_up(:to_event(tick - @accepted)) }
 
   @members[model].outputs = outputs else panic("a whole step has outputs")
   @members[model].has_event = event is not none

@@ -29,10 +29,15 @@ spec fn Run.has_needless_jump(self, model: Int) -> Bool {
     and any limit in @system.limits { is_jump(limit, model, @members) }
 }
 
+// Before a step is accepted, limits take back at most one try for an event, and one for each of the
+// 53 bits in its length. This rounds that up, and times the last tick it still fits in an Int.
+const max_retries_per_step = 64
+
 // The most steps that limits can still take back before one is accepted.
 spec fn Run.retries_left(self) -> Int {
   span = @target - @accepted
-  (if @has_split { 0 } else { 1 }) + if span <= @settings.min_step { 0 } else { span.bit_width() }
+  halvings = if span <= @settings.min_step { 0 } else { span.bit_width() }
+  halvings + if @pace.has_tried_tick_before { 0 } else { 1 }
 }
 
 // How far a limited signal has moved since the accepted tick.
@@ -41,6 +46,13 @@ fn Run.change(self, limit: Limit) -> F64 {
 
   source = @members[limit.from.model]
   (source.outputs[limit.from.signal] - source.accepted[limit.from.signal]).abs()
+}
+
+// Whether no signal has moved by more than half of its limit.
+fn Run.is_calm(self) -> Bool {
+  proved require not @is_starting
+
+  not @system.limits.any(limit => 2.0 * @change(limit) > limit.max_change)
 }
 
 fn Run.limits_over(self) -> List<Size> {
@@ -66,19 +78,20 @@ fn Run.back_up_for_limits(edit self) -> Bool {
   // halved down to min_step. Any other step is left alone.
   spec length = old @target - old @accepted
   spec is_any_over = any limit in (old @system).limits { is_over(limit, old @members) }
-  spec splits = length > 1
-    and not old @has_split
+  spec goes_to_tick_before = length > 1
+    and not old @pace.has_tried_tick_before
     and any member in old @members { member.has_event }
-  claim result == (is_any_over and (splits or length > @settings.min_step))
+  claim result == (is_any_over and (goes_to_tick_before or length > @settings.min_step))
   claim if not result {
     identical(self, old self)
-  } else if splits {
+  } else if goes_to_tick_before {
     @target == old @target - 1
-      and @has_split
-      and @step_size == old @step_size
-      and @has_shrunk == old @has_shrunk
+      and @pace.has_tried_tick_before
+      and @pace.step_size == old @pace.step_size
+      and @pace.was_halved == old @pace.was_halved
   } else {
-    @target - @accepted == @step_size == max(length / 2, @settings.min_step) and @has_shrunk
+    @target - @accepted == @pace.step_size == max(length / 2, @settings.min_step)
+      and @pace.was_halved
   }
 
   // A limit never ends a run, and a step that it takes back is given up for a shorter one.
@@ -96,13 +109,12 @@ fn Run.back_up_for_limits(edit self) -> Bool {
   span = @target - @accepted
   over = @limits_over()
   if over.is_empty() { return false }
-  if span > 1 and not @has_split and @members.any(member => member.has_event) {
+  if span > 1 and not @pace.has_tried_tick_before and @members.any(member => member.has_event) {
     // The event is probably a jump, which halving would take many tries to find. If it isn't, going
     // back a tick at a time would take far more, so this is only tried once.
-    @has_split = true
-    @retry(@target - 1)
+    @back_up(:to_tick_before)
   } else if span > @settings.min_step {
-    @cut_step(max(span / 2, @settings.min_step))
+    @back_up(:halved(@settings.min_step))
   } else {
     return false
   }
@@ -155,7 +167,7 @@ fn Run.back_up_for_jumps(edit self, model: Size) -> Bool {
   span = @target - @accepted
   jumps = @jumps_given(model)
   if jumps.is_empty() or span <= @settings.min_step { return false }
-  @cut_step(max(span / 2, @settings.min_step))
+  @back_up(:halved(@settings.min_step))
   add_cost(edit @costs, jumps, Cost { retries: 1 })
   true
 }

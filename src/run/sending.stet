@@ -302,44 +302,24 @@ fn Run.accept(edit self) -> Action {
 
   over = if @is_starting { [] } else { @limits_over() }
   events = @positions_where(member => member.has_event)
+  has_event = not events.is_empty()
   if not @is_starting {
-    @step_size = @next_step_size(has_event: not events.is_empty())
+    Settings { min_step, max_step, .. } = @settings
+    @pace = @pace.after_accepting(has_event, @is_calm(), min_step, max_step)
   }
 
-  has_moment = @settings.wants_moment_at(@target) or not events.is_empty() or not over.is_empty()
+  has_moment = @settings.wants_moment_at(@target) or has_event or not over.is_empty()
   add_cost(edit @costs, over, Cost { over: 1 })
   for edit member in @members {
     member.accepted = member.outputs
     member.reset()
   }
 
-  @size_if_no_event = none
-  @has_shrunk = false
-  @has_split = false
   @is_starting = false
   @accepted = @target
-  @target = min(@accepted + @step_size, @settings.bound_after(@accepted))
+  @target = min(@accepted + @pace.step_size, @settings.bound_after(@accepted))
   if @accepted == @settings.end { @stop = Stop { outcome: :finished } }
   if not has_moment { return :pass(@accepted) }
   @published = @accepted
   :publish(@accepted, @members.map(member => member.outputs), events, over)
-}
-
-// An event that doesn't recur lies further on in the step that it cut short, or came from a wild
-// guess. Either way, another step as long would be cut short too.
-fn Run.next_step_size(self, has_event: Bool) -> Span {
-  proved require not @is_starting
-
-  if not has_event and @size_if_no_event is some(size) { return size }
-  if @may_grow() { min(2 * @step_size, @settings.max_step) } else { @step_size }
-}
-
-// A step would probably be taken back if it grew just after it was cut, or while a signal moves by
-// more than half of its limit. No limit holds it below min_step.
-fn Run.may_grow(self) -> Bool {
-  proved require not @is_starting
-
-  if @has_shrunk { return false }
-  @step_size < @settings.min_step
-    or not @system.limits.any(limit => 2.0 * @change(limit) > limit.max_change)
 }
