@@ -95,20 +95,14 @@ pub fn Run.receive(edit self, model: Size, answer: Answer) -> Text? {
 
   state = @members[model].state
   var to_report: Text? = none
-  match answer {
-    _ if state is :overtaken | :abandoned => {}
-    _ if @problem_with(state, answer) is some(problem) => {
-      is_excused = @excuse(model, :no_agreement, too_short)
-      if is_excused { to_report = problem } else { @blame(model, :bad_reply, problem) }
-    }
-    :failed(message) => if not @excuse(model, :model_failed, message) {
-      @blame(model, :model_failed, message)
-    }
-    :stepped(outputs, event) => @finish_step(model, outputs, event)
+  match take @check(state, answer) {
+    :late | :restored => {}
+    :stepped(outputs, has_event) => @finish_step(model, outputs, has_event)
+    :event_partway(tick) => @back_up(:to_event(tick - @accepted))
     :rejected => @halve_or_blame(model, :step_rejected)
-    :saved(outputs) => @finish_save(model, outputs)
-    :restored => {}
-    :malformed(_) => panic("that always has a problem")
+    :saved(first_outputs) => @finish_save(model, first_outputs)
+    :failed(message) => @take_failure(model, message)
+    :wrong(problem) => to_report = @take_wrong_reply(model, problem)
   }
 
   if state is :restoring and answer is not :restored {
@@ -120,37 +114,67 @@ pub fn Run.receive(edit self, model: Size, answer: Answer) -> Text? {
   to_report
 }
 
+// What an answer comes to for the callback that it answers, with only the parts that are used.
+type Checked =
+  | late
+  | stepped(outputs: List<F64>, has_event: Bool)  // It reached the target, where any event is.
+  | event_partway(Tick)
+  | rejected
+  | saved(first_outputs: List<F64>?)  // Only an initial save has them.
+  | restored
+  | failed(message: Text)
+  | wrong(problem: Text)
+
 const wrong_outputs = "the reply must have exactly the outputs that the model declared"
 const wrong_event = "an event must be after the step's start, and not past its end"
 
-// What's wrong with an answer from a model in this state, if anything.
-fn Run.problem_with(self, state: State, answer: Answer) -> Text? {
+fn Run.check(self, state: State, answer: Answer) -> Checked {
   match (state, answer) {
-    (_, :malformed(problem)) => problem
-    (:stepping, :stepped(_, some(tick))) if tick != @target => if @accepted < tick < @target {
-      none
-    } else {
-      wrong_event
-    }
-    (:stepping, :stepped(none, _)) => wrong_outputs
-    (:saving, :saved(none)) if @is_starting => wrong_outputs
-    (:stepping, :stepped(..) | :rejected) | (:saving, :saved(_)) | (:restoring, :restored) => none
-    (_, :failed(_)) => none
-    else => "that reply doesn't answer the callback"
+    (:overtaken | :abandoned, _) => :late
+    (_, :malformed(problem)) => :wrong(problem)
+    (_, :failed(message)) => :failed(message)
+    (:stepping, :stepped(_, some(tick))) if @accepted < tick < @target => :event_partway(tick)
+    (:stepping, :stepped(_, some(tick))) if tick != @target => :wrong(wrong_event)
+    (:stepping, :stepped(some(outputs), event)) => :stepped(outputs, event is not none)
+    (:stepping, :stepped(none, _)) => :wrong(wrong_outputs)
+    (:stepping, :rejected) => :rejected
+    (:saving, :saved(_)) if not @is_starting => :saved(none)
+    (:saving, :saved(some(outputs))) => :saved(outputs)
+    (:saving, :saved(none)) => :wrong(wrong_outputs)
+    (:restoring, :restored) => :restored
+    else => :wrong("that reply doesn't answer the callback")
   }
 }
 
-// Gives up the step of a model that failed or answered wrongly, if what it was given may be the
-// cause, and returns whether it did. `outcome` and `message` are as for `halve_or_blame`.
-fn Run.excuse(edit self, model: Size, outcome: Outcome, message: Str) -> Bool {
-  proved require model < @members.size and outcome is not :finished
+fn Run.finish_step(edit self, model: Size, take outputs: List<F64>, has_event: Bool) {
+  proved require not @is_starting and model < @members.size and @members[model].state is :stepping
+  proved require outputs.size == @system.models[model].outputs.size
 
-  if @members[model].state is not :stepping { return false }
-  if @members[model].rounds == 0 { return @back_up_for_jumps(model) }
+  claim @stop is none or (@stop?.outcome == :no_agreement and old @target == @accepted + 1)
+  claim @members.size == old @members.size and @accepted == old @accepted and not @is_starting
+  claim every i, member in @members { i == model or is_kept_or_abandoned(old @members[i], member) }
+  spec event = if has_event { old @target } else { none }
+  claim if @members[model].state is :overtaken {
+    is_same_step(old @members[model], @members[model])
+  } else {
+    @members[model].state is :stepped
+      and is_earned(old @members[model], @members[model], :stepped(old outputs, event), false)
+  }
 
-  // A loop that diverges feeds its models ever wilder guesses, until they overflow or fail.
-  @halve_or_blame(model, outcome, message)
-  true
+  @members[model].outputs = outputs
+  @members[model].has_event = has_event
+  @settle(model)
+}
+
+fn Run.finish_save(edit self, model: Size, take first_outputs: List<F64>?) {
+  proved require model < @members.size and @members[model].state is :saving
+  proved require first_outputs?.size
+    == if @is_starting { @system.models[model].outputs.size } else { none }
+
+  claim @stop is none
+
+  if take first_outputs is some(outputs) { @members[model].outputs = outputs }
+  @members[model].state = :saved
 }
 
 // Ends a callback that leaves no result.
@@ -170,6 +194,54 @@ pub spec fn Run.has_only_freed(self, was: Run, model: Int) -> Bool {
       identical(@members[i], if i == model { Member { ..member, state: :idle } } else { member })
     }
 }
+
+// ## Failures and wrong replies
+
+// Why a model may have failed or answered wrongly. A shorter step may cure the first two.
+type Cause =
+  | wild_guess                // A loop that diverges feeds its models ever wilder guesses.
+  | jump(limits: List<Size>)  // Its inputs were over these limits, which can shorten the step.
+  | the_model
+
+fn Run.likely_cause(self, model: Size) -> Cause {
+  proved require model < @members.size
+
+  spec member = @members[model]
+  claim (result is :wild_guess) == (member.state is :stepping and member.rounds > 0)
+  claim (result is :jump(_))
+    == (member.state is :stepping and member.rounds == 0 and @has_needless_jump(model))
+
+  if @members[model].state is not :stepping { return :the_model }
+  if @members[model].rounds > 0 { return :wild_guess }
+  jumps = @jumps_given(model)
+  if @can_halve_for_limits() and not jumps.is_empty() { :jump(jumps) } else { :the_model }
+}
+
+fn Run.take_failure(edit self, model: Size, message: Str) {
+  proved require model < @members.size
+
+  match @likely_cause(model) {
+    :wild_guess => @halve_or_blame(model, :model_failed, message)
+    :jump(limits) => @back_up_and_count(:halved(@settings.min_step), limits)
+    :the_model => @blame(model, :model_failed, message)
+  }
+}
+
+// Returns the problem, unless the run's end will give it.
+fn Run.take_wrong_reply(edit self, model: Size, problem: Str) -> Text? {
+  proved require model < @members.size
+
+  cause = @likely_cause(model)
+  match cause {
+    :wild_guess => @halve_or_blame(model, :no_agreement)
+    :jump(limits) => @back_up_and_count(:halved(@settings.min_step), limits)
+    :the_model => @blame(model, :bad_reply, problem)
+  }
+
+  if cause is :the_model { none } else { problem }
+}
+
+// ## Terms for the claims
 
 spec fn does_as_asked(member: Member, answer: Answer, is_starting: Bool) -> Bool {
   match answer {
@@ -235,44 +307,4 @@ spec fn is_same_step(was: Member, now: Member) -> Bool {
     and (identical(now.guess, was.guess)
       or identical(now.guess, now.accepted)
       or identical(now.guess, now.outputs))
-}
-
-fn Run.finish_step(edit self, model: Size, outputs: List<F64>?, event: Tick?) {
-  proved require not @is_starting and model < @members.size and @members[model].state is :stepping
-  proved require if outputs is some(values) { values.size == @system.models[model].outputs.size }
-  proved require not is_wrong_for_step(:stepped(outputs, event), @accepted, @target)
-
-  claim @stop is none or (@stop?.outcome == :no_agreement and old @target == @accepted + 1)
-  claim if event is some(tick) and @accepted < tick < old @target {
-    @has_no_work() and @target == tick
-  }
-
-  claim @members.size == old @members.size and @accepted == old @accepted and not @is_starting
-  claim every i, member in @members { i == model or is_kept_or_abandoned(old @members[i], member) }
-  claim if @members[model].state is :overtaken {
-    is_same_step(old @members[model], @members[model])
-  } else {
-    @members[model].state is :stepped
-      and is_earned(old @members[model], @members[model], :stepped(outputs, event), false)
-  }
-
-  if event is some(tick) and tick != @target { return @back_up(:to_event(tick - @accepted)) }
-
-  @members[model].outputs = outputs else panic("a whole step has outputs")
-  @members[model].has_event = event is not none
-  @settle(model)
-}
-
-fn Run.finish_save(edit self, model: Size, outputs: List<F64>?) {
-  proved require model < @members.size and @members[model].state is :saving
-  proved require if outputs is some(values) { values.size == @system.models[model].outputs.size }
-  proved require outputs is not none or not @is_starting
-
-  claim @stop is none
-
-  if @is_starting {
-    @members[model].outputs = outputs else panic("an initial save has outputs")
-  }
-
-  @members[model].state = :saved
 }

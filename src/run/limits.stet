@@ -106,22 +106,22 @@ fn Run.back_up_for_limits(edit self) -> Bool {
       and @costs[position].retries == old @costs[position].retries + if is_to_blame { 1 } else { 0 }
   }
 
-  span = @target - @accepted
   over = @limits_over()
   if over.is_empty() { return false }
-  if span > 1 and not @pace.has_tried_tick_before and @members.any(member => member.has_event) {
-    // The event is probably a jump, which halving would take many tries to find. If it isn't, going
-    // back a tick at a time would take far more, so this is only tried once.
-    @back_up(:to_tick_before)
-  } else if span > @settings.min_step {
-    @back_up(:halved(@settings.min_step))
-  } else {
-    return false
-  }
-
-  add_cost(edit @costs, over, Cost { retries: 1 })
+  @back_up_and_count(@retry_when_over() else return false, over)
   true
 }
+
+// How to shorten a step that's over a limit, or none if it has to stand.
+fn Run.retry_when_over(self) -> Retry? {
+  // An event is probably a jump, which halving would take many tries to find. If it isn't, going
+  // back a tick at a time would take far more, so this is only tried once.
+  may_go_back = @target - @accepted > 1 and not @pace.has_tried_tick_before
+  if may_go_back and @members.any(member => member.has_event) { return :to_tick_before }
+  if @can_halve_for_limits() { :halved(@settings.min_step) } else { none }
+}
+
+fn Run.can_halve_for_limits(self) -> Bool { @target - @accepted > @settings.min_step }
 
 // The limits on a model's inputs that its step was given too large a change for. A source's latest
 // output can't say, since in a loop it may be from a step that was given up.
@@ -144,32 +144,28 @@ fn Run.jumps_given(self, model: Size) -> List<Size> {
   jumps
 }
 
-// Halves a step that a model couldn't make, if it was given a jump, and returns whether it did.
-fn Run.back_up_for_jumps(edit self, model: Size) -> Bool {
-  proved require model < @members.size and @members[model].state is :stepping
+// Takes a step back because of these limits, and counts a retry for each.
+fn Run.back_up_and_count(edit self, retry: Retry, limits: [Size]) {
+  proved require retry.can_shorten(@target - @accepted)
+  proved require retry == :halved(@settings.min_step)
+    or (retry is :to_tick_before and not @pace.has_tried_tick_before)
+  proved require every limit in limits { limit < @costs.size }
+  proved require every i in 1..limits.size { limits[i - 1] < limits[i] }
 
-  claim result == (old self).has_needless_jump(model)
-  claim if result {
-    @has_no_work() and @target - @accepted == max((old @target - @accepted) / 2, @settings.min_step)
-  } else {
-    identical(self, old self)
-  }
-
-  claim @stop is none and @accepted == old @accepted
+  spec length = old @target - old @accepted
+  claim @has_no_work()
+    and @target == @accepted + retry.shorten(length)
+    and @pace == (old @pace).after_retry(retry, length)
+  claim @stop == old @stop and @accepted == old @accepted
   claim @members.size == old @members.size
     and every i, member in @members { is_kept_or_abandoned(old @members[i], member) }
-  claim every position, limit in @system.limits {
-    added = if result and is_jump(limit, model, old @members) { 1 } else { 0 }
-    @costs[position].over == old @costs[position].over
-      and @costs[position].retries == old @costs[position].retries + added
+  claim every position, cost in @costs {
+    cost.over == old @costs[position].over
+      and cost.retries == old @costs[position].retries + if limits.has(position) { 1 } else { 0 }
   }
 
-  span = @target - @accepted
-  jumps = @jumps_given(model)
-  if jumps.is_empty() or span <= @settings.min_step { return false }
-  @back_up(:halved(@settings.min_step))
-  add_cost(edit @costs, jumps, Cost { retries: 1 })
-  true
+  @back_up(retry)
+  add_cost(edit @costs, limits, Cost { retries: 1 })
 }
 
 fn add_cost(edit costs: [Cost], limits: [Size], added: Cost) {
