@@ -226,9 +226,10 @@ pub fn Session.handle_malformed(edit self, refusal: Refusal) {
       or @leaves_alone(old self, name)
   }
 
-  @send(:error(refusal))
   if refusal.call is some(number) and @calls.has(number) {
-    @advance(@deliver(number, :malformed(refusal.message.first_bytes(max_message_size))).run)
+    @take_reply(number, :malformed(refusal.message.first_bytes(max_message_size)), refusal)
+  } else {
+    @send(:error(refusal))
   }
 }
 
@@ -281,12 +282,19 @@ fn Session.cancel(edit self, name: Name) fails Refusal {
 inline fn Session.answer(edit self, number: Int, read_answer: fn(Model) -> Answer) fails Refusal {
   call = @calls.get(number)
     else fail Refusal { code: :unknown_call, message: "that call isn't waiting", call: number }
-  answer = read_answer(@runs[call.run].run.system.models[call.model])
-  Delivery { run, problem } = @deliver(number, answer)
-  if problem is some(message) {
-    @send(:error(Refusal { code: :bad_request, message, call: number }))
-  }
+  @take_reply(number, read_answer(@runs[call.run].run.system.models[call.model]), none)
+}
 
+// Gives an answer to its run, and then sends at most one error, and what the run has to say. A
+// malformed reply always gets its own `refusal`. Any problem that the run reports with such a reply
+// is only the start of the same message.
+fn Session.take_reply(edit self, number: Int, answer: Answer, refusal: Refusal?) {
+  proved require @calls.get(number) is some(call)
+    and answer.fits(@runs[call.run].run.system.models[call.model].outputs.size)
+
+  Delivery { run, problem } = @deliver(number, answer)
+  reported = problem.map(message => Refusal { code: :bad_request, message, call: number })
+  if (refusal else reported) is some(error) { @send(:error(error)) }
   @advance(run)
 }
 
