@@ -59,6 +59,5 @@ README.md has the rules that a caller needs. These are the finer ones that it le
 - `-nan(ind)` is read as NaN in any letter case, since Microsoft's `%G` prints it in capitals.
 - Only the first 1,000 bytes of a failed model's message are passed on, counted after U+FFFD has
   stood in for any that aren't UTF-8, and for lone halves of surrogate pairs.
-- A caller may leave output unread for an hour, the longest timeout. Then its connection is reset.
-  In a shutdown that happens within 5 seconds, and its runs get no `ended`.
+- In a shutdown, a caller that isn't reading is reset within 5 seconds, and its runs get no `ended`.
 - Every whole line is answered before a bad line or the end of the input closes the connection.

@@ -14,3 +14,6 @@ cat demo.out
 grep -q '^130 ms .* event: brake$' demo.out
 grep -q '^bend finished at 300$' demo.out
 grep -q '^spare canceled at ' demo.out
+
+# It prints exactly what README.md shows.
+sed -n '/^      0 ms/,/^    spare/s/^    //p' "$(dirname "$0")/../README.md" | diff - demo.out
