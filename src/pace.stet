@@ -28,8 +28,7 @@ pub fn Retry.shorten(self, length: Span) -> Span {
   }
 }
 
-// The other fields are what the retries since the last accepted step have left behind, one for
-// each kind of Retry.
+// The step size, and a mark for each kind of Retry that has been made since a step was accepted.
 pub type Pace {
   pub readonly step_size: Span,  // The length of a step that nothing shortens.
   pub readonly was_halved: Bool = false,
@@ -47,7 +46,7 @@ pub fn Pace.after_retry(self, retry: Retry, length: Span) -> Pace {
   // Only halving changes the step size, and each kind of retry leaves only its own mark.
   claim result.step_size == if retry is :halved(_) { retry.shorten(length) } else { @step_size }
   claim result.was_halved == (@was_halved or retry is :halved(_))
-  claim (result.size_if_no_event is not none) == (retry is :to_event(_))
+  claim result.size_if_no_event == if retry is :to_event(_) { length / 2 } else { none }
   claim result.has_tried_tick_before == (@has_tried_tick_before or retry is :to_tick_before)
 
   pace = Pace { ..self, size_if_no_event: none }

@@ -4,6 +4,9 @@
 // A run goes from its accepted tick to a target. Every model steps there, then every model saves,
 // and then the target becomes the accepted tick, and is published unless report_every leaves it
 // out. To back up, a run abandons that work, and each model that has moved is restored.
+//
+// This file has a run's state and its rules, and how it backs up and stops. The rest is in run/,
+// and pace.stet decides how long its steps are.
 import ./member { Member, State }
 import ./pace { Pace, Retry }
 import ./protocol { Outcome, Rounds, Span, Tick }
